@@ -1,0 +1,130 @@
+// The designed focus map: where the highlight should move for each key.
+import ./lines { Line, Mistake, Token }
+
+pub type KeyId = index of Design.keys
+pub type ScreenId = index of Design.screens
+pub type ElementId = index of Design.elements
+
+pub type Target = stays | element(ElementId)
+
+pub data Screen { name: Text }
+
+pub data Element {
+  name: Text,
+  label: Text?,  // An element without one may show any text, as a film's tile does.
+  screen: ScreenId,
+  targets: SideTable<KeyId, Target>,
+}
+
+pub type Design {
+  pub readonly keys: List<Text>,
+  pub readonly screens: List<Screen> = [],
+  pub readonly elements: List<Element> = [],
+}
+
+// The first element of the design is where every session starts.
+pub const home = ElementId(0)
+
+const usual_keys: List<Text> = ["up", "down", "left", "right", "ok", "back"]
+
+pub fn Design.find_key(self, name: Str) -> KeyId? {
+  KeyId(try @keys.find_where(key => key == name))
+}
+
+pub fn parse(file: Str, text: Str) -> Design {
+  var design = Design { keys: usual_keys }
+  var ids = Map<Text, ElementId>(), element_lines = List<Line>()
+  var is_first_line = true
+  lines.for_each(file, text, line => {
+    if line.is_indented {
+      design.add_element(line, edit ids)
+      element_lines.push(line)
+    } else {
+      design.read_heading(line, is_first_line)
+    }
+
+    is_first_line = false
+  })
+
+  if design.elements.is_empty() {
+    fail Mistake { file, line: none, message: "the design has no elements" }
+  }
+
+  // Moves are read last, since one may lead to an element that's further down.
+  for index, line in element_lines { design.read_moves(ElementId(index), line, ids) }
+
+  design
+}
+
+fn Design.read_heading(edit self, line: Line, is_first_line: Bool) {
+  match line.tokens {
+    [:word("keys"), _, ..] => {
+      if not is_first_line {
+        fail line.mistake("`keys` has to be the design's first line")
+      }
+
+      @keys = read_keys(line)
+    }
+    [:word("screen"), :word(name)] => @screens.push(Screen { name })
+    else => fail line.mistake("expected `keys KEY...`, `screen NAME` or an indented element")
+  }
+}
+
+fn read_keys(line: Line) -> List<Text> {
+  var keys = List<Text>()
+  for token in line.tokens[1..] {
+    key = read_name(line, token)
+    if key == "start" {
+      fail line.mistake("`start` begins a session, so it can't name a key")
+    }
+
+    if keys.has(key) { fail line.mistake("the key `{key}` is listed twice") }
+    keys.push(key)
+  }
+
+  keys
+}
+
+fn read_name(line: Line, token: Token) -> Text {
+  if token is :word(name) and not name.has('=') { return name }
+  fail line.mistake("expected a name, without quotes or `=`")
+}
+
+fn Design.add_element(edit self, line: Line, edit ids: Map<Text, ElementId>) {
+  if @screens.is_empty() {
+    fail line.mistake("an element needs a `screen` line above it")
+  }
+
+  name = read_name(line, line.tokens[0])
+  if ids.has(name) {
+    fail line.mistake("there's already an element named `{name}`")
+  }
+
+  ids[name] = ElementId(@elements.size)
+  @elements.push(Element {
+    name,
+    label: if line.tokens is [_, :label(label), ..] and not label.is_empty() {
+      label
+    } else {
+      none
+    },
+    screen: ScreenId(@screens.size - 1),
+    targets: SideTable<KeyId, Target>.filled(@keys, :stays),
+  })
+}
+
+fn Design.read_moves(edit self, from: ElementId, line: Line, ids: Map<Text, ElementId>) {
+  first_move = if line.tokens is [_, :label(_), ..] { 2 } else { 1 }
+  var given = Set<KeyId>()
+  for token in line.tokens[first_move..] {
+    :word(word) = token else fail line.mistake("a label has to come right after the element's name")
+    (key_name, some(to_name)) =
+      word.cut('=') else fail line.mistake("expected KEY=ELEMENT, but found `{word}`")
+    key = @find_key(key_name) else fail line.mistake("`{key_name}` isn't one of the design's keys")
+    if given.has(key) { fail line.mistake("the key `{key_name}` is given twice") }
+    given.add(key)
+
+    to = ids.get(to_name) else fail line.mistake("there's no element named `{to_name}`")
+    if to != from { @elements[from].targets[key] = :element(to) }
+  }
+}

@@ -1,0 +1,39 @@
+test "a key leads where it's written to, and otherwise stays" {
+  design = parse(
+    "d",
+    """
+      keys left right
+      screen main
+        first "First" right=second
+        second left=first right=second
+      """,
+  )
+  expect design.keys == ["left", "right"]
+  expect design.elements.map(element => element.label) == ["First", none]
+  expect design.elements[0].targets.items == [:stays, :element(ElementId(1))]
+  expect design.elements[1].targets.items == [:element(home), :stays]
+}
+
+fn mistake_in(text: Str) -> Text {
+  _ = parse("d", text) catch mistake { return mistake.describe() }
+  "accepted"
+}
+
+expect mistake_in("") == "d: the design has no elements"
+
+expect mistake_in("a right=b")
+  == "d:1: expected `keys KEY...`, `screen NAME` or an indented element"
+
+expect mistake_in(" a") == "d:1: an element needs a `screen` line above it"
+expect mistake_in("screen s\nkeys up") == "d:2: `keys` has to be the design's first line"
+expect mistake_in("keys up up") == "d:1: the key `up` is listed twice"
+expect mistake_in("keys start") == "d:1: `start` begins a session, so it can't name a key"
+expect mistake_in("screen s\n up=a") == "d:2: expected a name, without quotes or `=`"
+expect mistake_in("screen s\n a\n a") == "d:3: there's already an element named `a`"
+expect mistake_in("screen s\n a up") == "d:2: expected KEY=ELEMENT, but found `up`"
+expect mistake_in("screen s\n a up=b") == "d:2: there's no element named `b`"
+expect mistake_in("screen s\n a red=a") == "d:2: `red` isn't one of the design's keys"
+expect mistake_in("screen s\n a up=a up=a") == "d:2: the key `up` is given twice"
+
+expect mistake_in("screen s\n a up=a \"A\"")
+  == "d:2: a label has to come right after the element's name"
