@@ -20,6 +20,7 @@ pub type Design {
   pub readonly keys: List<Text>,
   pub readonly screens: List<Screen> = [],
   pub readonly elements: List<Element> = [],
+  by_label: Map<Text, List<ElementId>> = Map(),
 }
 
 // The first element of the design is where every session starts.
@@ -29,6 +30,17 @@ const usual_keys: List<Text> = ["up", "down", "left", "right", "ok", "back"]
 
 pub fn Design.find_key(self, name: Str) -> KeyId? {
   KeyId(try @keys.find_where(key => key == name))
+}
+
+// A label that the design gives belongs to the elements that have it. Any other label can only be
+// shown by an element that has none.
+pub fn Design.can_show(self, element: ElementId, label: Text?) -> Bool {
+  shown = label else return true
+  if @elements[element].label is some(designed) {
+    designed == shown
+  } else {
+    not @by_label.has(shown)
+  }
 }
 
 pub fn parse(file: Str, text: Str) -> Design {
@@ -100,14 +112,17 @@ fn Design.add_element(edit self, line: Line, edit ids: Map<Text, ElementId>) {
     fail line.mistake("there's already an element named `{name}`")
   }
 
-  ids[name] = ElementId(@elements.size)
+  id = ElementId(@elements.size)
+  ids[name] = id
+  var label: Text? = none
+  if line.tokens is [_, :label(text), ..] and not text.is_empty() {
+    label = text
+    @by_label.get_or_insert(text, []).push(id)
+  }
+
   @elements.push(Element {
     name,
-    label: if line.tokens is [_, :label(label), ..] and not label.is_empty() {
-      label
-    } else {
-      none
-    },
+    label,
     screen: ScreenId(@screens.size - 1),
     targets: SideTable<KeyId, Target>.filled(@keys, :stays),
   })

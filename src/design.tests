@@ -14,6 +14,14 @@ test "a key leads where it's written to, and otherwise stays" {
   expect design.elements[1].targets.items == [:element(home), :stays]
 }
 
+test "a designed label belongs to the elements that have it" {
+  design = parse("d", "screen s\n search \"Search\"\n tile")
+  tile = ElementId(1)
+  expect design.can_show(home, "Search") and design.can_show(home, none)
+  expect not design.can_show(home, "Dune")
+  expect design.can_show(tile, "Dune") and not design.can_show(tile, "Search")
+}
+
 fn mistake_in(text: Str) -> Text {
   _ = parse("d", text) catch mistake { return mistake.describe() }
   "accepted"

@@ -4,17 +4,26 @@ import io
 import system
 import ./design
 import ./lines { Mistake }
+import ./recordings { Recordings }
 
 // Pairs a television interface's designed focus map with recorded remote control sessions.
 data Options {
-  design: cli.File,  // where the highlight should move for each key
+  design: cli.File,   // where the highlight should move for each key
+  recordings: Files,  // where it did move
 }
 
-Options is cli.Cli { design as "DESIGN" }
+type Files = List<cli.File> where it.size > 0
+
+Options is cli.Cli { design as "DESIGN", recordings as "RECORDING" }
 
 fn run(options: Options) -> u8 {
   designed = design.parse(options.design.text(), io.read_text(options.design.path()))
-  io.write_stdout("{designed.elements.size.with_noun("element")}\n")
+  var recordings = Recordings()
+  for file in options.recordings {
+    recordings.add_file(designed, file.text(), io.read_text(file.path()))
+  }
+
+  io.write_stdout("{recordings.stops.size.with_noun("stop")}\n")
   0
 }
 

@@ -8,24 +8,29 @@ const row = """
   """
 
 fn with_tool(scene: fn()) {
-  scenarios.run(main, autostart: false, files: [("row.map", row), ("bad.map", "\nrow")], scene)
+  scenarios.run(
+    main,
+    autostart: false,
+    files: [("row.map", row), ("bad.map", "\nrow"), ("good.rec", "start 1\nright 2")],
+    scene,
+  )
 }
 
-test "a design is read" with scenarios {
+test "a design and a recording are read" with scenarios {
   with_tool(() => {
-    expect run_command("row.map") == CommandResult { stdout: "2 elements\n" }
+    expect run_command("row.map good.rec") == CommandResult { stdout: "2 stops\n" }
   })
 }
 
 test "input that can't be used exits with 2" with scenarios {
   with_tool(() => {
-    expect run_command("x")
+    expect run_command("row.map x")
       == CommandResult { exit_code: 2, stderr: "navmatch: x: no such file or folder\n" }
-    expect run_command("bad.map") == CommandResult {
+    expect run_command("bad.map good.rec") == CommandResult {
       exit_code: 2,
       stderr: "navmatch: bad.map:2: expected `keys KEY...`, `screen NAME` or an indented element\n",
     }
 
-    expect run_command("").exit_code == 2
+    expect run_command("row.map").exit_code == 2
   })
 }

@@ -1,0 +1,114 @@
+// Recorded sessions: which key was pressed, and where the highlight was afterwards.
+import ./design { Design, KeyId, home }
+import ./lines { Line, Mistake }
+
+pub type SessionId = index of Recordings.sessions
+pub type StopId = index of Recordings.stops
+
+pub data Session { file: Text, start: Size }  // `start` is its first sighting.
+
+// A number that the highlight stopped on in one session. It means nothing in any other session. A
+// number that's seen with several labels has been reused, and is a separate stop for each.
+pub data Stop { session: SessionId, number: Text, label: Text?, first_sighting: Size }
+
+// One line of a recording. A sighting with a key is also called a press: that key took the
+// highlight here from the sighting before. One without a key starts a session.
+pub data Sighting { key: KeyId?, stop: StopId, line: Int }
+
+pub type Recordings {
+  pub readonly sessions: List<Session> = [],
+  pub readonly stops: List<Stop> = [],
+  pub readonly sightings: List<Sighting> = [],
+}
+
+pub fn Recordings.new() -> Recordings { Recordings {} }
+
+pub fn Recordings.stop_at(self, sighting: Size) -> read Stop { @stops[@sightings[sighting].stop] }
+
+// Returns FILE:LINE.
+pub fn Recordings.source_of(self, sighting: Size) -> Text {
+  "{@sessions[@stop_at(sighting).session].file}:{@sightings[sighting].line}"
+}
+
+// The stops of the session that's being read.
+type KnownNumbers { latest: Map<Text, StopId> = Map(), labeled: Map<(Text, Text), StopId> = Map() }
+
+pub fn Recordings.add_file(edit self, design: Design, file: Str, text: Str) {
+  earlier_sessions = @sessions.size
+  var known = KnownNumbers {}
+  lines.for_each(file, text, line => {
+    (action, number, label) = read_line(line)
+    var key: KeyId? = none
+    if action == "start" {
+      @sessions.push(Session { file, start: @sightings.size })
+      known = KnownNumbers {}
+    } else {
+      if @sessions.size == earlier_sessions { fail line.mistake("expected `start NUMBER` first") }
+      key = design.find_key(action)
+        else fail line.mistake("`{action}` isn't one of the design's keys")
+    }
+
+    stop = @stop_for(number, label, edit known)
+    @sightings.push(Sighting { key, stop, line: line.number })
+  })
+
+  if @sessions.size == earlier_sessions {
+    fail Mistake { file, line: none, message: "the recording has no sessions" }
+  }
+
+  for session in @sessions[earlier_sessions..] { @check_start(design, session) }
+}
+
+// Returns the key or `start`, the number and the label.
+fn read_line(line: Line) -> (Text, Text, Text?) {
+  parts: (Text, Text, Text?) = match line.tokens {
+    [:word(action), :word(number)] => (action, number, none)
+    [:word(action), :word(number), :label(label)] => {
+      (action, number, if label.is_empty() { none } else { label })
+    }
+    else => fail line.mistake("expected a key, a number and perhaps a label in quotes")
+  }
+
+  // A number is only ever compared, so it's kept as text and can be of any size.
+  digits = parts.1.trim_prefix("-")
+  if digits.is_empty() or not digits.bytes.all(byte => byte.is_digit()) {
+    fail line.mistake("expected a number, but found `{parts.1}`")
+  }
+
+  parts
+}
+
+fn Recordings.stop_for(edit self, number: Str, label: Text?, edit known: KnownNumbers) -> StopId {
+  latest = known.latest.get(number)
+  text = label else { return latest else @add_stop(number, edit known) }
+
+  stop = known.labeled.get((number, text))
+    else if latest is some(id) and @stops[id].label is none {
+      id
+    } else {
+      @add_stop(number, edit known)
+    }
+
+  @stops[stop].label = text
+  known.latest[number] = stop
+  known.labeled[(number, text)] = stop
+  stop
+}
+
+fn Recordings.add_stop(edit self, number: Str, edit known: KnownNumbers) -> StopId {
+  stop = StopId(@stops.size)
+  session = SessionId(@sessions.size - 1)
+  @stops.push(Stop { session, number, label: none, first_sighting: @sightings.size })
+  known.latest[number] = stop
+  stop
+}
+
+fn Recordings.check_start(self, design: Design, session: Session) {
+  label = @stop_at(session.start).label else return
+  if design.can_show(home, label) { return }
+  fail Mistake {
+    file: session.file,
+    line: @sightings[session.start].line,
+    message: "a session has to start on `{design.elements[home].name}`, not on {lines.quote(label)}",
+  }
+}

@@ -1,0 +1,51 @@
+import ./design as designs
+
+fn read(text: Str) -> Recordings {
+  var recordings = Recordings {}
+  recordings.add_file(designs.parse("d", "screen s\n home \"Home\""), "r", text)
+  recordings
+}
+
+fn stops_seen(text: Str) -> List<Int> { read(text).sightings.map(sighting => Int(sighting.stop)) }
+
+test "a number names one stop in its session, and nothing in another" {
+  expect stops_seen("start 7\nup 8\nup 7\nstart 8\nup 7") == [0, 1, 0, 2, 3]
+}
+
+test "a label that's seen once belongs to every sighting of its number" {
+  recordings = read("start 1\nup 2\nup 2 \"Play\"\nup 2 \"\"")
+  expect recordings.stops.map(stop => stop.label) == [none, "Play"]
+  expect recordings.source_of(2) == "r:3"
+}
+
+test "a number is a separate stop for each of its labels" {
+  expect stops_seen("start 1\nup 2 \"Play\"\nok 2 \"Pause\"\nup 2\nok 2 \"Play\"")
+    == [0, 1, 2, 2, 1]
+}
+
+test "a number can be negative or huge" {
+  expect stops_seen("start -5\nup 99999999999999999999999") == [0, 1]
+}
+
+fn mistake_in(text: Str) -> Text {
+  _ = read(text) catch mistake { return mistake.describe() }
+  "accepted"
+}
+
+expect mistake_in("# nothing") == "r: the recording has no sessions"
+expect mistake_in("up 1") == "r:1: expected `start NUMBER` first"
+expect mistake_in("start 1\nrigth 2") == "r:2: `rigth` isn't one of the design's keys"
+expect mistake_in("start 1\nup Play") == "r:2: expected a number, but found `Play`"
+expect mistake_in("start") == "r:1: expected a key, a number and perhaps a label in quotes"
+
+expect mistake_in("start 1\nup 1 \"Shop\"")
+  == "r:1: a session has to start on `home`, not on \"Shop\""
+
+test "a session doesn't carry on into the next file" {
+  var recordings = read("start 1")
+  expect recordings.add_file(designs.parse("d", "screen s\n home"), "next", "up 2") fails Mistake {
+    file: "next",
+    line: 1,
+    ..,
+  }
+}
