@@ -3,6 +3,7 @@ import cli
 import io
 import system
 import ./design
+import ./focus_map
 import ./lines { Mistake }
 import ./recordings { Recordings }
 
@@ -23,7 +24,8 @@ fn run(options: Options) -> u8 {
     recordings.add_file(designed, file.text(), io.read_text(file.path()))
   }
 
-  io.write_stdout("{recordings.stops.size.with_noun("stop")}\n")
+  map = focus_map.build(recordings)
+  io.write_stdout("{map.moves.size.with_noun("move")}\n")
   0
 }
 

@@ -18,7 +18,7 @@ fn with_tool(scene: fn()) {
 
 test "a design and a recording are read" with scenarios {
   with_tool(() => {
-    expect run_command("row.map good.rec") == CommandResult { stdout: "2 stops\n" }
+    expect run_command("row.map good.rec") == CommandResult { stdout: "1 move\n" }
   })
 }
 

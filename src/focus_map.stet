@@ -1,0 +1,54 @@
+// The focus map that the recordings show: the places where the highlight stopped, and the moves
+// between them.
+import ./design { KeyId }
+import ./recordings { Recordings, StopId }
+
+pub type PlaceId = index of FocusMap.places
+pub type MoveId = index of FocusMap.moves
+
+// One element of the app, as far as the recordings can tell.
+pub data Place {
+  label: Text?,
+  stops: List<StopId> = [],
+  moves_out: List<MoveId> = [],
+  moves_in: List<MoveId> = [],
+}
+
+// `press` is the first sighting that made this move.
+pub data Move { from: PlaceId, key: KeyId, to: PlaceId, press: Size }
+
+pub type FocusMap {
+  pub readonly places: List<Place> = [],
+  pub readonly moves: List<Move> = [],
+  pub readonly starts: Set<PlaceId> = Set(),  // The places where sessions began.
+  pub readonly place_of: List<PlaceId> = [],  // One for each sighting.
+}
+
+pub fn build(recordings: Recordings) -> FocusMap {
+  var map = FocusMap {}
+  for id: StopId, stop in recordings.stops {
+    map.places.push(Place { label: stop.label, stops: [id] })
+  }
+
+  map.place_of = recordings.sightings.map(sighting => PlaceId(Int(sighting.stop)))
+  map.add_moves(recordings)
+  map
+}
+
+fn FocusMap.add_moves(edit self, recordings: Recordings) {
+  var known = Set<(PlaceId, KeyId, PlaceId)>()
+  for press, sighting in recordings.sightings {
+    to = @place_of[press]
+    key = sighting.key else {
+      @starts.add(to)
+      continue
+    }
+
+    from = @place_of[press - 1]
+    if known.has((from, key, to)) { continue }
+    known.add((from, key, to))
+    @places[from].moves_out.push(MoveId(@moves.size))
+    @places[to].moves_in.push(MoveId(@moves.size))
+    @moves.push(Move { from, key, to, press })
+  }
+}

@@ -1,0 +1,26 @@
+// Helpers that the tests share.
+import ./design { Design }
+import ./recordings { Recordings }
+
+// Reads a recording in which a comma ends a line, and labels are in single quotes.
+pub fn record(design: Design, text: Str) -> Recordings {
+  var recordings = Recordings()
+  recordings.add_file(design, "r", text.replace(", ", "\n").replace("'", "\""))
+  recordings
+}
+
+// A menu above a row of tiles that all look alike. Each of the last three opens a page of its own.
+pub const shelf = """
+  screen main
+    menu "Menu" down=a
+    a "Tile" up=menu right=b
+    b "Tile" up=menu left=a right=c ok=page_b
+    c "Tile" up=menu left=b right=d ok=page_c
+    d "Tile" up=menu left=c ok=page_d
+  screen b
+    page_b "B" back=b
+  screen c
+    page_c "C" back=c
+  screen d
+    page_d "D" back=d
+  """
