@@ -32,6 +32,8 @@ pub fn Design.find_key(self, name: Str) -> KeyId? {
   KeyId(try @keys.find_where(key => key == name))
 }
 
+pub fn Design.with_label(self, label: Str) -> [ElementId] { @by_label.get(label) else [] }
+
 // A label that the design gives belongs to the elements that have it. Any other label can only be
 // shown by an element that has none.
 pub fn Design.can_show(self, element: ElementId, label: Text?) -> Bool {

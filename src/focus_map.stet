@@ -1,7 +1,8 @@
 // The focus map that the recordings show: the places where the highlight stopped, and the moves
 // between them.
 import ./design { KeyId }
-import ./recordings { Recordings, StopId }
+import ./presence { Presence, Span }
+import ./recordings { Recordings, SessionId, StopId }
 
 pub type PlaceId = index of FocusMap.places
 pub type MoveId = index of FocusMap.moves
@@ -9,7 +10,9 @@ pub type MoveId = index of FocusMap.moves
 // One element of the app, as far as the recordings can tell.
 pub data Place {
   label: Text?,
-  stops: List<StopId> = [],
+  stops: List<StopId>,
+  sessions: List<SessionId>,
+  presence: Presence,
   moves_out: List<MoveId> = [],
   moves_in: List<MoveId> = [],
 }
@@ -26,8 +29,17 @@ pub type FocusMap {
 
 pub fn build(recordings: Recordings) -> FocusMap {
   var map = FocusMap {}
+  var last_seen = SideTable<StopId, Size>.filled(recordings.stops, 0)
+  for at, sighting in recordings.sightings { last_seen[sighting.stop] = at }
+
   for id: StopId, stop in recordings.stops {
-    map.places.push(Place { label: stop.label, stops: [id] })
+    last = presence.lasts_until(recordings, last_seen[id])
+    map.places.push(Place {
+      label: stop.label,
+      stops: [id],
+      sessions: [stop.session],
+      presence: Presence(Span { number: stop.number, first: stop.first_sighting, last }),
+    })
   }
 
   map.place_of = recordings.sightings.map(sighting => PlaceId(Int(sighting.stop)))

@@ -1,5 +1,6 @@
 // Helpers that the tests share.
 import ./design { Design }
+import ./pairing { Pairing }
 import ./recordings { Recordings }
 
 // Reads a recording in which a comma ends a line, and labels are in single quotes.
@@ -24,3 +25,10 @@ pub const shelf = """
   screen d
     page_d "D" back=d
   """
+
+// Lists each place's element, in the order that the places were first seen. `?` is an extra stop.
+pub fn names(design: Design, pairing: Pairing) -> Text {
+  pairing.elements.items
+    .map(paired => if paired is some(id) { design.elements[id].name } else { "?" })
+    .join(" ")
+}

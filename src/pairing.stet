@@ -1,0 +1,48 @@
+// Says which element of the design each recorded place is.
+import ./design { Design, ElementId }
+import ./focus_map { FocusMap, Move, PlaceId }
+import ./recordings { SessionId }
+
+pub type Pairing {
+  // A place without an element is an extra stop.
+  pub readonly elements: SideTable<PlaceId, ElementId?>,
+  holders: Map<(ElementId, SessionId), List<PlaceId>> = Map(),
+}
+
+pub fn Pairing.new(map: FocusMap) -> Pairing {
+  Pairing { elements: SideTable<PlaceId, ElementId?>.filled(map.places, none) }
+}
+
+pub fn Pairing.assign(edit self, map: FocusMap, place: PlaceId, element: ElementId?) {
+  for session in map.places[place].sessions {
+    if @elements[place] is some(previous) {
+      @holders.get_or_insert((previous, session), []).retain(holder => holder != place)
+    }
+
+    if element is some(next) { @holders.get_or_insert((next, session), []).push(place) }
+  }
+
+  @elements[place] = element
+}
+
+// Returns the places that are paired with `element`, and that existed side by side with `place`. If
+// there are any, they can't all be that element.
+pub fn Pairing.rivals(self, map: FocusMap, place: PlaceId, element: ElementId) -> List<PlaceId> {
+  var holders = Set<PlaceId>()
+  for session in map.places[place].sessions {
+    if @holders.get((element, session)) is some(found) { holders.extend(found) }
+  }
+
+  presence = map.places[place].presence
+  holders.keys()
+    .filter(holder => holder != place and presence.coexists_with(map.places[holder].presence))
+}
+
+// Returns the element that the design has this move lead to, if that's known.
+pub fn Pairing.expected(self, design: Design, move: Move) -> ElementId? {
+  from = try @elements[move.from]
+  match design.elements[from].targets[move.key] {
+    :stays => from
+    :element(to) => to
+  }
+}

@@ -1,0 +1,49 @@
+// Pairs the recorded map with the design by spreading outward from home. It believes the design
+// until a label or a number contradicts it.
+import ./design { Design, ElementId, home }
+import ./focus_map { FocusMap, PlaceId }
+import ./pairing { Pairing }
+
+pub fn spread(design: Design, map: FocusMap) -> Pairing {
+  var pairing = Pairing(map)
+  var queue = Deque<PlaceId>(), reached = copy map.starts
+  for start in map.starts {
+    pairing.assign(map, start, home)
+    queue.push_back(start)
+  }
+
+  while queue.pop_front() is some(from) {
+    for id in map.places[from].moves_out {
+      move = map.moves[id]
+      if pairing.elements[move.to] is not none { continue }
+
+      element = choose(design, map, pairing, move.to, pairing.expected(design, move))
+      pairing.assign(map, move.to, element)
+
+      // A place that was passed while it had no element is visited again once it has one.
+      if element is not none or not reached.has(move.to) { queue.push_back(move.to) }
+      reached.add(move.to)
+    }
+  }
+
+  pairing
+}
+
+fn choose(
+  design: Design,
+  map: FocusMap,
+  pairing: Pairing,
+  place: PlaceId,
+  expected: ElementId?,
+) -> ElementId? {
+  label = map.places[place].label
+  if expected is some(element)
+      and design.can_show(element, label)
+      and pairing.rivals(map, place, element).is_empty() {
+    return element
+  }
+
+  // Only a label that one element has is enough to go by.
+  [only] = design.with_label(try label) else return none
+  if pairing.rivals(map, place, only).is_empty() { only } else { none }
+}
