@@ -21,20 +21,37 @@ pub data Place {
 pub data Move { from: PlaceId, key: KeyId, to: PlaceId, press: Size }
 
 pub type FocusMap {
+  pub readonly recordings: Recordings,
   pub readonly places: List<Place> = [],
   pub readonly moves: List<Move> = [],
   pub readonly starts: Set<PlaceId> = Set(),  // The places where sessions began.
   pub readonly place_of: List<PlaceId> = [],  // One for each sighting.
 }
+  claim every start in @starts { @is_start(start) }
+  claim every move in @moves {
+    @is_press(move.press)
+      and @place_of[move.press - 1] == move.from
+      and @place_of[move.press] == move.to
+  }
 
-pub fn build(recordings: Recordings) -> FocusMap {
-  var map = FocusMap {}
+pub spec fn FocusMap.is_press(self, at: Int) -> Bool {
+  1 <= at < @recordings.sightings.size
+    and at < @place_of.size
+    and @recordings.sightings[at].key is not none
+}
+
+pub spec fn FocusMap.is_start(self, place: PlaceId) -> Bool {
+  any at, sighting in @recordings.sightings { sighting.key is none and @place_of.get(at) == place }
+}
+
+pub fn build(take recordings: Recordings) -> FocusMap {
+  var places = List<Place>()
   var last_seen = SideTable<StopId, Size>.filled(recordings.stops, 0)
   for at, sighting in recordings.sightings { last_seen[sighting.stop] = at }
 
   for id: StopId, stop in recordings.stops {
     last = presence.lasts_until(recordings, last_seen[id])
-    map.places.push(Place {
+    places.push(Place {
       label: stop.label,
       stops: [id],
       sessions: [stop.session],
@@ -42,14 +59,15 @@ pub fn build(recordings: Recordings) -> FocusMap {
     })
   }
 
-  map.place_of = recordings.sightings.map(sighting => PlaceId(Int(sighting.stop)))
-  map.add_moves(recordings)
+  place_of = recordings.sightings.map(sighting => PlaceId(Int(sighting.stop)))
+  var map = FocusMap { recordings, places, place_of }
+  map.add_moves()
   map
 }
 
-fn FocusMap.add_moves(edit self, recordings: Recordings) {
+fn FocusMap.add_moves(edit self) {
   var known = Set<(PlaceId, KeyId, PlaceId)>()
-  for press, sighting in recordings.sightings {
+  for press, sighting in @recordings.sightings {
     to = @place_of[press]
     key = sighting.key else {
       @starts.add(to)

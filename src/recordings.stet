@@ -25,6 +25,10 @@ pub fn Recordings.new() -> Recordings { Recordings {} }
 
 pub fn Recordings.stop_at(self, sighting: Size) -> read Stop { @stops[@sightings[sighting].stop] }
 
+pub fn Recordings.key_of(self, press: Size) -> KeyId {
+  @sightings[press].key else panic("a press has a key")
+}
+
 // Returns FILE:LINE.
 pub fn Recordings.source_of(self, sighting: Size) -> Text {
   "{@sessions[@stop_at(sighting).session].file}:{@sightings[sighting].line}"

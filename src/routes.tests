@@ -1,0 +1,26 @@
+import ./design as designs
+import ./focus_map
+import ./samples { record, shelf }
+
+// Returns the keys that lead to where the recording ends.
+fn keys_to_end(text: Str) -> Text {
+  design = designs.parse("d", shelf)
+  map = focus_map.build(record(design, text))
+  route = find(map).to(map.place_of[map.place_of.size - 1])
+  route.map(press => design.keys[map.recordings.key_of(press)]).join(" ")
+}
+
+test "a route leaves out the detours of the recording" {
+  expect keys_to_end("start 1, up 1, down 2, right 3, up 1, down 2, right 3, right 4")
+    == "down right right"
+}
+
+test "a route takes a shortcut that was recorded later" {
+  expect keys_to_end("start 1, down 2, right 3, right 4, up 1, left 4, ok 5") == "left ok"
+}
+
+test "a route doesn't take a move of the design that was never recorded" {
+  expect keys_to_end("start 1, left 4, left 3, left 2") == "left left left"
+}
+
+test "home takes no keys" { expect keys_to_end("start 1, down 2, up 1") == "" }
