@@ -1,6 +1,6 @@
 // Says which element of the design each recorded place is.
-import ./design { Design, ElementId }
-import ./focus_map { FocusMap, Move, PlaceId }
+import ./design { Design, ElementId, KeyId }
+import ./focus_map { FocusMap, PlaceId }
 import ./recordings { SessionId }
 
 pub type Pairing {
@@ -38,11 +38,11 @@ pub fn Pairing.rivals(self, map: FocusMap, place: PlaceId, element: ElementId) -
     .filter(holder => holder != place and presence.coexists_with(map.places[holder].presence))
 }
 
-// Returns the element that the design has this move lead to, if that's known.
-pub fn Pairing.expected(self, design: Design, move: Move) -> ElementId? {
-  from = try @elements[move.from]
-  match design.elements[from].targets[move.key] {
-    :stays => from
+// Returns the element that the design has this key lead to, if that's known.
+pub fn Pairing.expected(self, design: Design, from: PlaceId, key: KeyId) -> ElementId? {
+  element = try @elements[from]
+  match design.elements[element].targets[key] {
+    :stays => element
     :element(to) => to
   }
 }

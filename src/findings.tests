@@ -1,0 +1,48 @@
+import ./design as designs
+import ./focus_map
+import ./samples { record, shelf }
+import ./spreading
+
+// Returns a line for each fault: what it is, how many presses showed it, and its keys.
+fn faults_on_shelf(text: Str) -> List<Text> {
+  design = designs.parse("d", shelf)
+  map = focus_map.build(record(design, text))
+  faults(design, map, spreading.spread(design, map)).map(fault => {
+    what = match fault.problem {
+      :wrong_move(trial, to) => "{design.elements[trial.from].name} to {design.elements[to].name}"
+      :extra_stop(trial, _) => "{design.elements[trial.from].name} to extra"
+      :further_stop(_) => "further"
+    }
+
+    keys =
+      (fault.approach + [fault.example]).map(press => design.keys[map.recordings.key_of(press)])
+    "{what} x{fault.presses.size}: {keys.join(" ")}"
+  })
+}
+
+test "moves that follow the design aren't faults" {
+  expect faults_on_shelf("start 1, up 1, down 2, right 3, ok 4 'B', back 3, left 2") == []
+}
+
+test "a key that does nothing, or goes elsewhere, is a wrong move" {
+  expect faults_on_shelf("start 1, down 2, right 2, left 1")
+    == ["a to a x1: down right", "a to menu x1: down left"]
+}
+
+test "a fault that several sessions show is reported once, with the shortest keys" {
+  expect faults_on_shelf("start 1, down 2, right 3, ok 4 'B', back 4, start 1, left 2 'B', back 2")
+    == ["page_b to page_b x2: left back", "menu to page_b x1: left"]
+}
+
+test "each extra stop is reported, and the keys on it aren't judged" {
+  expect faults_on_shelf("start 1, ok 2 'Buy', up 2, right 3 'Later', left 2, back 1")
+    == ["menu to extra x1: ok", "further x1: ok right"]
+}
+
+test "a key is untested until it's tried on that very element" {
+  design = designs.parse("d", "keys left right\nscreen s\n a right=b\n b left=a right=c\n c")
+  map = focus_map.build(record(design, "start 1, right 2, left 2"))
+  expect untested(design, map, spreading.spread(design, map))
+      .map(trial => "{design.elements[trial.from].name} {design.keys[trial.key]}")
+    == ["a left", "b right", "c left", "c right"]
+}
