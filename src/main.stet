@@ -6,6 +6,9 @@ import ./design
 import ./focus_map
 import ./lines { Mistake }
 import ./recordings { Recordings }
+import ./report
+import ./report_text
+import ./spreading
 
 // Pairs a television interface's designed focus map with recorded remote control sessions.
 data Options {
@@ -25,8 +28,9 @@ fn run(options: Options) -> u8 {
   }
 
   map = focus_map.build(recordings)
-  io.write_stdout("{map.moves.size.with_noun("move")}\n")
-  0
+  found = report.make(designed, map, spreading.spread(designed, map))
+  io.write_stdout(report_text.write(found))
+  if found.has_faults() { 1 } else { 0 }
 }
 
 fn main() -> u8 {

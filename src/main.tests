@@ -1,24 +1,95 @@
 // These tests run the real main on a simulated machine.
-import server/scenarios { CommandResult, run_command }
+import server/scenarios { CommandResult, run_command, write_file }
 
 const row = """
+  keys left right
   screen main
     first "First" right=second
-    second left=first
+    second left=first right=third
+    third "Third" left=second
   """
 
 fn with_tool(scene: fn()) {
-  scenarios.run(
-    main,
-    autostart: false,
-    files: [("row.map", row), ("bad.map", "\nrow"), ("good.rec", "start 1\nright 2")],
-    scene,
-  )
+  scenarios.run(main, autostart: false, files: [("row.map", row)], scene)
 }
 
-test "a design and a recording are read" with scenarios {
+fn run_on(recording: Str, options: Str = "") -> CommandResult {
+  write_file("a.rec", recording)
+  run_command("row.map a.rec {options}")
+}
+
+test "untested moves alone exit with 0" with scenarios {
   with_tool(() => {
-    expect run_command("row.map good.rec") == CommandResult { stdout: "1 move\n" }
+    expect run_on("start 7\nright 8") == CommandResult {
+      stdout: """
+        Elements
+          first   -  #7 at a.rec:1
+          second  -  #8 at a.rec:2
+
+        Untested moves
+          first   left        at the start
+          second  left right  after: right
+          third   left right  never reached
+
+        0 wrong moves, 0 extra stops, 5 of 6 moves untested
+
+        """,
+    }
+  })
+}
+
+test "faults are printed with their keys, and exit with 1" with scenarios {
+  with_tool(() => {
+    recording = """
+      start 7 "First"
+      left 9 "Third"
+      left 8
+      left 8
+      left 8
+      right 5 "Advert"
+      right 4 "Offer"
+      """
+    expect run_on(recording) == CommandResult {
+      exit_code: 1,
+      stdout: """
+        Elements
+          first    "First"   #7 at a.rec:1
+          second   -         #8 at a.rec:3
+          third    "Third"   #9 at a.rec:2
+          (extra)  "Advert"  #5 at a.rec:6
+          (extra)  "Offer"   #4 at a.rec:7
+
+        Untested moves
+          first  right  at the start
+          third  right  after: left
+
+        Wrong moves
+          left on first should stay put, but went to third
+            keys: left
+            seen: a.rec:2
+          left on second should go to first, but stayed put
+            keys: left left left
+            seen: a.rec:4 and 1 more time
+
+        Extra stops
+          right on second should go to third, but stopped on #5 "Advert"
+            keys: left left right
+            seen: a.rec:6
+          right on #5 "Advert" stopped on #4 "Offer"
+            keys: left left right right
+            seen: a.rec:7
+
+        2 wrong moves, 2 extra stops, 2 of 6 moves untested
+
+        """,
+    }
+  })
+}
+
+test "a label can't send escape codes to the terminal" with scenarios {
+  with_tool(() => {
+    printed = run_on("start 1\nleft 2 \"\u{1b}[2J\"").stdout
+    expect printed.contains("stopped on #2") and not printed.contains("\u{1b}")
   })
 }
 
@@ -26,9 +97,9 @@ test "input that can't be used exits with 2" with scenarios {
   with_tool(() => {
     expect run_command("row.map x")
       == CommandResult { exit_code: 2, stderr: "navmatch: x: no such file or folder\n" }
-    expect run_command("bad.map good.rec") == CommandResult {
+    expect run_on("start 1\nup 2") == CommandResult {
       exit_code: 2,
-      stderr: "navmatch: bad.map:2: expected `keys KEY...`, `screen NAME` or an indented element\n",
+      stderr: "navmatch: a.rec:2: `up` isn't one of the design's keys\n",
     }
 
     expect run_command("row.map").exit_code == 2

@@ -1,0 +1,125 @@
+// What was found, in the names that the design and the recordings use.
+import ./design { Design, ElementId }
+import ./findings { Fault, Trial }
+import ./focus_map { FocusMap, PlaceId }
+import ./pairing { Pairing }
+import ./routes { Route }
+
+pub data Report {
+  elements: List<Element>,
+  wrong_moves: List<FaultyMove>,
+  extra_stops: List<FaultyMove>,
+  untested: List<Untested>,
+  designed_moves: Int,
+}
+
+// An element that was recorded. An extra stop has no name.
+pub data Element { name: Text?, label: Text?, numbers: List<Number> }
+
+pub data Number { number: Text, first_seen: Text }
+
+pub data FaultyMove {
+  from: Element,
+  key: Text,
+  expected: Text?,
+  to: Element,
+  keys: List<Text>,  // From home, up to and including `key`.
+  seen: List<Text>,  // Where each press that showed it was recorded, with the one for `keys` first.
+}
+
+pub data Untested {
+  element: Text,
+  keys: List<Text>,
+  reached_by: List<Text>?,  // This is none if no session reached the element.
+}
+
+pub fn Report.has_faults(self) -> Bool {
+  not @wrong_moves.is_empty() or not @extra_stops.is_empty()
+}
+
+type Sources { design: read Design, map: read FocusMap, pairing: read Pairing }
+
+pub fn make(design: Design, map: FocusMap, pairing: Pairing) -> Report {
+  sources = Sources { design, map, pairing }
+  var wrong_moves = List<FaultyMove>(), extra_stops = List<FaultyMove>()
+  for fault in findings.faults(design, map, pairing) {
+    match fault.problem {
+      :wrong_move(_, _) => wrong_moves.push(sources.faulty_move(fault))
+      :extra_stop(_, _) | :further_stop(_) => extra_stops.push(sources.faulty_move(fault))
+    }
+  }
+
+  Report {
+    elements: sources.elements(),
+    wrong_moves,
+    extra_stops,
+    untested: sources.untested(findings.untested(design, map, pairing)),
+    designed_moves: design.elements.size * design.keys.size,
+  }
+}
+
+fn Sources.name(self, element: ElementId?) -> Text? { @design.elements[try element].name }
+
+fn Sources.keys(self, route: Route) -> List<Text> {
+  route.map(press => @design.keys[@map.recordings.key_of(press)])
+}
+
+// Lists each place by itself, in the design's order and then the extra stops.
+fn Sources.elements(self) -> List<Element> {
+  var places = List.filled_by(@map.places.size, index => PlaceId(index))
+  places.sort_by_int(
+    place => @pairing.elements[place].map(id => Int(id)) else @design.elements.size
+  )
+  places.map(place => Element {
+    name: @name(@pairing.elements[place]),
+    label: @map.places[place].label,
+    numbers: @map.places[place].stops.map(
+      stop => @number_at(@map.recordings.stops[stop].first_sighting)
+    ),
+  })
+}
+
+fn Sources.number_at(self, sighting: Size) -> Number {
+  stop = @map.recordings.stop_at(sighting)
+  Number { number: stop.number, first_seen: @map.recordings.source_of(stop.first_sighting) }
+}
+
+// Describes an element by the one number that it had at this sighting.
+fn Sources.element_at(self, sighting: Size) -> Element {
+  place = @map.place_of[sighting]
+  Element {
+    name: @name(@pairing.elements[place]),
+    label: @map.places[place].label,
+    numbers: [@number_at(sighting)],
+  }
+}
+
+fn Sources.faulty_move(self, fault: Fault) -> FaultyMove {
+  key = @map.recordings.key_of(fault.example)
+  others = fault.presses.filter(press => press != fault.example)
+  FaultyMove {
+    from: @element_at(fault.example - 1),
+    key: @design.keys[key],
+    expected: @name(@pairing.expected(@design, @map.place_of[fault.example - 1], key)),
+    to: @element_at(fault.example),
+    keys: @keys(fault.approach + [fault.example]),
+    seen: [@map.recordings.source_of(fault.example)]
+      + others.map(press => @map.recordings.source_of(press)),
+  }
+}
+
+fn Sources.untested(self, trials: [Trial]) -> List<Untested> {
+  ways = routes.find(@map)
+  var nearest = Map<ElementId, PlaceId>()
+  for place: PlaceId, _ in @map.places {
+    element = @pairing.elements[place] else continue
+    edit best = nearest.get_or_insert(element, place)
+    if ways.lengths[place] < ways.lengths[best] { best = place }
+  }
+
+  trials.chunks_by(trial => trial.from).map(group => Untested {
+    element: @design.elements[group[0].from].name,
+    keys: group.map(trial => @design.keys[trial.key]),
+    reached_by: nearest.get(group[0].from).map(place => @keys(ways.to(place))),
+  })
+}
