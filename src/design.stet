@@ -34,6 +34,10 @@ pub fn Design.find_key(self, name: Str) -> KeyId? {
 
 pub fn Design.with_label(self, label: Str) -> [ElementId] { @by_label.get(label) else [] }
 
+pub fn Design.only_with_label(self, label: Str) -> ElementId? {
+  if @with_label(label) is [only] { only } else { none }
+}
+
 // A label that the design gives belongs to the elements that have it. Any other label can only be
 // shown by an element that has none.
 pub fn Design.can_show(self, element: ElementId, label: Text?) -> Bool {

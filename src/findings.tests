@@ -6,7 +6,7 @@ import ./spreading
 // Returns a line for each fault: what it is, how many presses showed it, and its keys.
 fn faults_on_shelf(text: Str) -> List<Text> {
   design = designs.parse("d", shelf)
-  map = focus_map.build(record(design, text))
+  map = focus_map.build(design, record(design, text))
   faults(design, map, spreading.spread(design, map)).map(fault => {
     what = match fault.problem {
       :wrong_move(trial, to) => "{design.elements[trial.from].name} to {design.elements[to].name}"
@@ -41,7 +41,7 @@ test "each extra stop is reported, and the keys on it aren't judged" {
 
 test "a key is untested until it's tried on that very element" {
   design = designs.parse("d", "keys left right\nscreen s\n a right=b\n b left=a right=c\n c")
-  map = focus_map.build(record(design, "start 1, right 2, left 2"))
+  map = focus_map.build(design, record(design, "start 1, right 2, left 2"))
   expect untested(design, map, spreading.spread(design, map))
       .map(trial => "{design.elements[trial.from].name} {design.keys[trial.key]}")
     == ["a left", "b right", "c left", "c right"]

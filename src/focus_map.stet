@@ -1,8 +1,9 @@
 // The focus map that the recordings show: the places where the highlight stopped, and the moves
 // between them.
-import ./design { KeyId }
+import ./design { Design, KeyId }
 import ./presence { Presence, Span }
 import ./recordings { Recordings, SessionId, StopId }
+import ./visits
 
 pub type PlaceId = index of FocusMap.places
 pub type MoveId = index of FocusMap.moves
@@ -44,18 +45,19 @@ pub spec fn FocusMap.is_start(self, place: PlaceId) -> Bool {
   any at, sighting in @recordings.sightings { sighting.key is none and @place_of.get(at) == place }
 }
 
-pub fn build(take recordings: Recordings) -> FocusMap {
+pub fn build(design: Design, take recordings: Recordings) -> FocusMap {
+  visit_of = visits.find(design, recordings)
   var places = List<Place>()
   var last_seen = SideTable<StopId, Size>.filled(recordings.stops, 0)
   for at, sighting in recordings.sightings { last_seen[sighting.stop] = at }
 
   for id: StopId, stop in recordings.stops {
-    last = presence.lasts_until(recordings, last_seen[id])
+    (first, last) = (visit_of[stop.first_sighting].first, visit_of[last_seen[id]].last)
     places.push(Place {
       label: stop.label,
       stops: [id],
       sessions: [stop.session],
-      presence: Presence(Span { number: stop.number, first: stop.first_sighting, last }),
+      presence: Presence(Span { number: stop.number, first, last }),
     })
   }
 

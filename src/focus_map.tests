@@ -1,7 +1,10 @@
-import ./design
+import ./design as designs
 import ./samples { record, shelf }
 
-fn map_of(text: Str) -> FocusMap { build(record(design.parse("d", shelf), text)) }
+fn map_of(text: Str) -> FocusMap {
+  design = designs.parse("d", shelf)
+  build(design, record(design, text))
+}
 
 test "a move is listed once, with the press that first made it" {
   map = map_of("start 1, down 2, up 1, down 2, down 2")

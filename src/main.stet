@@ -27,7 +27,7 @@ fn run(options: Options) -> u8 {
     recordings.add_file(designed, file.text(), io.read_text(file.path()))
   }
 
-  map = focus_map.build(recordings)
+  map = focus_map.build(designed, recordings)
   found = report.make(designed, map, spreading.spread(designed, map))
   io.write_stdout(report_text.write(found))
   if found.has_faults() { 1 } else { 0 }

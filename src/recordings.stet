@@ -29,6 +29,10 @@ pub fn Recordings.key_of(self, press: Size) -> KeyId {
   @sightings[press].key else panic("a press has a key")
 }
 
+pub fn Recordings.changes_number(self, press: Size) -> Bool {
+  @stop_at(press).number != @stop_at(press - 1).number
+}
+
 // Returns FILE:LINE.
 pub fn Recordings.source_of(self, sighting: Size) -> Text {
   "{@sessions[@stop_at(sighting).session].file}:{@sightings[sighting].line}"

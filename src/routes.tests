@@ -5,7 +5,7 @@ import ./samples { record, shelf }
 // Returns the keys that lead to where the recording ends.
 fn keys_to_end(text: Str) -> Text {
   design = designs.parse("d", shelf)
-  map = focus_map.build(record(design, text))
+  map = focus_map.build(design, record(design, text))
   route = find(map).to(map.place_of[map.place_of.size - 1])
   route.map(press => design.keys[map.recordings.key_of(press)]).join(" ")
 }

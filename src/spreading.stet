@@ -43,7 +43,6 @@ fn choose(
     return element
   }
 
-  // Only a label that one element has is enough to go by.
-  [only] = design.with_label(try label) else return none
+  only = try design.only_with_label(try label)
   if pairing.rivals(map, place, only).is_empty() { only } else { none }
 }

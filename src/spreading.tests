@@ -4,7 +4,7 @@ import ./samples { names, record, shelf }
 
 fn spread_on_shelf(text: Str) -> Text {
   design = designs.parse("d", shelf)
-  map = focus_map.build(record(design, text))
+  map = focus_map.build(design, record(design, text))
   names(design, spread(design, map))
 }
 
@@ -24,4 +24,9 @@ test "a label that only one element has overrules the design" {
 test "two places that exist together aren't the same element" {
   expect spread_on_shelf("start 1, up 2") == "menu ?"
   expect spread_on_shelf("start 1, down 2, right 3, left 4, up 1, down 2") == "menu a b ?"
+}
+
+test "an element has a new number only after its screen was left" {
+  expect spread_on_shelf("start 1, down 2, right 3, left 4") == "menu a b ?"
+  expect spread_on_shelf("start 1, down 2, right 3, ok 4, back 5, left 6") == "menu a b page_b b a"
 }

@@ -1,0 +1,20 @@
+import ./design as designs
+import ./samples { record, shelf }
+
+fn visits_on_shelf(text: Str) -> Text {
+  design = designs.parse("d", shelf)
+  find(design, record(design, text)).map(visit => "{visit.first}-{visit.last}").join(" ")
+}
+
+test "a visit lasts until the press that leaves the screen" {
+  expect visits_on_shelf("start 1, down 2, right 3, ok 4, up 4, back 5")
+    == "0-3 0-3 0-3 3-5 3-5 5-5"
+}
+
+test "a visit ends with its session" {
+  expect visits_on_shelf("start 1, down 2, start 1") == "0-1 0-1 2-2"
+}
+
+test "a stop that isn't in the design may be on any screen" {
+  expect visits_on_shelf("start 1, down 2 'Advert', down 3, up 1, down 4") == "0-1 1-2 2-3 3-4 3-4"
+}
