@@ -5,9 +5,13 @@ pub type KeyId = index of Design.keys
 pub type ScreenId = index of Design.screens
 pub type ElementId = index of Design.elements
 
-pub type Target = stays | element(ElementId)
+pub type Target =
+  | stays
+  | element(ElementId)
+  | opener  // Back to the element that the dialog was opened from.
 
-pub data Screen { name: Text }
+// A dialog opens on top of whatever had the highlight, so it can be designed once for many tiles.
+pub data Screen { name: Text, is_dialog: Bool }
 
 pub data Element {
   name: Text,
@@ -30,6 +34,10 @@ const usual_keys: List<Text> = ["up", "down", "left", "right", "ok", "back"]
 
 pub fn Design.find_key(self, name: Str) -> KeyId? {
   KeyId(try @keys.find_where(key => key == name))
+}
+
+pub fn Design.is_in_dialog(self, element: ElementId) -> Bool {
+  @screens[@elements[element].screen].is_dialog
 }
 
 pub fn Design.with_label(self, label: Str) -> [ElementId] { @by_label.get(label) else [] }
@@ -68,6 +76,10 @@ pub fn parse(file: Str, text: Str) -> Design {
     fail Mistake { file, line: none, message: "the design has no elements" }
   }
 
+  if design.is_in_dialog(home) {
+    fail element_lines[0].mistake("the first element is home, so it can't be in a dialog")
+  }
+
   // Moves are read last, since one may lead to an element that's further down.
   for index, line in element_lines { design.read_moves(ElementId(index), line, ids) }
 
@@ -83,8 +95,11 @@ fn Design.read_heading(edit self, line: Line, is_first_line: Bool) {
 
       @keys = read_keys(line)
     }
-    [:word("screen"), :word(name)] => @screens.push(Screen { name })
-    else => fail line.mistake("expected `keys KEY...`, `screen NAME` or an indented element")
+    [:word("screen"), :word(name)] => @screens.push(Screen { name, is_dialog: false })
+    [:word("dialog"), :word(name)] => @screens.push(Screen { name, is_dialog: true })
+    else => fail line.mistake(
+      "expected `keys KEY...`, `screen NAME`, `dialog NAME` or an indented element"
+    )
   }
 }
 
@@ -114,6 +129,10 @@ fn Design.add_element(edit self, line: Line, edit ids: Map<Text, ElementId>) {
   }
 
   name = read_name(line, line.tokens[0])
+  if name == "opener" {
+    fail line.mistake("`opener` is reserved, so it can't name an element")
+  }
+
   if ids.has(name) {
     fail line.mistake("there's already an element named `{name}`")
   }
@@ -145,7 +164,12 @@ fn Design.read_moves(edit self, from: ElementId, line: Line, ids: Map<Text, Elem
     if given.has(key) { fail line.mistake("the key `{key_name}` is given twice") }
     given.add(key)
 
-    to = ids.get(to_name) else fail line.mistake("there's no element named `{to_name}`")
-    if to != from { @elements[from].targets[key] = :element(to) }
+    if to_name == "opener" {
+      if not @is_in_dialog(from) { fail line.mistake("only a dialog has an `opener`") }
+      @elements[from].targets[key] = :opener
+    } else {
+      to = ids.get(to_name) else fail line.mistake("there's no element named `{to_name}`")
+      if to != from { @elements[from].targets[key] = :element(to) }
+    }
   }
 }

@@ -30,7 +30,7 @@ fn mistake_in(text: Str) -> Text {
 expect mistake_in("") == "d: the design has no elements"
 
 expect mistake_in("a right=b")
-  == "d:1: expected `keys KEY...`, `screen NAME` or an indented element"
+  == "d:1: expected `keys KEY...`, `screen NAME`, `dialog NAME` or an indented element"
 
 expect mistake_in(" a") == "d:1: an element needs a `screen` line above it"
 expect mistake_in("screen s\nkeys up") == "d:2: `keys` has to be the design's first line"
@@ -45,3 +45,7 @@ expect mistake_in("screen s\n a up=a up=a") == "d:2: the key `up` is given twice
 
 expect mistake_in("screen s\n a up=a \"A\"")
   == "d:2: a label has to come right after the element's name"
+
+expect mistake_in("screen s\n a back=opener") == "d:2: only a dialog has an `opener`"
+expect mistake_in("screen s\n opener") == "d:2: `opener` is reserved, so it can't name an element"
+expect mistake_in("dialog s\n a") == "d:2: the first element is home, so it can't be in a dialog"

@@ -62,7 +62,7 @@ fn problem_of(
 ) -> Problem? {
   match (pairing.elements[from], pairing.elements[to]) {
     (some(start), some(end)) => {
-      expected = try pairing.expected(design, from, key)
+      expected = try pairing.expected(design, map, from, key)
       if end == expected { none } else { :wrong_move(Trial { from: start, key }, to: end) }
     }
     (some(start), none) => :extra_stop(Trial { from: start, key }, label: map.places[to].label)

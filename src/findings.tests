@@ -1,11 +1,11 @@
 import ./design as designs
 import ./focus_map
-import ./samples { record, shelf }
+import ./samples { cinema, record, shelf }
 import ./spreading
 
 // Returns a line for each fault: what it is, how many presses showed it, and its keys.
-fn faults_on_shelf(text: Str) -> List<Text> {
-  design = designs.parse("d", shelf)
+fn faults_in(design_text: Str, text: Str) -> List<Text> {
+  design = designs.parse("d", design_text)
   map = focus_map.build(design, record(design, text))
   faults(design, map, spreading.spread(design, map)).map(fault => {
     what = match fault.problem {
@@ -19,6 +19,8 @@ fn faults_on_shelf(text: Str) -> List<Text> {
     "{what} x{fault.presses.size}: {keys.join(" ")}"
   })
 }
+
+fn faults_on_shelf(text: Str) -> List<Text> { faults_in(shelf, text) }
 
 test "moves that follow the design aren't faults" {
   expect faults_on_shelf("start 1, up 1, down 2, right 3, ok 4 'B', back 3, left 2") == []
@@ -45,4 +47,21 @@ test "a key is untested until it's tried on that very element" {
   expect untested(design, map, spreading.spread(design, map))
       .map(trial => "{design.elements[trial.from].name} {design.keys[trial.key]}")
     == ["a left", "b right", "c left", "c right"]
+}
+
+test "a dialog returns to each of its openers, whether it keeps its numbers or gets new ones" {
+  expect faults_in(cinema, "start 1, ok 5, back 1, right 2, ok 5, back 2, left 1, ok 5, back 1")
+    == []
+  expect faults_in(cinema, "start 1, ok 5, back 1, right 2, ok 6, back 2, ok 7, back 2") == []
+  expect faults_in(cinema, "start 1, ok 5, back 11, right 12, ok 5, back 22, left 21") == []
+}
+
+test "a wrong way out of a shared dialog is reproduced from the tile that showed it" {
+  expect faults_in(cinema, "start 1, ok 5, back 1, right 2, right 3, ok 5, back 1")
+    == ["play to a x1: right right ok back"]
+}
+
+test "a route doesn't go into a shared dialog from one tile and come out at another" {
+  expect faults_in(cinema, "start 1, ok 5, back 1, right 2, right 3, ok 5, back 3, left 3")
+    == ["c to c x1: right right left"]
 }

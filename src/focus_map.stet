@@ -3,7 +3,7 @@
 import ./design { Design, KeyId }
 import ./presence { Presence, Span }
 import ./recordings { Recordings, SessionId, StopId }
-import ./visits
+import ./visits { Visit }
 
 pub type PlaceId = index of FocusMap.places
 pub type MoveId = index of FocusMap.moves
@@ -11,6 +11,7 @@ pub type MoveId = index of FocusMap.moves
 // One element of the app, as far as the recordings can tell.
 pub data Place {
   label: Text?,
+  opener: PlaceId?,  // For a place in a dialog, where the dialog was opened from.
   stops: List<StopId>,
   sessions: List<SessionId>,
   presence: Presence,
@@ -46,25 +47,37 @@ pub spec fn FocusMap.is_start(self, place: PlaceId) -> Bool {
 }
 
 pub fn build(design: Design, take recordings: Recordings) -> FocusMap {
-  visit_of = visits.find(design, recordings)
-  var places = List<Place>()
-  var last_seen = SideTable<StopId, Size>.filled(recordings.stops, 0)
-  for at, sighting in recordings.sightings { last_seen[sighting.stop] = at }
-
-  for id: StopId, stop in recordings.stops {
-    (first, last) = (visit_of[stop.first_sighting].first, visit_of[last_seen[id]].last)
-    places.push(Place {
-      label: stop.label,
-      stops: [id],
-      sessions: [stop.session],
-      presence: Presence(Span { number: stop.number, first, last }),
-    })
-  }
-
-  place_of = recordings.sightings.map(sighting => PlaceId(Int(sighting.stop)))
+  (places, place_of) = separate_places(recordings, visits.find(design, recordings))
   var map = FocusMap { recordings, places, place_of }
   map.add_moves()
   map
+}
+
+// Makes a place of each stop, and says which place each sighting is of. An app may reuse a dialog
+// with its numbers for many tiles, so that gets places for each opener, each with its own way back.
+fn separate_places(recordings: Recordings, visit_of: [Visit]) -> (List<Place>, List<PlaceId>) {
+  var ids = Map<(StopId, PlaceId?), PlaceId>()
+  var places = List<Place>(), place_of = List<PlaceId>()
+  for at, sighting in recordings.sightings {
+    (stop, visit) = (recordings.stops[sighting.stop], visit_of[at])
+    opener = visit.opener.map(opened_at => place_of[opened_at])
+    id = ids.get((sighting.stop, opener)) else PlaceId(places.size)
+    if Int(id) == places.size {
+      ids[(sighting.stop, opener)] = id
+      places.push(Place {
+        label: stop.label,
+        opener,
+        stops: [sighting.stop],
+        sessions: [stop.session],
+        presence: Presence(Span { number: stop.number, first: visit.first, last: visit.last }),
+      })
+    }
+
+    places[Int(id)].presence.extend_to(visit.last)
+    place_of.push(id)
+  }
+
+  (places, place_of)
 }
 
 fn FocusMap.add_moves(edit self) {

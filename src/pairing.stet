@@ -6,7 +6,8 @@ import ./recordings { SessionId }
 pub type Pairing {
   // A place without an element is an extra stop.
   pub readonly elements: SideTable<PlaceId, ElementId?>,
-  holders: Map<(ElementId, SessionId), List<PlaceId>> = Map(),
+  // The places that have each element, by session. A dialog is counted afresh for each opener.
+  holders: Map<(ElementId, SessionId, PlaceId?), List<PlaceId>> = Map(),
 }
 
 pub fn Pairing.new(map: FocusMap) -> Pairing {
@@ -14,12 +15,15 @@ pub fn Pairing.new(map: FocusMap) -> Pairing {
 }
 
 pub fn Pairing.assign(edit self, map: FocusMap, place: PlaceId, element: ElementId?) {
+  opener = map.places[place].opener
   for session in map.places[place].sessions {
     if @elements[place] is some(previous) {
-      @holders.get_or_insert((previous, session), []).retain(holder => holder != place)
+      @holders.get_or_insert((previous, session, opener), []).retain(holder => holder != place)
     }
 
-    if element is some(next) { @holders.get_or_insert((next, session), []).push(place) }
+    if element is some(next) {
+      @holders.get_or_insert((next, session, opener), []).push(place)
+    }
   }
 
   @elements[place] = element
@@ -28,9 +32,10 @@ pub fn Pairing.assign(edit self, map: FocusMap, place: PlaceId, element: Element
 // Returns the places that are paired with `element`, and that existed side by side with `place`. If
 // there are any, they can't all be that element.
 pub fn Pairing.rivals(self, map: FocusMap, place: PlaceId, element: ElementId) -> List<PlaceId> {
+  opener = map.places[place].opener
   var holders = Set<PlaceId>()
   for session in map.places[place].sessions {
-    if @holders.get((element, session)) is some(found) { holders.extend(found) }
+    if @holders.get((element, session, opener)) is some(found) { holders.extend(found) }
   }
 
   presence = map.places[place].presence
@@ -39,10 +44,17 @@ pub fn Pairing.rivals(self, map: FocusMap, place: PlaceId, element: ElementId) -
 }
 
 // Returns the element that the design has this key lead to, if that's known.
-pub fn Pairing.expected(self, design: Design, from: PlaceId, key: KeyId) -> ElementId? {
+pub fn Pairing.expected(
+  self,
+  design: Design,
+  map: FocusMap,
+  from: PlaceId,
+  key: KeyId,
+) -> ElementId? {
   element = try @elements[from]
   match design.elements[element].targets[key] {
     :stays => element
     :element(to) => to
+    :opener => @elements[try map.places[from].opener]
   }
 }

@@ -9,6 +9,8 @@ pub type Presence { spans: List<Span> }
 
 pub fn Presence.new(span: Span) -> Presence { Presence { spans: [span] } }
 
+pub fn Presence.extend_to(edit self, last: Size) { @spans[@spans.size - 1].last = last }
+
 // Says whether the two had different numbers at the same time.
 pub fn Presence.coexists_with(self, other: Presence) -> Bool {
   if @spans.size > other.spans.size { return other.coexists_with(self) }

@@ -100,7 +100,7 @@ fn Sources.faulty_move(self, fault: Fault) -> FaultyMove {
   FaultyMove {
     from: @element_at(fault.example - 1),
     key: @design.keys[key],
-    expected: @name(@pairing.expected(@design, @map.place_of[fault.example - 1], key)),
+    expected: @name(@pairing.expected(@design, @map, @map.place_of[fault.example - 1], key)),
     to: @element_at(fault.example),
     keys: @keys(fault.approach + [fault.example]),
     seen: [@map.recordings.source_of(fault.example)]

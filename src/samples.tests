@@ -32,3 +32,16 @@ pub fn names(design: Design, pairing: Pairing) -> Text {
     .map(paired => if paired is some(id) { design.elements[id].name } else { "?" })
     .join(" ")
 }
+
+// Three tiles that share a dialog, from which a second one opens.
+pub const cinema = """
+  screen main
+    a right=b ok=play
+    b left=a right=c ok=play
+    c left=b ok=play
+  dialog details
+    play "Play" right=buy back=opener
+    buy "Buy" left=play ok=confirm back=opener
+  dialog payment
+    confirm "Confirm" ok=play back=opener
+  """

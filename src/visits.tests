@@ -1,5 +1,5 @@
 import ./design as designs
-import ./samples { record, shelf }
+import ./samples { cinema, record, shelf }
 
 fn visits_on_shelf(text: Str) -> Text {
   design = designs.parse("d", shelf)
@@ -17,4 +17,18 @@ test "a visit ends with its session" {
 
 test "a stop that isn't in the design may be on any screen" {
   expect visits_on_shelf("start 1, down 2 'Advert', down 3, up 1, down 4") == "0-1 1-2 2-3 3-4 3-4"
+}
+
+fn openers_in_cinema(text: Str) -> List<Size?> {
+  design = designs.parse("d", cinema)
+  find(design, record(design, text)).map(visit => visit.opener)
+}
+
+test "a dialog keeps its opener while another is open on top of it" {
+  expect openers_in_cinema("start 1, right 2, ok 5, right 6, ok 7, ok 5, back 2, left 1, ok 5")
+    == [none, none, 1, 1, 3, 1, none, none, 7]
+}
+
+test "a dialog that's reached from an unknown stop has no known opener" {
+  expect openers_in_cinema("start 1, up 2, ok 3 'Play'") == [none, none, none]
 }
