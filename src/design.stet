@@ -161,8 +161,7 @@ fn Design.read_moves(edit self, from: ElementId, line: Line, ids: Map<Text, Elem
     (key_name, some(to_name)) =
       word.cut('=') else fail line.mistake("expected KEY=ELEMENT, but found `{word}`")
     key = @find_key(key_name) else fail line.mistake("`{key_name}` isn't one of the design's keys")
-    if given.has(key) { fail line.mistake("the key `{key_name}` is given twice") }
-    given.add(key)
+    if not given.add(key) { fail line.mistake("the key `{key_name}` is given twice") }
 
     if to_name == "opener" {
       if not @is_in_dialog(from) { fail line.mistake("only a dialog has an `opener`") }

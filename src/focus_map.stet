@@ -1,6 +1,7 @@
 // The focus map that the recordings show: the places where the highlight stopped, and the moves
 // between them.
 import ./design { Design, KeyId }
+import ./joining
 import ./presence { Presence, Span }
 import ./recordings { Recordings, SessionId, StopId }
 import ./visits { Visit }
@@ -48,9 +49,48 @@ pub spec fn FocusMap.is_start(self, place: PlaceId) -> Bool {
 
 pub fn build(design: Design, take recordings: Recordings) -> FocusMap {
   (places, place_of) = separate_places(recordings, visits.find(design, recordings))
+  separate = FocusMap(recordings, places, place_of)
+  separate.joined(joining.find_leaders(separate))
+}
+
+fn FocusMap.new(
+  take recordings: Recordings,
+  take places: List<Place>,
+  take place_of: List<PlaceId>,
+) -> FocusMap {
   var map = FocusMap { recordings, places, place_of }
   map.add_moves()
   map
+}
+
+// Makes one place of all those that have the same leader.
+fn FocusMap.joined(take self, leaders: SideTable<PlaceId, PlaceId>) -> FocusMap {
+  var by_leader = Map<PlaceId, PlaceId>()
+  for leader in leaders.items { _ = by_leader.get_or_insert(leader, PlaceId(by_leader.size)) }
+
+  var places = List<Place>()
+  for old_id: PlaceId, old_place in @places {
+    opener = old_place.opener.map(id => by_leader[leaders[id]])
+    place = Place { ..old_place, opener, moves_out: [], moves_in: [] }
+    at = Int(by_leader[leaders[old_id]])
+    if at == places.size { places.push(place) } else { places[at].absorb(place) }
+  }
+
+  place_of = @place_of.map(id => by_leader[leaders[id]])
+  FocusMap(take @recordings, places, place_of)
+}
+
+fn Place.absorb(edit self, later: Place) {
+  @label = @label else later.label
+  @opener = @opener else later.opener
+  @presence.add(later.presence)
+  for stop in later.stops {
+    if @stops.last() != stop { @stops.push(stop) }
+  }
+
+  for session in later.sessions {
+    if @sessions.last() != session { @sessions.push(session) }
+  }
 }
 
 // Makes a place of each stop, and says which place each sighting is of. An app may reuse a dialog
@@ -90,8 +130,7 @@ fn FocusMap.add_moves(edit self) {
     }
 
     from = @place_of[press - 1]
-    if known.has((from, key, to)) { continue }
-    known.add((from, key, to))
+    if not known.add((from, key, to)) { continue }
     @places[from].moves_out.push(MoveId(@moves.size))
     @places[to].moves_in.push(MoveId(@moves.size))
     @moves.push(Move { from, key, to, press })

@@ -24,3 +24,8 @@ test "a route doesn't take a move of the design that was never recorded" {
 }
 
 test "home takes no keys" { expect keys_to_end("start 1, down 2, up 1") == "" }
+
+test "a route can use the moves of several sessions" {
+  expect keys_to_end("start 1, down 2, right 3, up 1, left 3, start 7, down 8, right 9, ok 6")
+    == "left ok"
+}

@@ -1,0 +1,146 @@
+// Finds the places that are one element under different numbers. Looking alike is never a reason.
+// Two places are joined only because both are home, or because the same key on the same element led
+// to both, and only if nothing that was recorded from there onward tells them apart.
+import ./design { KeyId }
+import ./focus_map { FocusMap, PlaceId }
+import ./presence { Presence }
+
+// Sessions that contradict each other, as with two builds of an app, form separate versions of the
+// map. A session is tried against only this many, so that an erratic app can't take quadratic time.
+// One that isn't joined is still reported in full.
+const versions_to_try = 32
+
+// The places that have been joined so far. Only a leader's entry is kept up to date.
+type Group {
+  leader: PlaceId,
+  size: Size = 1,
+  label: Text?,
+  presence: Presence,
+  outcomes: Map<KeyId, List<PlaceId>> = Map(),
+}
+
+type Groups { of: SideTable<PlaceId, Group> }
+
+// Returns a place for each one, which is the same for those that are one element.
+pub fn find_leaders(map: FocusMap) -> SideTable<PlaceId, PlaceId> {
+  var groups = Groups(map)
+  groups.join_renumbered(map)
+  groups.join_sessions(map)
+  SideTable<PlaceId, PlaceId>.filled_by(groups.of.items, group => groups.leader(group.leader))
+}
+
+fn Groups.new(map: FocusMap) -> Groups {
+  var of = SideTable<PlaceId, Group>.new()
+  for id: PlaceId, place in map.places {
+    of.push(Group { leader: id, label: place.label, presence: place.presence })
+  }
+
+  for move in map.moves {
+    of[move.from].outcomes.get_or_insert(move.key, []).push(move.to)
+  }
+
+  Groups { of }
+}
+
+fn Groups.leader(self, place: PlaceId) -> PlaceId {
+  var at = place
+  while @of[at].leader != at { at = @of[at].leader }
+  at
+}
+
+// A key that led to a new number the second time has probably opened a screen that was rebuilt.
+fn Groups.join_renumbered(edit self, map: FocusMap) {
+  for move in map.moves {
+    first_outcome = @of[@leader(move.from)].outcomes[move.key][0]
+    _ = @try_join(first_outcome, move.to)
+  }
+}
+
+fn Groups.join_sessions(edit self, map: FocusMap) {
+  var versions = List<PlaceId>()  // The one that was last used comes first.
+  for start in map.starts {
+    if versions.find_where(home => @try_join(home, start)) is some(at) { _ = versions.remove(at) }
+    versions.insert(0, start)
+    versions.truncate(versions_to_try)
+  }
+}
+
+// Joins the two, with all the places that then have to be joined too, or else changes nothing.
+fn Groups.try_join(edit self, a: PlaceId, b: PlaceId) -> Bool {
+  joins = @plan_joins(a, b) else return false
+  for (first, second) in joins { @join(@leader(first), @leader(second)) }
+  true
+}
+
+// Returns the joins that follow from joining `a` and `b`, or none if one would hide a difference.
+fn Groups.plan_joins(self, a: PlaceId, b: PlaceId) -> List<(PlaceId, PlaceId)>? {
+  var joins = List<(PlaceId, PlaceId)>(), plan = Plan {}
+  var pending = Deque.of([(a, b)])
+  while pending.pop_front() is some((x, y)) {
+    (first, second) = (plan.team_of(@leader(x)), plan.team_of(@leader(y)))
+    if first == second { continue }
+
+    for one in plan.teams[first] {
+      for other in plan.teams[second] {
+        if @of[one].is_apart_from(@of[other]) { return none }
+        for pair in @of[one].outcomes_in_common(@of[other]) { pending.push_back(pair) }
+      }
+    }
+
+    plan.merge(first, second)
+    joins.push((x, y))
+  }
+
+  joins
+}
+
+fn Group.is_apart_from(self, other: Group) -> Bool {
+  labels_differ = @label is not none and other.label is not none and @label != other.label
+  labels_differ or @presence.coexists_with(other.presence)
+}
+
+// Returns the places that have to be the same, if each key is to act alike on the two groups.
+fn Group.outcomes_in_common(self, other: Group) -> List<(PlaceId, PlaceId)> {
+  var pairs = List<(PlaceId, PlaceId)>()
+  for key, ours in @outcomes {
+    theirs = other.outcomes.get(key) else continue
+    for outcome in ours[1..] + theirs { pairs.push((ours[0], outcome)) }
+  }
+
+  pairs
+}
+
+fn Groups.join(edit self, a: PlaceId, b: PlaceId) {
+  (kept, joined) = if @of[a].size >= @of[b].size { (a, b) } else { (b, a) }
+  @of[joined].leader = kept
+  other = @of[joined]
+  edit group = @of[kept]
+  group.size += other.size
+  group.label = group.label else other.label
+  group.presence.add(other.presence)
+  for key, theirs in other.outcomes {
+    // If both have tried the key, its outcomes are all being joined, so one can stand for them.
+    if edit group.outcomes.get(key) is some(ours) {
+      ours.truncate(1)
+    } else {
+      group.outcomes[key] = theirs
+    }
+  }
+}
+
+// Teams of groups that would be joined, if the whole plan works out.
+type Plan { teams: List<List<PlaceId>> = [], team_by_group: Map<PlaceId, Size> = Map() }
+
+fn Plan.team_of(edit self, group: PlaceId) -> Size {
+  if @team_by_group.get(group) is some(team) { return team }
+  @team_by_group[group] = @teams.size
+  @teams.push([group])
+  @teams.size - 1
+}
+
+fn Plan.merge(edit self, kept: Size, emptied: Size) {
+  for group in replace(edit @teams[emptied], []) {
+    @team_by_group[group] = kept
+    @teams[kept].push(group)
+  }
+}

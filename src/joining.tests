@@ -1,0 +1,54 @@
+import ./design as designs
+import ./samples { cinema, record, shelf }
+
+// Returns the place that each sighting is of.
+fn places_in(design_text: Str, text: Str) -> List<Int> {
+  design = designs.parse("d", design_text)
+  focus_map.build(design, record(design, text)).place_of.map(place => Int(place))
+}
+
+test "the same keys from home lead to the same elements, whatever their numbers" {
+  expect places_in(shelf, "start 1, down 2, right 3, start 3, down 1, right 2")
+    == [0, 1, 2, 0, 1, 2]
+}
+
+test "a session that takes two routes to one number joins the ends of those routes" {
+  apart = "start 1, down 2, right 3, start 1, left 2"
+  expect places_in(shelf, apart) == [0, 1, 2, 0, 3]
+  expect places_in(shelf, "{apart}, start 1, left 3, up 1, down 2, right 3")
+    == [0, 1, 2, 0, 2, 0, 2, 0, 1, 2]
+}
+
+test "sharing a label is no reason to join" {
+  expect places_in(shelf, "start 1, down 2 'Tile', start 1, left 2 'Tile'") == [0, 1, 0, 2]
+}
+
+test "two elements with the same label stay distinct when a key acts differently on them" {
+  places = places_in(shelf, "start 1, down 2 'Tile', ok 3 'B', start 1, down 2 'Tile', ok 3 'C'")
+  expect places[1] != places[4]
+}
+
+test "they also stay distinct when the difference is several keys away, and has no label" {
+  places = places_in(
+    shelf,
+    "start 1, down 2 'Tile', right 3, right 3, start 1, down 2 'Tile', right 3, right 4",
+  )
+  expect places[1] != places[5]
+}
+
+test "a session that contradicts the first can still join a later one" {
+  expect places_in(
+    shelf,
+    "start 1, down 2 'B', start 1, down 2 'C', start 1, down 2 'C', start 1, down 2 'B'",
+  ) == [0, 1, 2, 3, 2, 3, 0, 1]
+}
+
+test "a dialog that's rebuilt is the same one, unless it acts differently or has another opener" {
+  expect places_in(cinema, "start 1, ok 5, back 1, ok 6, back 1") == [0, 1, 0, 1, 0]
+  expect places_in(cinema, "start 1, ok 5, back 5, back 1, ok 6, back 1") == [0, 1, 1, 0, 2, 0]
+  expect places_in(cinema, "start 1, ok 5, back 1, right 2, ok 6") == [0, 1, 0, 2, 3]
+}
+
+test "a key that led to two tiles of one row doesn't make them one tile" {
+  expect places_in(shelf, "start 1, down 2, right 3, right 4, up 1, down 4") == [0, 1, 2, 3, 0, 3]
+}
