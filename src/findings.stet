@@ -11,7 +11,7 @@ pub data Trial { from: ElementId, key: KeyId }
 pub type Problem =
   | wrong_move(Trial, to: ElementId)
   | extra_stop(Trial, label: Text?)
-  | further_stop(PlaceId)  // An extra stop that was only reached from other extra stops.
+  | further_stop(PlaceId)  // An extra stop that no designed move led to.
 
 pub data Fault {
   problem: Problem,
@@ -34,22 +34,22 @@ pub fn faults(design: Design, map: FocusMap, pairing: Pairing) -> List<Fault> {
 }
 
 fn presses_by_problem(design: Design, map: FocusMap, pairing: Pairing) -> Map<Problem, List<Size>> {
+  // An extra stop that a designed move led to is reported under that move.
+  var explained = Set<PlaceId>()
+  for move in map.moves {
+    if pairing.expected(design, map, move.from, move.key) is not none { explained.add(move.to) }
+  }
+
   var groups = Map<Problem, List<Size>>()
-  is_next_to_design = next_to_design(map, pairing)
   for press, sighting in map.recordings.sightings {
     key = sighting.key else continue
     (from, to) = (map.place_of[press - 1], map.place_of[press])
     problem = problem_of(design, map, pairing, from, key, to) else continue
-    if problem is :further_stop(place) and is_next_to_design.has(place) { continue }
+    if problem is :further_stop(place) and explained.has(place) { continue }
     groups.get_or_insert(problem, []).push(press)
   }
 
   groups
-}
-
-// Returns the places that a key led to from an element of the design.
-fn next_to_design(map: FocusMap, pairing: Pairing) -> Set<PlaceId> {
-  Set.of(map.moves.filter(move => pairing.elements[move.from] is not none).map(move => move.to))
 }
 
 fn problem_of(
@@ -60,15 +60,16 @@ fn problem_of(
   key: KeyId,
   to: PlaceId,
 ) -> Problem? {
-  match (pairing.elements[from], pairing.elements[to]) {
-    (some(start), some(end)) => {
-      expected = try pairing.expected(design, map, from, key)
-      if end == expected { none } else { :wrong_move(Trial { from: start, key }, to: end) }
-    }
-    (some(start), none) => :extra_stop(Trial { from: start, key }, label: map.places[to].label)
-    (none, none) if from != to => :further_stop(to)
-    (none, _) => none  // The design has nothing to say about the keys on an extra stop.
+  reached = pairing.elements[to]
+  if pairing.elements[from] is some(start)
+      and pairing.expected(design, map, from, key) is some(expected) {
+    trial = Trial { from: start, key }
+    end = reached else return :extra_stop(trial, label: map.places[to].label)
+    return if end == expected { none } else { :wrong_move(trial, to: end) }
   }
+
+  // The design doesn't say where a key leads from an extra stop, or from a dialog that one opened.
+  if reached is none and from != to { :further_stop(to) } else { none }
 }
 
 // Returns the keys that no recording tried on an element, in the design's order.

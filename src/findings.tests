@@ -65,3 +65,13 @@ test "a route doesn't go into a shared dialog from one tile and come out at anot
   expect faults_in(cinema, "start 1, ok 5, back 1, right 2, right 3, ok 5, back 3, left 3")
     == ["c to c x1: right right left"]
 }
+
+test "a dialog that an extra stop opened isn't blamed for returning to it" {
+  expect faults_in(cinema, "start 1, ok 2 'Advert', ok 5 'Play', back 2") == ["a to extra x1: ok"]
+}
+
+test "an extra stop in a shared dialog isn't a way from one opener to another" {
+  recording = "start 1, ok 5, right 6 'Advert', left 5, back 1, right 2, right 3, ok 5, right 6, right 7 'Buy', back 1"
+  expect faults_in(cinema, recording)
+    == ["play to extra x2: ok right", "buy to a x1: right right ok right right back"]
+}

@@ -1,6 +1,6 @@
 // Splits the sessions into visits, each a stretch that's spent on one screen. Numbers hold during
 // a visit, but the screen may have been rebuilt with new ones by the next.
-import ./design { Design, ElementId, ScreenId, home }
+import ./design { Design, ElementId, KeyId, ScreenId, home }
 import ./recordings { Recordings, StopId }
 
 pub data Visit {
@@ -8,11 +8,14 @@ pub data Visit {
   // has moved the highlight, so they still existed at the press that left the screen.
   first: Size,
   last: Size,
-  opener: Size?,  // For a dialog, the sighting that it was opened from, if that's known.
+  opener: Size?,  // For a dialog, the sighting that it was opened from.
 }
 
-// What is believed about each sighting so far.
-type Trail { elements: List<ElementId?> = [], openers: List<Size?> = [] }
+// A dialog that's open, and the sighting that it was opened from.
+data OpenDialog { screen: ScreenId, opener: Size }
+
+// What is believed about each sighting so far: its element, and the topmost dialog that was open.
+type Trail { elements: List<ElementId?> = [], dialogs: List<OpenDialog?> = [] }
 
 // Returns the visit that each sighting is part of.
 pub fn find(design: Design, recordings: Recordings) -> List<Visit> {
@@ -24,7 +27,7 @@ pub fn find(design: Design, recordings: Recordings) -> List<Visit> {
     if has_next_press and screen is not none and screens[at + 1] == screen { continue }
 
     last = if has_next_press { at + 1 } else { at }
-    visits.grow_to(at + 1, Visit { first, last, opener: trail.openers[at] })
+    visits.grow_to(at + 1, Visit { first, last, opener: trail.dialogs[at]?.opener })
     first = at + 1
   }
 
@@ -35,14 +38,20 @@ pub fn find(design: Design, recordings: Recordings) -> List<Visit> {
 // that follows its design. Where it loses track it makes no guess, which assumes the least.
 fn follow(design: Design, recordings: Recordings) -> Trail {
   var known = SideTable<StopId, ElementId?>.filled(recordings.stops, none)
-  var trail = Trail {}
+  var outside_dialogs = Set<StopId>(), trail = Trail {}
   for press, sighting in recordings.sightings {
     if sighting.key is none { known[sighting.stop] = home }
-    if known[sighting.stop] is none {
-      known[sighting.stop] = trail.guess(design, recordings, press)
+    element = known[sighting.stop] else trail.guess(design, recordings, press)
+    dialog = match element {
+      some(id) => trail.dialog_holding(design, id)
+      none if outside_dialogs.has(sighting.stop) => none
+      none => trail.dialog_after(design, recordings.key_of(press))
     }
 
-    trail.add(design, known[sighting.stop])
+    known[sighting.stop] = element
+    if dialog is none { outside_dialogs.add(sighting.stop) }
+    trail.elements.push(element)
+    trail.dialogs.push(dialog)
   }
 
   trail
@@ -54,7 +63,7 @@ fn Trail.guess(self, design: Design, recordings: Recordings, press: Size) -> Ele
     expected: ElementId? = match design.elements[from].targets[recordings.key_of(press)] {
       :stays => if recordings.changes_number(press) { none } else { from }
       :element(to) => to
-      :opener => if @openers[press - 1] is some(opener) { @elements[opener] } else { none }
+      :opener => if @dialogs[press - 1] is some(dialog) { @elements[dialog.opener] } else { none }
     }
 
     if expected is some(element) and design.can_show(element, label) { return element }
@@ -63,25 +72,25 @@ fn Trail.guess(self, design: Design, recordings: Recordings, press: Size) -> Ele
   design.only_with_label(try label)
 }
 
-fn Trail.add(edit self, design: Design, element: ElementId?) {
-  @openers.push(
-    if element is some(id) and design.is_in_dialog(id) {
-      @opener_of(design, design.elements[id].screen)
-    } else {
-      none
-    }
-  )
-  @elements.push(element)
-}
-
-// Returns the opener of a dialog that has the highlight at the next sighting. One that's already
-// open, perhaps beneath other dialogs, keeps the opener that it had.
-fn Trail.opener_of(self, design: Design, dialog: ScreenId) -> Size? {
-  previous = @elements.size - 1
+// Returns the dialog of the element that's seen next. One that's already open, perhaps beneath
+// other dialogs, keeps the opener that it had.
+fn Trail.dialog_holding(self, design: Design, element: ElementId) -> OpenDialog? {
+  if not design.is_in_dialog(element) { return none }
+  screen = design.elements[element].screen
+  previous = @dialogs.size - 1
   var beneath = previous
-  while design.elements[try @elements[beneath]].screen != dialog {
-    beneath = @openers[beneath] else return previous
+  while @dialogs[beneath] is some(dialog) {
+    if dialog.screen == screen { return dialog }
+    beneath = dialog.opener
   }
 
-  @openers[beneath]
+  OpenDialog { screen, opener: previous }
+}
+
+// Returns the dialog of an unknown stop that's seen next: the same one, unless the key closes that.
+fn Trail.dialog_after(self, design: Design, key: KeyId) -> OpenDialog? {
+  previous = @dialogs.size - 1
+  dialog = try @dialogs[previous]
+  closes = @elements[previous] is some(from) and design.elements[from].targets[key] == :opener
+  if closes { @dialogs[dialog.opener] } else { dialog }
 }

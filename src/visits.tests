@@ -29,6 +29,8 @@ test "a dialog keeps its opener while another is open on top of it" {
     == [none, none, 1, 1, 3, 1, none, none, 7]
 }
 
-test "a dialog that's reached from an unknown stop has no known opener" {
-  expect openers_in_cinema("start 1, up 2, ok 3 'Play'") == [none, none, none]
+test "an unknown stop is in the open dialog, unless it was seen outside or the key closes that" {
+  expect openers_in_cinema("start 1, ok 2, up 3, down 2") == [none, 0, 0, 0]
+  expect openers_in_cinema("start 1, up 2, ok 3 'Play', up 2") == [none, none, 1, none]
+  expect openers_in_cinema("start 1, up 2, ok 3 'Play', back 4") == [none, none, 1, none]
 }

@@ -1,0 +1,145 @@
+// These tests run the whole analysis on simulated televisions, and compare it with the truth.
+import random
+import ./design as designs
+import ./recordings { Recordings }
+import ./spreading
+import ./television { App, Button, Highlight, Tape }
+
+data Trip { designed: App, built: App, tape: Tape, report: Report }
+
+data Setup {
+  bugs: Int,
+  labels: Labels,
+  has_unique_texts: Bool = false,
+  rebuilds_dialogs: Bool = false,
+}
+
+fn test_drive(seed: Int, setup: Setup) -> Trip {
+  var rng = random.new(seed)
+  var designed = television.generate(edit rng, setup.has_unique_texts)
+  if setup.rebuilds_dialogs {
+    for edit page in designed.pages {
+      if page.is_dialog { page.is_rebuilt = true }
+    }
+  }
+
+  var built = designed, tape = Tape {}
+  for _ in 0..setup.bugs { built.add_bug(edit rng, designed) }
+  for _ in 0..rng.between(1, 5) {
+    tape.record(edit rng, built, rng.between(0, 150), setup.labels.chance)
+  }
+
+  design = designs.parse("d", designed.design_text())
+  var recordings = Recordings()
+  recordings.add_file(design, "r", tape.text)
+  map = focus_map.build(design, recordings)
+  Trip { designed, built, tape, report: make(design, map, spreading.spread(design, map)) }
+}
+
+fn step_of(source: Str) -> Size {
+  (source.trim_prefix("r:").to_int() else panic("it's a line")) - 1
+}
+
+fn Trip.name_at(self, step: Size) -> Str { @built.widgets[@tape.steps[step].highlight.widget].name }
+
+// Returns "ELEMENT KEY" for each key that was really pressed on an element.
+fn Trip.tried(self) -> Set<Text> {
+  var tried = Set<Text>()
+  for at, step in @tape.steps {
+    if step.button is some(button) { tried.add("{@name_at(at - 1)} {button.name}") }
+  }
+
+  tried
+}
+
+fn Trip.expect_exact_untested(self) {
+  tried = @tried()
+  expect @report.untested.flat_map(each => each.keys.map(key => "{each.element} {key}"))
+    == @designed.widgets
+      .flat_map(widget => Button.all.map(button => "{widget.name} {button.name}"))
+      .filter(move => not tried.has(move))
+}
+
+table Labels | chance: F64 {
+  absent     | 0.0
+  rare       | 0.05
+  common     | 0.4
+  always     | 1.0
+}
+
+test "an app that follows its design has no faults, and each element gets its name" (
+  seed: Int,
+  labels: Labels,
+) {
+  trip = test_drive(seed, Setup { bugs: 0, labels })
+  expect not trip.report.has_faults()
+  for element in trip.report.elements {
+    for number in element.numbers {
+      expect element.name == trip.name_at(step_of(number.first_seen))
+    }
+  }
+
+  trip.expect_exact_untested()
+}
+
+fn expect_faults_to_repeat(trip: Trip) {
+  for fault in trip.report.wrong_moves + trip.report.extra_stops {
+    var highlight = Highlight {}, from = 0
+    for key in fault.keys {
+      from = highlight.widget
+      highlight.press(trip.built, Button.from_name(key) else panic("it's a key"))
+    }
+
+    step = step_of(fault.seen[0])
+    expect from == trip.tape.steps[step - 1].highlight.widget
+    expect highlight.widget == trip.tape.steps[step].highlight.widget
+  }
+}
+
+test "a fault's keys, pressed on the faulty app, repeat the move that was recorded" (
+  seed: Int,
+  labels: Labels,
+) {
+  expect_faults_to_repeat(test_drive(seed, Setup { bugs: 4, labels, rebuilds_dialogs: true }))
+}
+
+// A dialog that reuses its numbers can only be told from a screen if the elements are recognized.
+test "so do its keys through a dialog that's shared" (seed: Int) {
+  expect_faults_to_repeat(test_drive(seed, Setup {
+    bugs: 4,
+    labels: :always,
+    has_unique_texts: true,
+  }))
+}
+
+// Returns "ELEMENT KEY" for each designed key that really went wrong in the recording.
+fn Trip.bugs_shown(self) -> Set<Text> {
+  var shown = Set<Text>()
+  for at, step in @tape.steps {
+    button = step.button else continue
+    var by_design = @tape.steps[at - 1].highlight
+    if by_design.widget >= @designed.widgets.size { continue }
+    if @designed.wire(by_design.widget, button) == :opener
+        and @built.wire(by_design.widget, button) == :opener {
+      continue
+    }
+
+    by_design.press(@designed, button)
+    if by_design.widget != step.highlight.widget { shown.add("{@name_at(at - 1)} {button.name}") }
+  }
+
+  shown
+}
+
+fn Trip.bugs_reported(self) -> Set<Text> {
+  blamed = (@report.wrong_moves + @report.extra_stops).filter(fault => fault.expected is not none)
+  Set.of(blamed.map(fault => "{fault.from.name else "?"} {fault.key}"))
+}
+
+test "when every label is unique and recorded, the report has exactly the bugs that were met" (
+  seed: Int,
+) {
+  trip = test_drive(seed, Setup { bugs: 3, labels: :always, has_unique_texts: true })
+  expect trip.bugs_reported() == trip.bugs_shown()
+  trip.expect_exact_untested()
+}

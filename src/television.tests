@@ -1,0 +1,216 @@
+// A simulated television, which knows the truth that the program has to work out. It calls none of
+// the program's code.
+import random { Rng }
+
+pub table Button {
+  up
+  down
+  left
+  right
+  ok
+  back
+}
+
+pub type Wire = stays | to(Size) | opener
+
+pub data Widget {
+  name: Text,
+  text: Text,
+  is_text_designed: Bool,
+  screen: Size,
+  wires: Map<Button, Wire> = Map(),
+}
+
+// One that's rebuilt is renumbered at each visit.
+pub data Page { is_dialog: Bool, is_rebuilt: Bool }
+
+pub data App { pages: List<Page> = [], widgets: List<Widget> = [] }
+
+// Makes an app with a menu, a grid of tiles under each of its entries, and two dialogs.
+pub fn generate(edit rng: Rng, has_unique_texts: Bool) -> App {
+  var app = App {}
+  menu = app.add_row(app.add_page(edit rng, false), "menu", rng.between(1, 3), true)
+  details = app.add_row(app.add_page(edit rng, true), "details", 3, true)
+  payment = app.add_row(app.add_page(edit rng, true), "payment", 2, true)
+  for widget in details + payment { app.widgets[widget].wires[:back] = :opener }
+  app.widgets[details[1]].wires[:ok] = :to(payment[0])
+  app.widgets[details[2]].wires[:ok] = :opener
+  app.widgets[payment[1]].wires[:ok] = :opener
+
+  for entry in menu {
+    page = app.add_page(edit rng, false)
+    width = rng.between(2, 6)
+    var above = List.filled(width, entry)
+    for row in 0..rng.between(1, 3) {
+      tiles = app.add_row(page, "tile{entry}_{row}", width, rng.chance(0.5))
+      for column, tile in reverse tiles {
+        if not has_unique_texts and app.widgets[tile].is_text_designed {
+          app.widgets[tile].text = "Tile"
+        }
+
+        app.widgets[above[column]].wires[:down] = :to(tile)
+        app.widgets[tile].wires[:up] = :to(above[column])
+        app.widgets[tile].wires[:ok] = :to(details[0])
+        app.widgets[tile].wires[:back] = :to(entry)
+      }
+
+      above = tiles
+    }
+  }
+
+  if has_unique_texts {
+    for edit widget in app.widgets { widget.is_text_designed = true }
+  }
+
+  app
+}
+
+fn App.add_page(edit self, edit rng: Rng, is_dialog: Bool) -> Size {
+  @pages.push(Page { is_dialog, is_rebuilt: rng.chance(0.3) })
+  @pages.size - 1
+}
+
+fn App.add_row(
+  edit self,
+  screen: Size,
+  prefix: Str,
+  width: Int,
+  is_text_designed: Bool,
+) -> List<Size> {
+  first = @widgets.size
+  for column in 0..width {
+    name = "{prefix}_{column}"
+    var widget = Widget { name, text: name.upper_ascii(), is_text_designed, screen }
+    if column > 0 { widget.wires[:left] = :to(first + column - 1) }
+    if column < width - 1 { widget.wires[:right] = :to(first + column + 1) }
+    @widgets.push(widget)
+  }
+
+  List.filled_by(width, column => first + column)
+}
+
+pub fn App.wire(self, widget: Size, button: Button) -> Wire {
+  @widgets[widget].wires.get(button) else :stays
+}
+
+// Makes one key on one widget stick, skip a widget, jump anywhere or stop on a new widget.
+pub fn App.add_bug(edit self, edit rng: Rng, designed: App) {
+  from = rng.below(designed.widgets.size)
+  button = Button.all[rng.below(Button.all.size)]
+  :to(next) = designed.wire(from, button) else {
+    if rng.chance(0.7) { return @add_bug(edit rng, designed) }
+    @widgets[from].wires[button] = :to(rng.below(designed.widgets.size))
+    return
+  }
+
+  @widgets[from].wires[button] = match rng.below(4) {
+    0 => :stays
+    1 => if designed.wire(next, button) is :to(after) { :to(after) } else { :stays }
+    2 => :to(rng.below(designed.widgets.size))
+    else => :to(@add_extra(from, button, next))
+  }
+}
+
+fn App.add_extra(edit self, from: Size, button: Button, next: Size) -> Size {
+  var extra = Widget {
+    name: "extra",
+    text: "Advert {@widgets.size}",
+    is_text_designed: false,
+    screen: @widgets[from].screen,
+  }
+
+  extra.wires[button] = :to(next)
+  for way_back in [Button.up, :down, :left, :right] {
+    if way_back != button and @wire(next, way_back) == :to(from) {
+      @widgets[next].wires[way_back] = :to(@widgets.size)
+      extra.wires[way_back] = :to(from)
+    }
+  }
+
+  @widgets.push(extra)
+  @widgets.size - 1
+}
+
+pub fn App.design_text(self) -> Text {
+  var text = ""
+  for index, widget in @widgets {
+    if index == 0 or widget.screen != @widgets[index - 1].screen {
+      text.add(if @pages[widget.screen].is_dialog { "dialog d\n" } else { "screen s\n" })
+    }
+
+    text.add("  {widget.name}")
+    if widget.is_text_designed { text.add(" \"{widget.text}\"") }
+    for button, wire in widget.wires {
+      match wire {
+        :stays => {}
+        :to(to) => text.add(" {button.name}={@widgets[to].name}")
+        :opener => text.add(" {button.name}=opener")
+      }
+    }
+
+    text.add("\n")
+  }
+
+  text
+}
+
+// Where the highlight is, and which widget opened each dialog that's open.
+pub data Highlight { widget: Size = 0, dialogs: List<(Size, Size)> = [] }
+
+pub fn Highlight.press(edit self, app: App, button: Button) {
+  from = @widget
+  @widget = match app.wire(from, button) {
+    :stays => from
+    :to(to) => to
+    :opener => @dialogs[@dialogs.size - 1].1
+  }
+
+  screen = app.widgets[@widget].screen
+  if not app.pages[screen].is_dialog {
+    @dialogs.clear()
+  } else if @dialogs.find_where(((open, _)) => open == screen) is some(at) {
+    @dialogs.truncate(at + 1)
+  } else {
+    @dialogs.push((screen, from))
+  }
+}
+
+// What really happened at one line of a recording.
+pub data Step { button: Button?, highlight: Highlight }
+
+pub data Tape { text: Text = "", steps: List<Step> = [] }
+
+// Records a session of random presses, in which each sighting has its label by `label_chance`.
+pub fn Tape.record(edit self, edit rng: Rng, app: App, presses: Int, label_chance: F64) {
+  var highlight = Highlight {}, numbers = Map<(Size, Int), Int>()
+  var builds = List.filled(app.pages.size, 0)
+  first_number = rng.below(20)
+  for step in 0..=presses {
+    var button: Button? = none
+    if step > 0 {
+      pressed = choose_button(edit rng, app, highlight.widget)
+      left = app.widgets[highlight.widget].screen
+      highlight.press(app, pressed)
+      entered = app.widgets[highlight.widget].screen
+      if entered != left and app.pages[entered].is_rebuilt { builds[entered] += 1 }
+      button = pressed
+    }
+
+    widget = app.widgets[highlight.widget]
+    number =
+      numbers.get_or_insert((highlight.widget, builds[widget.screen]), first_number + numbers.size)
+    label = if rng.chance(label_chance) { " \"{widget.text}\"" } else { "" }
+    @text.add("{button?.name else "start"} {number}{label}\n")
+    @steps.push(Step { button, highlight })
+  }
+}
+
+// Testers mostly press arrows, and mostly ones that do something.
+fn choose_button(edit rng: Rng, app: App, widget: Size) -> Button {
+  loop {
+    button = Button.all[rng.below(Button.all.size)]
+    if (button is not :ok | :back and app.wire(widget, button) != :stays) or rng.chance(0.3) {
+      return button
+    }
+  }
+}
