@@ -40,6 +40,15 @@ pub fn Design.is_in_dialog(self, element: ElementId) -> Bool {
   @screens[@elements[element].screen].is_dialog
 }
 
+// Returns where a key should take the highlight, or none if that's an opener that isn't known.
+pub fn Design.destination(self, from: ElementId, key: KeyId, opener: ElementId?) -> ElementId? {
+  match @elements[from].targets[key] {
+    :stays => from
+    :element(to) => to
+    :opener => opener
+  }
+}
+
 pub fn Design.with_label(self, label: Str) -> [ElementId] { @by_label.get(label) else [] }
 
 pub fn Design.only_with_label(self, label: Str) -> ElementId? {

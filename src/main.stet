@@ -6,6 +6,7 @@ import ./design
 import ./focus_map
 import ./lines { Mistake }
 import ./recordings { Recordings }
+import ./refining
 import ./report
 import ./report_text
 import ./spreading
@@ -28,7 +29,8 @@ fn run(options: Options) -> u8 {
   }
 
   map = focus_map.build(designed, recordings)
-  found = report.make(designed, map, spreading.spread(designed, map))
+  found =
+    report.make(designed, map, refining.refine(designed, map, spreading.spread(designed, map)))
   io.write_stdout(report_text.write(found))
   if found.has_faults() { 1 } else { 0 }
 }

@@ -51,10 +51,6 @@ pub fn Pairing.expected(
   from: PlaceId,
   key: KeyId,
 ) -> ElementId? {
-  element = try @elements[from]
-  match design.elements[element].targets[key] {
-    :stays => element
-    :element(to) => to
-    :opener => @elements[try map.places[from].opener]
-  }
+  opener = if map.places[from].opener is some(place) { @elements[place] } else { none }
+  design.destination(try @elements[from], key, opener)
 }

@@ -2,6 +2,7 @@
 import random
 import ./design as designs
 import ./recordings { Recordings }
+import ./refining
 import ./spreading
 import ./television { App, Button, Highlight, Tape }
 
@@ -33,7 +34,12 @@ fn test_drive(seed: Int, setup: Setup) -> Trip {
   var recordings = Recordings()
   recordings.add_file(design, "r", tape.text)
   map = focus_map.build(design, recordings)
-  Trip { designed, built, tape, report: make(design, map, spreading.spread(design, map)) }
+  Trip {
+    designed,
+    built,
+    tape,
+    report: make(design, map, refining.refine(design, map, spreading.spread(design, map))),
+  }
 }
 
 fn step_of(source: Str) -> Size {
