@@ -1,6 +1,6 @@
 // The focus map that the recordings show: the places where the highlight stopped, and the moves
 // between them.
-import ./design { Design, KeyId }
+import ./design { Design, ElementId, KeyId }
 import ./joining
 import ./presence { Presence, Span }
 import ./recordings { Recordings, SessionId, StopId }
@@ -47,8 +47,9 @@ pub spec fn FocusMap.is_start(self, place: PlaceId) -> Bool {
   any at, sighting in @recordings.sightings { sighting.key is none and @place_of.get(at) == place }
 }
 
-pub fn build(design: Design, take recordings: Recordings) -> FocusMap {
-  (places, place_of) = separate_places(recordings, visits.find(design, recordings))
+// `believed` has the element of each sighting by an earlier pairing, and is empty if there's none.
+pub fn build(design: Design, take recordings: Recordings, believed: [ElementId?] = []) -> FocusMap {
+  (places, place_of) = separate_places(recordings, visits.find(design, recordings, believed))
   separate = FocusMap(recordings, places, place_of)
   separate.joined(joining.find_leaders(separate))
 }

@@ -3,13 +3,11 @@ import cli
 import io
 import system
 import ./design
-import ./focus_map
 import ./lines { Mistake }
+import ./matching
 import ./recordings { Recordings }
-import ./refining
 import ./report
 import ./report_text
-import ./spreading
 
 // Pairs a television interface's designed focus map with recorded remote control sessions.
 data Options {
@@ -28,9 +26,8 @@ fn run(options: Options) -> u8 {
     recordings.add_file(designed, file.text(), io.read_text(file.path()))
   }
 
-  map = focus_map.build(designed, recordings)
-  found =
-    report.make(designed, map, refining.refine(designed, map, spreading.spread(designed, map)))
+  matched = matching.find(designed, recordings)
+  found = report.make(designed, matched.map, matched.pairing)
   io.write_stdout(report_text.write(found))
   if found.has_faults() { 1 } else { 0 }
 }

@@ -1,9 +1,8 @@
 // These tests run the whole analysis on simulated televisions, and compare it with the truth.
 import random
 import ./design as designs
+import ./matching
 import ./recordings { Recordings }
-import ./refining
-import ./spreading
 import ./television { App, Button, Highlight, Tape }
 
 data Trip { designed: App, built: App, tape: Tape, report: Report }
@@ -33,13 +32,8 @@ fn test_drive(seed: Int, setup: Setup) -> Trip {
   design = designs.parse("d", designed.design_text())
   var recordings = Recordings()
   recordings.add_file(design, "r", tape.text)
-  map = focus_map.build(design, recordings)
-  Trip {
-    designed,
-    built,
-    tape,
-    report: make(design, map, refining.refine(design, map, spreading.spread(design, map))),
-  }
+  matched = matching.find(design, recordings)
+  Trip { designed, built, tape, report: make(design, matched.map, matched.pairing) }
 }
 
 fn step_of(source: Str) -> Size {

@@ -18,8 +18,8 @@ data OpenDialog { screen: ScreenId, opener: Size }
 type Trail { elements: List<ElementId?> = [], dialogs: List<OpenDialog?> = [] }
 
 // Returns the visit that each sighting is part of.
-pub fn find(design: Design, recordings: Recordings) -> List<Visit> {
-  trail = follow(design, recordings)
+pub fn find(design: Design, recordings: Recordings, believed: [ElementId?] = []) -> List<Visit> {
+  trail = follow(design, recordings, believed)
   screens = trail.elements.map(guess => guess.map(id => design.elements[id].screen))
   var visits = List<Visit>(), first = 0
   for at, screen in screens {
@@ -34,14 +34,20 @@ pub fn find(design: Design, recordings: Recordings) -> List<Visit> {
   visits
 }
 
-// Guesses each sighting's element by following the keys through the design. That's exact for an app
-// that follows its design. Where it loses track it makes no guess, which assumes the least.
-fn follow(design: Design, recordings: Recordings) -> Trail {
+// Takes each sighting's element from `believed`. If that's empty, it guesses them by following the
+// keys through the design, which is exact for an app that follows its design. Where it loses track
+// it makes no guess, which assumes the least.
+fn follow(design: Design, recordings: Recordings, believed: [ElementId?]) -> Trail {
   var known = SideTable<StopId, ElementId?>.filled(recordings.stops, none)
   var outside_dialogs = Set<StopId>(), trail = Trail {}
   for press, sighting in recordings.sightings {
     if sighting.key is none { known[sighting.stop] = home }
-    element = known[sighting.stop] else trail.guess(design, recordings, press)
+    element = if believed.is_empty() {
+      known[sighting.stop] else trail.guess(design, recordings, press)
+    } else {
+      believed[press]
+    }
+
     dialog = match element {
       some(id) => trail.dialog_holding(design, id)
       none if outside_dialogs.has(sighting.stop) => none
