@@ -51,7 +51,7 @@ pub spec fn FocusMap.is_start(self, place: PlaceId) -> Bool {
 pub fn build(design: Design, take recordings: Recordings, believed: [ElementId?] = []) -> FocusMap {
   (places, place_of) = separate_places(recordings, visits.find(design, recordings, believed))
   separate = FocusMap(recordings, places, place_of)
-  separate.joined(joining.find_leaders(separate))
+  separate.joined(joining.find_leaders(design, separate))
 }
 
 fn FocusMap.new(

@@ -1,14 +1,15 @@
-// Finds the places that are one element under different numbers. Looking alike is never a reason.
-// Two places are joined only because both are home, or because the same key on the same element led
-// to both, and only if nothing that was recorded from there onward tells them apart.
-import ./design { KeyId }
+// Finds the places that are one element under different numbers. Two places are joined because both
+// are home, because the same key on the same element led to both, or because both show a label that
+// only one element of the design has. Whatever the reason, they're joined only if nothing that was
+// recorded from there onward tells them apart.
+import ./design { Design, ElementId, KeyId }
 import ./focus_map { FocusMap, PlaceId }
 import ./presence { Presence }
 
-// Sessions that contradict each other, as with two builds of an app, form separate versions of the
-// map. A session is tried against only this many, so that an erratic app can't take quadratic time.
-// One that isn't joined is still reported in full.
-const versions_to_try = 32
+// Places that ought to be one element but contradict each other, as with two builds of an app, are
+// separate versions of it. A place is tried against only this many, so that an erratic app can't
+// take quadratic time. One that isn't joined is still reported in full.
+const versions_to_try = 8
 
 // The places that have been joined so far. Only a leader's entry is kept up to date.
 type Group {
@@ -22,10 +23,11 @@ type Group {
 type Groups { of: SideTable<PlaceId, Group> }
 
 // Returns a place for each one, which is the same for those that are one element.
-pub fn find_leaders(map: FocusMap) -> SideTable<PlaceId, PlaceId> {
+pub fn find_leaders(design: Design, map: FocusMap) -> SideTable<PlaceId, PlaceId> {
   var groups = Groups(map)
   groups.join_renumbered(map)
   groups.join_sessions(map)
+  groups.join_by_label(design, map)
   SideTable<PlaceId, PlaceId>.filled_by(groups.of.items, group => groups.leader(group.leader))
 }
 
@@ -57,12 +59,30 @@ fn Groups.join_renumbered(edit self, map: FocusMap) {
 }
 
 fn Groups.join_sessions(edit self, map: FocusMap) {
-  var versions = List<PlaceId>()  // The one that was last used comes first.
-  for start in map.starts {
-    if versions.find_where(home => @try_join(home, start)) is some(at) { _ = versions.remove(at) }
-    versions.insert(0, start)
-    versions.truncate(versions_to_try)
+  var versions = List<PlaceId>()
+  for start in map.starts { @join_a_version(edit versions, start) }
+}
+
+// Without this, an app that rebuilds its home screen would never seem to get back there, and each
+// route would be as long as its session.
+fn Groups.join_by_label(edit self, design: Design, map: FocusMap) {
+  var versions = Map<(ElementId, PlaceId?), List<PlaceId>>()
+  for id: PlaceId, place in map.places {
+    element = design.only_with_label(place.label else continue) else continue
+    opener = place.opener.map(opened_from => @leader(opened_from))
+    @join_a_version(edit versions.get_or_insert((element, opener), []), id)
   }
+}
+
+// Joins the place to the first version that it agrees with, or else makes it a new one. The
+// versions are kept with the last one that was used first.
+fn Groups.join_a_version(edit self, edit versions: List<PlaceId>, place: PlaceId) {
+  if versions.find_where(version => @try_join(version, place)) is some(at) {
+    _ = versions.remove(at)
+  }
+
+  versions.insert(0, place)
+  versions.truncate(versions_to_try)
 }
 
 // Joins the two, with all the places that then have to be joined too, or else changes nothing.

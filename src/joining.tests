@@ -19,7 +19,19 @@ test "a session that takes two routes to one number joins the ends of those rout
     == [0, 1, 2, 0, 2, 0, 2, 0, 1, 2]
 }
 
-test "sharing a label is no reason to join" {
+test "a label that only one element has joins a screen that was rebuilt" {
+  expect places_in(
+    shelf,
+    "start 1 'Menu', down 2, right 3, ok 4, back 13, up 11 'Menu', down 12, right 13",
+  ) == [0, 1, 2, 3, 2, 0, 1, 2]
+}
+
+test "even that label doesn't join two places that act differently" {
+  places = places_in(shelf, "start 1, down 2 'B', up 2, start 1, left 2 'B', up 1")
+  expect places[1] != places[4]
+}
+
+test "a label that several elements have is no reason to join" {
   expect places_in(shelf, "start 1, down 2 'Tile', start 1, left 2 'Tile'") == [0, 1, 0, 2]
 }
 

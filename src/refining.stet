@@ -13,10 +13,10 @@ const patience = 24  // How many renamings a chain may make without reaching a n
 
 data Renaming { place: PlaceId, element: ElementId?, change: Int }  // `change` is to the cost.
 
-type Search { map: read FocusMap, costs: Costs, pairing: Pairing }
+type Search { design: read Design, map: read FocusMap, costs: Costs, pairing: Pairing }
 
 pub fn refine(design: Design, map: FocusMap, take pairing: Pairing) -> Pairing {
-  var search = Search { map, costs: Costs(design, map), pairing }
+  var search = Search { design, map, costs: Costs(design, map), pairing }
 
   // Each round but the last lowers the cost, so this ends.
   var has_improved = true
@@ -31,8 +31,16 @@ pub fn refine(design: Design, map: FocusMap, take pairing: Pairing) -> Pairing {
   take search.pairing
 }
 
+// Home is certain, and so is a label that only one element has, however many of its moves are
+// wrong.
+fn Search.is_settled(self, place: PlaceId) -> Bool {
+  if @map.starts.has(place) { return true }
+  label = @map.places[place].label else return false
+  @pairing.elements[place] is not none and @design.only_with_label(label) is not none
+}
+
 fn Search.improve_from(edit self, place: PlaceId) -> Bool {
-  if @map.starts.has(place) { return false }
+  if @is_settled(place) { return false }
   if @pairing.elements[place] is not none and @costs.in_dispute_with(@pairing, place).is_empty() {
     return false
   }
@@ -76,7 +84,7 @@ fn Search.try_chain(edit self, first: Renaming) -> Bool {
     }
 
     for next in @costs.in_dispute_with(@pairing, chosen.place) {
-      if earlier.has(next) or @map.starts.has(next) { continue }
+      if earlier.has(next) or @is_settled(next) { continue }
       if @renamings(next).first() is some(renaming) { frontier[next] = renaming }
 
       // An extra stop leads nowhere in the design, so it's only tried as the chain's end.

@@ -39,3 +39,7 @@ test "the design is believed when the recording fits it as well as it fits anyth
 test "two places that existed together never get the same element" {
   expect refined(shelf, "start 1 'Menu', up 2 'Menu', down 3, up 2, down 3") == "menu ? a"
 }
+
+test "an element with a label of its own is recognized even if all its moves are wrong" {
+  expect refined(shelf, "start 1, up 2 'B', up 2, back 2, left 1, up 2, right 1") == "menu page_b"
+}
