@@ -2,7 +2,7 @@
 import ./design { Design, ElementId, KeyId }
 import ./focus_map { FocusMap, PlaceId }
 import ./pairing { Pairing }
-import ./routes { Route }
+import ./routes { Route, Routes }
 
 // A key on an element of the design.
 pub data Trial { from: ElementId, key: KeyId }
@@ -16,16 +16,16 @@ pub type Problem =
 pub data Fault {
   problem: Problem,
   presses: List<Size>,  // Every press that showed it.
-  example: Size,        // The one that's nearest to home.
+  example: Size,        // The one that's easiest to reach.
   approach: Route,      // The way to where that press was made.
 }
 
 // Returns the faults, in the order that they were first seen.
-pub fn faults(design: Design, map: FocusMap, pairing: Pairing) -> List<Fault> {
-  ways = routes.find(map)
+pub fn faults(design: Design, pairing: Pairing, ways: Routes) -> List<Fault> {
+  map = ways.map
   var faults = List<Fault>()
   for problem, presses in presses_by_problem(design, map, pairing) {
-    example = presses.min_by(press => ways.lengths[map.place_of[press - 1]])
+    example = presses.min_by(press => ways.efforts[map.place_of[press - 1]])
       else panic("a problem comes from a press")
     faults.push(Fault { problem, presses, example, approach: ways.to(map.place_of[example - 1]) })
   }

@@ -86,6 +86,27 @@ test "faults are printed with their keys, and exit with 1" with scenarios {
   })
 }
 
+test "a fault that didn't always happen says how to replay its session" with scenarios {
+  with_tool(() => {
+    recording = """
+      start 1
+      right 2
+      right 3 "Third"
+      left 2
+      left 1
+      right 3
+      """
+    expect run_on(recording).stdout.contains("""
+      Wrong moves
+        right on first should go to second, but went to third
+          keys: right
+          seen: a.rec:6
+          these keys don't always do the same; if need be, repeat 5 keys from a.rec:1
+
+      """)
+  })
+}
+
 test "a label can't send escape codes to the terminal" with scenarios {
   with_tool(() => {
     printed = run_on("start 1\nleft 2 \"\u{1b}[2J\"").stdout

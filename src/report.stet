@@ -3,7 +3,8 @@ import ./design { Design, ElementId }
 import ./findings { Fault, Trial }
 import ./focus_map { FocusMap, PlaceId }
 import ./pairing { Pairing }
-import ./routes { Route }
+import ./routes { Route, Routes }
+import ./steadiness { Steadiness }
 
 pub data Report {
   elements: List<Element>,
@@ -25,7 +26,12 @@ pub data FaultyMove {
   to: Element,
   keys: List<Text>,  // From home, up to and including `key`.
   seen: List<Text>,  // Where each press that showed it was recorded, with the one for `keys` first.
+  replay: Replay?,
 }
+
+// If one of a fault's keys has also led elsewhere, what happens may depend on the keys before it.
+// The surest way to see the fault is then to repeat its session from the start.
+pub data Replay { from: Text, presses: Int }
 
 pub data Untested {
   element: Text,
@@ -37,12 +43,20 @@ pub fn Report.has_faults(self) -> Bool {
   not @wrong_moves.is_empty() or not @extra_stops.is_empty()
 }
 
-type Sources { design: read Design, map: read FocusMap, pairing: read Pairing }
+type Sources {
+  design: read Design,
+  map: read FocusMap,
+  pairing: read Pairing,
+  steadiness: read Steadiness,
+  routes: read Routes,
+}
 
 pub fn make(design: Design, map: FocusMap, pairing: Pairing) -> Report {
-  sources = Sources { design, map, pairing }
+  steady = steadiness.find(design, map, pairing)
+  ways = routes.find(map, (from, key) => steady.is_steady(from, key))
+  sources = Sources { design, map, pairing, steadiness: steady, routes: ways }
   var wrong_moves = List<FaultyMove>(), extra_stops = List<FaultyMove>()
-  for fault in findings.faults(design, map, pairing) {
+  for fault in findings.faults(design, pairing, ways) {
     match fault.problem {
       :wrong_move(_, _) => wrong_moves.push(sources.faulty_move(fault))
       :extra_stop(_, _) | :further_stop(_) => extra_stops.push(sources.faulty_move(fault))
@@ -105,21 +119,32 @@ fn Sources.faulty_move(self, fault: Fault) -> FaultyMove {
     keys: @keys(fault.approach + [fault.example]),
     seen: [@map.recordings.source_of(fault.example)]
       + others.map(press => @map.recordings.source_of(press)),
+    replay: @replay(fault),
   }
 }
 
+fn Sources.replay(self, fault: Fault) -> Replay? {
+  recordings = @map.recordings
+  is_steady = (fault.approach + [fault.example]).all(
+    press => @steadiness.is_steady(@map.place_of[press - 1], recordings.key_of(press))
+  )
+  if is_steady { return none }
+
+  start = recordings.sessions[recordings.stop_at(fault.example).session].start
+  Replay { from: recordings.source_of(start), presses: fault.example - start }
+}
+
 fn Sources.untested(self, trials: [Trial]) -> List<Untested> {
-  ways = routes.find(@map)
   var nearest = Map<ElementId, PlaceId>()
   for place: PlaceId, _ in @map.places {
     element = @pairing.elements[place] else continue
     edit best = nearest.get_or_insert(element, place)
-    if ways.lengths[place] < ways.lengths[best] { best = place }
+    if @routes.efforts[place] < @routes.efforts[best] { best = place }
   }
 
   trials.chunks_by(trial => trial.from).map(group => Untested {
     element: @design.elements[group[0].from].name,
     keys: group.map(trial => @design.keys[trial.key]),
-    reached_by: nearest.get(group[0].from).map(place => @keys(ways.to(place))),
+    reached_by: nearest.get(group[0].from).map(place => @keys(@routes.to(place))),
   })
 }

@@ -54,11 +54,18 @@ fn fault_lines(fault: FaultyMove) -> List<Text> {
     ""
   }
 
-  [
+  var text: List<Text> = [
     "{fault.key} on {describe(fault.from)} {what_happened(fault)}",
     "  keys: {fault.keys.join(" ")}",
     "  seen: {fault.seen[0]}{more}",
   ]
+  if fault.replay is some(replay) {
+    text.push(
+      "  these keys don't always do the same; if need be, repeat {replay.presses.with_noun("key")} from {replay.from}"
+    )
+  }
+
+  text
 }
 
 fn what_happened(fault: FaultyMove) -> Text {

@@ -1,5 +1,5 @@
-// Short ways to reach each place from home, by recorded moves alone. The design has no say in them,
-// so a route stays good however wrong the app is.
+// Short ways to reach each place from home, by recorded moves alone.
+import ./design { KeyId }
 import ./focus_map { FocusMap, MoveId, PlaceId }
 
 // The presses to repeat, in order. Each is a position in the recordings' sightings.
@@ -17,10 +17,15 @@ pub spec fn leads_to(map: FocusMap, route: [Size], goal: PlaceId) -> Bool {
     and map.place_of[route[route.size - 1]] == goal
 }
 
+// A route that can be relied on is better than one that's shorter.
+pub data Effort { unsteady_moves: Int = 0, keys: Int = 0 }
+
+pub Effort is Ordered
+
 pub type Routes {
-  map: read FocusMap,
+  pub readonly map: read FocusMap,
   last_moves: SideTable<PlaceId, MoveId?>,
-  pub readonly lengths: SideTable<PlaceId, Size>,
+  pub readonly efforts: SideTable<PlaceId, Effort>,
 }
   claim every place, last_move in @last_moves.items {
     if last_move is some(id) {
@@ -28,21 +33,29 @@ pub type Routes {
     }
   }
 
-pub fn find(map: FocusMap) -> Routes {
+pub fn find(map: FocusMap, is_steady: fn(PlaceId, KeyId) -> Bool) -> Routes {
   var last_moves = SideTable<PlaceId, MoveId?>.filled(map.places, none)
-  var lengths = SideTable<PlaceId, Size>.filled(map.places, 0)
-  var queue = Deque.of(map.starts.keys())
-  while queue.pop_front() is some(from) {
+  var efforts = SideTable<PlaceId, Effort>.filled(map.places, Effort {})
+  var queue = Heap.of(map.starts.keys().map(start => (Effort {}, start)), (a, b) => a < b)
+  while queue.pop((a, b) => a < b) is some((effort, from)) {
+    if effort > efforts[from] { continue }
     for id in map.places[from].moves_out {
-      to = map.moves[id].to
-      if map.starts.has(to) or last_moves[to] is not none { continue }
-      last_moves[to] = id
-      lengths[to] = lengths[from] + 1
-      queue.push_back(to)
+      move = map.moves[id]
+      onward = effort.after_move(is_steady(from, move.key))
+      is_reached = map.starts.has(move.to) or last_moves[move.to] is not none
+      if is_reached and onward >= efforts[move.to] { continue }
+
+      last_moves[move.to] = id
+      efforts[move.to] = onward
+      queue.push((onward, move.to), (a, b) => a < b)
     }
   }
 
-  Routes { map, last_moves, lengths }
+  Routes { map, last_moves, efforts }
+}
+
+pub fn Effort.after_move(self, is_steady: Bool) -> Effort {
+  Effort { unsteady_moves: @unsteady_moves + Int(not is_steady), keys: @keys + 1 }
 }
 
 pub fn Routes.to(self, goal: PlaceId) -> Route {

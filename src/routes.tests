@@ -3,10 +3,11 @@ import ./focus_map
 import ./samples { record, shelf }
 
 // Returns the keys that lead to where the recording ends.
-fn keys_to_end(text: Str) -> Text {
+fn keys_to_end(text: Str, unsteady_key: Str = "") -> Text {
   design = designs.parse("d", shelf)
   map = focus_map.build(design, record(design, text))
-  route = find(map).to(map.place_of[map.place_of.size - 1])
+  route =
+    find(map, (_, key) => design.keys[key] != unsteady_key).to(map.place_of[map.place_of.size - 1])
   route.map(press => design.keys[map.recordings.key_of(press)]).join(" ")
 }
 
@@ -28,4 +29,9 @@ test "home takes no keys" { expect keys_to_end("start 1, down 2, up 1") == "" }
 test "a route can use the moves of several sessions" {
   expect keys_to_end("start 1, down 2, right 3, up 1, left 3, start 7, down 8, right 9, ok 6")
     == "left ok"
+}
+
+test "a route goes around an unsteady move if it can" {
+  expect keys_to_end("start 1, down 2, right 3, up 1, left 3", unsteady_key: "left") == "down right"
+  expect keys_to_end("start 1, left 3", unsteady_key: "left") == "left"
 }
