@@ -1,6 +1,7 @@
 // The command: reads the files that it's given, and prints the report.
 import cli
 import io
+import json
 import system
 import ./design
 import ./lines { Mistake }
@@ -13,6 +14,7 @@ import ./report_text
 data Options {
   design: cli.File,   // where the highlight should move for each key
   recordings: Files,  // where it did move
+  json: Bool,         // print the report as JSON
 }
 
 type Files = List<cli.File> where it.size > 0
@@ -28,7 +30,7 @@ fn run(options: Options) -> u8 {
 
   matched = matching.find(designed, recordings)
   found = report.make(designed, matched.map, matched.pairing)
-  io.write_stdout(report_text.write(found))
+  io.write_stdout(if options.json { "{json.encode(found)}\n" } else { report_text.write(found) })
   if found.has_faults() { 1 } else { 0 }
 }
 

@@ -1,5 +1,7 @@
 // These tests run the real main on a simulated machine.
+import json
 import server/scenarios { CommandResult, run_command, write_file }
+import ./samples
 
 const row = """
   keys left right
@@ -103,6 +105,39 @@ test "a fault that didn't always happen says how to replay its session" with sce
           seen: a.rec:6
           these keys don't always do the same; if need be, repeat 5 keys from a.rec:1
 
+      """)
+  })
+}
+
+test "a dialog is listed for each element that opened it" with scenarios {
+  with_tool(() => {
+    write_file("cinema.map", samples.cinema)
+    write_file("a.rec", "start 1\nok 5\nback 1\nright 2\nok 5")
+    expect run_command("cinema.map a.rec").stdout
+      .contains("  play (from a)  -  #5 at a.rec:2\n  play (from b)  -  #5 at a.rec:2\n")
+  })
+}
+
+test "the report can be printed as JSON" with scenarios {
+  with_tool(() => {
+    result = run_on("start 7 \"First\"\nright 7", options: "--json")
+    first = `{"name":"first","label":"First","opened_from":null,"numbers":[{"number":"7","first_seen":"a.rec:1"}]}`
+    expect result.exit_code == 1
+    expect json.equals(result.stdout, """
+      \{
+        "elements": [{first}],
+        "wrong_moves": [\{
+          "from": {first}, "key": "right", "expected": "second", "to": {first},
+          "keys": ["right"], "seen": ["a.rec:2"], "replay": null
+        }],
+        "extra_stops": [],
+        "untested": [
+          \{"element": "first", "keys": ["left"], "reached_by": []},
+          \{"element": "second", "keys": ["left", "right"], "reached_by": null},
+          \{"element": "third", "keys": ["left", "right"], "reached_by": null}
+        ],
+        "designed_moves": 6
+      }
       """)
   })
 }

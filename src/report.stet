@@ -1,4 +1,5 @@
 // What was found, in the names that the design and the recordings use.
+import json { Json }
 import ./design { Design, ElementId }
 import ./findings { Fault, Trial }
 import ./focus_map { FocusMap, PlaceId }
@@ -14,8 +15,18 @@ pub data Report {
   designed_moves: Int,
 }
 
+pub Report is Json
+pub Element is Json { writes_null = true }
+pub FaultyMove is Json { writes_null = true }
+pub Untested is Json { writes_null = true }
+
 // An element that was recorded. An extra stop has no name.
-pub data Element { name: Text?, label: Text?, numbers: List<Number> }
+pub data Element {
+  name: Text?,
+  label: Text?,
+  opened_from: Text?,  // A dialog is listed for each element that opened it.
+  numbers: List<Number>,
+}
 
 pub data Number { number: Text, first_seen: Text }
 
@@ -84,13 +95,20 @@ fn Sources.elements(self) -> List<Element> {
   places.sort_by_int(
     place => @pairing.elements[place].map(id => Int(id)) else @design.elements.size
   )
-  places.map(place => Element {
+  places.map(place => {
+    stops = @map.places[place].stops
+    @element(place, stops.map(stop => @number_at(@map.recordings.stops[stop].first_sighting)))
+  })
+}
+
+fn Sources.element(self, place: PlaceId, take numbers: List<Number>) -> Element {
+  opener = @map.places[place].opener
+  Element {
     name: @name(@pairing.elements[place]),
     label: @map.places[place].label,
-    numbers: @map.places[place].stops.map(
-      stop => @number_at(@map.recordings.stops[stop].first_sighting)
-    ),
-  })
+    opened_from: if opener is some(id) { @name(@pairing.elements[id]) } else { none },
+    numbers,
+  }
 }
 
 fn Sources.number_at(self, sighting: Size) -> Number {
@@ -100,12 +118,7 @@ fn Sources.number_at(self, sighting: Size) -> Number {
 
 // Describes an element by the one number that it had at this sighting.
 fn Sources.element_at(self, sighting: Size) -> Element {
-  place = @map.place_of[sighting]
-  Element {
-    name: @name(@pairing.elements[place]),
-    label: @map.places[place].label,
-    numbers: [@number_at(sighting)],
-  }
+  @element(@map.place_of[sighting], [@number_at(sighting)])
 }
 
 fn Sources.faulty_move(self, fault: Fault) -> FaultyMove {
