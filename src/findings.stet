@@ -17,23 +17,103 @@ pub data Fault {
   problem: Problem,
   presses: List<Size>,  // Every press that showed it.
   example: Size,        // The one that's easiest to reach.
-  approach: Route,      // The way to where that press was made.
+  route: Route,         // From home, up to and including that one.
+}
+
+spec fn element_of(pairing: Pairing, place: PlaceId?) -> ElementId? {
+  try pairing.elements.get(try place)
+}
+
+spec fn element_at(map: FocusMap, pairing: Pairing, sighting: Int) -> ElementId? {
+  element_of(pairing, map.place_of.get(sighting))
+}
+
+// Whether this sighting is a press of the trial's key, made on the trial's element.
+spec fn tries(map: FocusMap, pairing: Pairing, press: Int, trial: Trial) -> Bool {
+  map.is_press(press)
+    and map.recordings.sightings[press].key == trial.key
+    and element_at(map, pairing, press - 1) == trial.from
+}
+
+// Whether the press was made on an element of the design, and didn't do what the design says.
+spec fn goes_against(design: Design, map: FocusMap, pairing: Pairing, press: Int) -> Bool {
+  if not map.is_press(press) { return false }
+  key = map.recordings.sightings[press].key else return false
+  from = element_at(map, pairing, press - 1) else return false
+  designed = design.elements.get(Int(from)) else return false
+  reached = element_at(map, pairing, press)
+  target = designed.targets.get(key) else return false
+  match target {
+    :stays => reached != from
+    :element(to) => reached != to
+    :opener => map.places.get(Int(map.place_of[press - 1])) is some(place)
+      and element_of(pairing, place.opener) is some(opener)
+      and reached != opener
+  }
+}
+
+// Whether the press did just what the problem says.
+spec fn shows(
+  design: Design,
+  map: FocusMap,
+  pairing: Pairing,
+  press: Int,
+  problem: Problem,
+) -> Bool {
+  if not map.is_press(press) { return false }
+  reached = element_at(map, pairing, press)
+  match problem {
+    :wrong_move(trial, to) => tries(map, pairing, press, trial)
+      and goes_against(design, map, pairing, press)
+      and reached == to
+    :extra_stop(trial, _) => tries(map, pairing, press, trial) and reached is none
+    :further_stop(place) => map.place_of[press] == place and reached is none
+  }
 }
 
 // Returns the faults, in the order that they were first seen.
 pub fn faults(design: Design, pairing: Pairing, ways: Routes) -> List<Fault> {
+  // Each fault was really recorded, and comes with recorded moves that lead from home through it.
+  claim every fault in result {
+    shows(design, ways.map, pairing, fault.example, fault.problem)
+      and fault.route.last() == fault.example
+      and routes.leads_to(ways.map, fault.route, ways.map.place_of[fault.example])
+  }
+
+  // No press that goes against the design is left out.
+  claim every press in 0..ways.map.recordings.sightings.size {
+    if goes_against(design, ways.map, pairing, press) {
+      any fault in result { fault.presses.has(press) }
+    }
+  }
+
   map = ways.map
+  groups = presses_by_problem(design, map, pairing).entry_list()
   var faults = List<Fault>()
-  for problem, presses in presses_by_problem(design, map, pairing) {
+  for at, group in groups {
+    invariant faults.size == at
+      and every done in 0..at { faults[done].presses == groups[done].value }
+
+    (problem, presses) = (group.key, group.value)
     example = presses.min_by(press => ways.efforts[map.place_of[press - 1]])
       else panic("a problem comes from a press")
-    faults.push(Fault { problem, presses, example, approach: ways.to(map.place_of[example - 1]) })
+    faults.push(Fault { problem, presses, example, route: ways.through(example) })
   }
 
   faults
 }
 
 fn presses_by_problem(design: Design, map: FocusMap, pairing: Pairing) -> Map<Problem, List<Size>> {
+  claim every problem, presses in result {
+    every press in presses { shows(design, map, pairing, press, problem) }
+  }
+
+  claim every press in 0..map.recordings.sightings.size {
+    if goes_against(design, map, pairing, press) {
+      any _, presses in result { presses.has(press) }
+    }
+  }
+
   // An extra stop that a designed move led to is reported under that move.
   var explained = Set<PlaceId>()
   for move in map.moves {
@@ -74,18 +154,60 @@ fn problem_of(
 
 // Returns the keys that no recording tried on an element, in the design's order.
 pub fn untested(design: Design, map: FocusMap, pairing: Pairing) -> List<Trial> {
+  // A key is called untested exactly when no recording pressed it on that element.
+  claim every trial: Trial {
+    result.has(trial)
+      == (Int(trial.from) < design.elements.size
+        and Int(trial.key) < design.keys.size
+        and every press in 0..map.recordings.sightings.size {
+          not tries(map, pairing, press, trial)
+        })
+  }
+
   var tried = Set<Trial>()
   for press, sighting in map.recordings.sightings {
+    invariant every trial: Trial {
+      tried.has(trial) == any earlier in 0..press { tries(map, pairing, earlier, trial) }
+    }
+
     key = sighting.key else continue
     if pairing.elements[map.place_of[press - 1]] is some(from) { tried.add(Trial { from, key }) }
   }
 
-  var untested = List<Trial>()
-  for from: ElementId, _ in design.elements {
-    for key: KeyId, _ in design.keys {
-      if not tried.has(Trial { from, key }) { untested.push(Trial { from, key }) }
+  all_trials(design).filter(trial => not tried.has(trial))
+}
+
+fn all_trials(design: Design) -> List<Trial> {
+  claim every trial: Trial {
+    result.has(trial)
+      == (Int(trial.from) < design.elements.size and Int(trial.key) < design.keys.size)
+  }
+
+  var trials = List<Trial>()
+  for from in 0..design.elements.size {
+    invariant every trial: Trial {
+      trials.has(trial) == (Int(trial.from) < from and Int(trial.key) < design.keys.size)
+    }
+
+    for key in 0..design.keys.size {
+      invariant every trial: Trial {
+        trials.has(trial)
+          == (Int(trial.from) < from and Int(trial.key) < design.keys.size
+            or Int(trial.from) == from and Int(trial.key) < key)
+      }
+
+      trials.push(Trial { from: ElementId(from), key: KeyId(key) })
     }
   }
 
-  untested
+  trials
+}
+
+// A key that's called untested is never also called broken.
+pub proof fn untested_is_never_broken(design: Design, pairing: Pairing, ways: Routes) {
+  claim every fault in faults(design, pairing, ways) {
+    if fault.problem is :wrong_move(trial, _) | :extra_stop(trial, _) {
+      not untested(design, ways.map, pairing).has(trial)
+    }
+  }
 }

@@ -14,8 +14,7 @@ fn faults_in(design_text: Str, text: Str) -> List<Text> {
       :further_stop(_) => "further"
     }
 
-    keys =
-      (fault.approach + [fault.example]).map(press => design.keys[map.recordings.key_of(press)])
+    keys = fault.route.map(press => design.keys[map.recordings.key_of(press)])
     "{what} x{fault.presses.size}: {keys.join(" ")}"
   })
 }

@@ -30,6 +30,7 @@ pub type FocusMap {
   pub readonly starts: Set<PlaceId> = Set(),  // The places where sessions began.
   pub readonly place_of: List<PlaceId> = [],  // One for each sighting.
 }
+  claim @place_of.size == @recordings.sightings.size
   claim every start in @starts { @is_start(start) }
   claim every move in @moves {
     @is_press(move.press)
@@ -59,6 +60,8 @@ fn FocusMap.new(
   take places: List<Place>,
   take place_of: List<PlaceId>,
 ) -> FocusMap {
+  require place_of.size == recordings.sightings.size
+
   var map = FocusMap { recordings, places, place_of }
   map.add_moves()
   map

@@ -129,7 +129,7 @@ fn Sources.faulty_move(self, fault: Fault) -> FaultyMove {
     key: @design.keys[key],
     expected: @name(@pairing.expected(@design, @map, @map.place_of[fault.example - 1], key)),
     to: @element_at(fault.example),
-    keys: @keys(fault.approach + [fault.example]),
+    keys: @keys(fault.route),
     seen: [@map.recordings.source_of(fault.example)]
       + others.map(press => @map.recordings.source_of(press)),
     replay: @replay(fault),
@@ -138,7 +138,7 @@ fn Sources.faulty_move(self, fault: Fault) -> FaultyMove {
 
 fn Sources.replay(self, fault: Fault) -> Replay? {
   recordings = @map.recordings
-  is_steady = (fault.approach + [fault.example]).all(
+  is_steady = fault.route.all(
     press => @steadiness.is_steady(@map.place_of[press - 1], recordings.key_of(press))
   )
   if is_steady { return none }

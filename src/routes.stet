@@ -82,3 +82,11 @@ pub fn Routes.to(self, goal: PlaceId) -> Route {
 
   route.reversed()
 }
+
+// Returns a route that ends with this press.
+pub fn Routes.through(self, press: Size) -> Route {
+  proved require @map.is_press(press)
+  claim leads_to(@map, result, @map.place_of[press]) and result.last() == press
+
+  @to(@map.place_of[press - 1]) + [press]
+}
