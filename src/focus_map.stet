@@ -1,6 +1,7 @@
 // The focus map that the recordings show: the places where the highlight stopped, and the moves
 // between them.
 import ./design { Design, ElementId, KeyId }
+import ./distinctness
 import ./joining
 import ./presence { Presence, Span }
 import ./recordings { Recordings, SessionId, StopId }
@@ -31,6 +32,7 @@ pub type FocusMap {
   pub readonly place_of: List<PlaceId> = [],  // One for each sighting.
 }
   claim @place_of.size == @recordings.sightings.size
+  claim distinctness.acts_alike(@recordings.sightings, @place_of)
   claim every start in @starts { @is_start(start) }
   claim every move in @moves {
     @is_press(move.press)
@@ -60,7 +62,9 @@ fn FocusMap.new(
   take places: List<Place>,
   take place_of: List<PlaceId>,
 ) -> FocusMap {
-  require place_of.size == recordings.sightings.size
+  if not distinctness.check(recordings.sightings, place_of) {
+    panic("places that act differently are never joined")
+  }
 
   var map = FocusMap { recordings, places, place_of }
   map.add_moves()

@@ -143,3 +143,27 @@ test "when every label is unique and recorded, the report has exactly the bugs t
   expect trip.bugs_reported() == trip.bugs_shown()
   trip.expect_exact_untested()
 }
+
+// Where labels are missing, several explanations may fit, so this can't be exact. The seeds are
+// fixed, and the floors are just under what the program scores today.
+table Score | labels: Labels | min_found_percent: Int | max_false_per_100_bugs: Int {
+  absent    | :absent        | 82                     | 41
+  rare      | :rare          | 87                     | 27
+  common    | :common        | 93                     | 8
+  always    | :always        | 95                     | 5
+}
+
+test "most bugs are blamed on exactly the right element and key" {
+  score = each(Score.all)
+  var shown = 0, found = 0, false_alarms = 0
+  for seed in 0..300 {
+    trip = test_drive(seed, Setup { bugs: 3, labels: score.labels })
+    (truth, reported) = (trip.bugs_shown(), trip.bugs_reported())
+    shown += truth.size
+    found += reported.intersection(truth).size
+    false_alarms += reported.difference(truth).size
+  }
+
+  expect found * 100 >= shown * score.min_found_percent
+  expect false_alarms * 100 <= shown * score.max_false_per_100_bugs
+}
