@@ -2,7 +2,7 @@
 // are home, because the same key on the same element led to both, or because both show a label that
 // only one element of the design has. Whatever the reason, they're joined only if nothing that was
 // recorded from there onward tells them apart.
-import ./design { Design, ElementId, KeyId }
+import ./design { Design, ElementId, KeyId, home }
 import ./focus_map { FocusMap, PlaceId }
 import ./presence { Presence }
 
@@ -16,6 +16,8 @@ type Group {
   leader: PlaceId,
   size: Size = 1,
   label: Text?,
+  is_home: Bool,
+  can_be_home: Bool,  // Whether its label allows that.
   presence: Presence,
   outcomes: Map<KeyId, List<PlaceId>> = Map(),
 }
@@ -24,17 +26,23 @@ type Groups { of: SideTable<PlaceId, Group> }
 
 // Returns a place for each one, which is the same for those that are one element.
 pub fn find_leaders(design: Design, map: FocusMap) -> SideTable<PlaceId, PlaceId> {
-  var groups = Groups(map)
+  var groups = Groups(design, map)
   groups.join_renumbered(map)
   groups.join_sessions(map)
   groups.join_by_label(design, map)
   SideTable<PlaceId, PlaceId>.filled_by(groups.of.items, group => groups.leader(group.leader))
 }
 
-fn Groups.new(map: FocusMap) -> Groups {
+fn Groups.new(design: Design, map: FocusMap) -> Groups {
   var of = SideTable<PlaceId, Group>.new()
   for id: PlaceId, place in map.places {
-    of.push(Group { leader: id, label: place.label, presence: place.presence })
+    of.push(Group {
+      leader: id,
+      label: place.label,
+      is_home: map.starts.has(id),
+      can_be_home: design.can_show(home, place.label),
+      presence: place.presence,
+    })
   }
 
   for move in map.moves {
@@ -64,13 +72,18 @@ fn Groups.join_sessions(edit self, map: FocusMap) {
 }
 
 // Without this, an app that rebuilds its home screen would never seem to get back there, and each
-// route would be as long as its session.
+// route would be as long as its session. Sessions whose homes weren't joined stay apart, so that
+// every place belongs to one home.
 fn Groups.join_by_label(edit self, design: Design, map: FocusMap) {
-  var versions = Map<(ElementId, PlaceId?), List<PlaceId>>()
+  homes = map.recordings.sessions.map(session => @leader(map.place_of[session.start]))
+  var versions = Map<(PlaceId, ElementId, PlaceId?), List<PlaceId>>()
   for id: PlaceId, place in map.places {
     element = design.only_with_label(place.label else continue) else continue
     opener = place.opener.map(opened_from => @leader(opened_from))
-    @join_a_version(edit versions.get_or_insert((element, opener), []), id)
+    @join_a_version(
+      edit versions.get_or_insert((homes[Int(place.sessions[0])], element, opener), []),
+      id,
+    )
   }
 }
 
@@ -116,7 +129,8 @@ fn Groups.plan_joins(self, a: PlaceId, b: PlaceId) -> List<(PlaceId, PlaceId)>? 
 
 fn Group.is_apart_from(self, other: Group) -> Bool {
   labels_differ = @label is not none and other.label is not none and @label != other.label
-  labels_differ or @presence.coexists_with(other.presence)
+  misnames_home = (@is_home and not other.can_be_home) or (other.is_home and not @can_be_home)
+  labels_differ or misnames_home or @presence.coexists_with(other.presence)
 }
 
 // Returns the places that have to be the same, if each key is to act alike on the two groups.
@@ -137,6 +151,8 @@ fn Groups.join(edit self, a: PlaceId, b: PlaceId) {
   edit group = @of[kept]
   group.size += other.size
   group.label = group.label else other.label
+  group.is_home = group.is_home or other.is_home
+  group.can_be_home = group.can_be_home and other.can_be_home
   group.presence.add(other.presence)
   for key, theirs in other.outcomes {
     // If both have tried the key, its outcomes are all being joined, so one can stand for them.

@@ -64,3 +64,12 @@ test "a dialog that's rebuilt is the same one, unless it acts differently or has
 test "a key that led to two tiles of one row doesn't make them one tile" {
   expect places_in(shelf, "start 1, down 2, right 3, right 4, up 1, down 4") == [0, 1, 2, 3, 0, 3]
 }
+
+test "a home whose label was never recorded isn't joined to a label that it can't have" {
+  expect places_in(shelf, "start 1, left 2, ok 1, ok 2, ok 3 'Play'") == [0, 1, 0, 1, 2]
+}
+
+test "a label doesn't join sessions whose homes contradict each other" {
+  expect places_in(shelf, "start 7 'Menu', left 8, start 8, left 8, right 4 'Menu'")
+    == [0, 1, 2, 2, 3]
+}

@@ -1,5 +1,6 @@
 import ./design as designs
-import ./samples { cinema, names, record }
+import ./report
+import ./samples { cinema, names, record, shelf }
 
 fn matched(design_text: Str, text: Str) -> Text {
   design = designs.parse("d", design_text)
@@ -11,4 +12,59 @@ test "a shared dialog without labels is still split by opener after an extra sto
   tiles = cinema.replace("b left=a", "b \"Tile\" left=a").replace("c left=b", "c \"Tile\" left=b")
   expect matched(tiles, "start 1, right 9 'Advert', right 2, ok 5, back 2, right 3, ok 5, back 3")
     == "a ? b play c play"
+}
+
+table Action {
+  start
+  up
+  down
+  left
+  right
+  ok
+  back
+}
+
+table Shown | suffix: Str {
+  nothing   | ""
+  tile      | " 'Tile'"
+  page      | " 'B'"
+  play      | " 'Play'"
+  buy       | " 'Buy'"
+  advert    | " 'Advert'"
+}
+
+type Number = Int where 1 <= it <= 6
+
+test "whatever was recorded, labels and numbers are never contradicted" (
+  steps: List<(Action, Number, Shown)>,
+  has_dialogs: Bool,
+) {
+  design = designs.parse("d", if has_dialogs { cinema } else { shelf })
+  var text = "start 1"
+  for (action, number, shown) in steps {
+    // Number 1 is kept for home, since a session that starts anywhere else is refused.
+    text.add(
+      if action is :start or number == 1 {
+        ", {action.name} 1"
+      } else {
+        ", {action.name} {number}{shown.suffix}"
+      }
+    )
+  }
+
+  Match { map, pairing } = find(design, record(design, text))
+  for at, place in map.place_of {
+    label = map.recordings.stop_at(at).label
+    expect label is none or label == map.places[place].label
+    expect pairing.elements[place].map(element => design.can_show(element, label)) != false
+    if map.recordings.sightings[at].key is none {
+      expect pairing.elements[place] == home
+    } else if map.recordings.changes_number(at) {
+      before = map.place_of[at - 1]
+      expect before != place
+      expect pairing.elements[place] is none or pairing.elements[place] != pairing.elements[before]
+    }
+  }
+
+  _ = report.make(design, map, pairing)
 }

@@ -117,15 +117,18 @@ fn Trip.bugs_shown(self) -> Set<Text> {
   var shown = Set<Text>()
   for at, step in @tape.steps {
     button = step.button else continue
-    var by_design = @tape.steps[at - 1].highlight
-    if by_design.widget >= @designed.widgets.size { continue }
-    if @designed.wire(by_design.widget, button) == :opener
-        and @built.wire(by_design.widget, button) == :opener {
-      continue
+    before = @tape.steps[at - 1].highlight
+    if before.widget >= @designed.widgets.size { continue }
+    expected = match @designed.wire(before.widget, button) {
+      :stays => before.widget
+      :to(to) => to
+      :opener => before.dialogs[before.dialogs.size - 1].1
     }
 
-    by_design.press(@designed, button)
-    if by_design.widget != step.highlight.widget { shown.add("{@name_at(at - 1)} {button.name}") }
+    // The design doesn't say where a dialog leads back to if an extra stop opened it.
+    if expected < @designed.widgets.size and expected != step.highlight.widget {
+      shown.add("{@name_at(at - 1)} {button.name}")
+    }
   }
 
   shown
