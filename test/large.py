@@ -1,0 +1,85 @@
+#!/usr/bin/env python3
+"""Runs the built program, $PROGRAM, on a design of 5,000 tiles and on long recordings."""
+import json
+import os
+import random
+import subprocess
+import sys
+import time
+
+ROWS, COLUMNS = 100, 50
+KEYS = ["up", "down", "left", "right", "ok", "back"]
+
+
+def make_design():
+    """Returns each element's moves, and the design's text."""
+    moves = {"menu": {"down": "t0_0"}}
+    for row in range(ROWS):
+        for column in range(COLUMNS):
+            tile = {"ok": "play", "up": f"t{row - 1}_{column}" if row else "menu"}
+            if row + 1 < ROWS:
+                tile["down"] = f"t{row + 1}_{column}"
+            if column:
+                tile["left"] = f"t{row}_{column - 1}"
+            if column + 1 < COLUMNS:
+                tile["right"] = f"t{row}_{column + 1}"
+            moves[f"t{row}_{column}"] = tile
+    moves["play"] = {"back": "opener"}
+
+    lines = ["screen main"]
+    for name, targets in moves.items():
+        if name == "play":
+            lines.append("dialog details")
+        written = " ".join(f"{key}={to}" for key, to in targets.items())
+        lines.append(f'  {name} "{label_of(name)}" {written}')
+    return moves, "\n".join(lines)
+
+
+def label_of(name):
+    return "Tile" if name.startswith("t") else name.title()
+
+
+def record(moves, sessions, presses, slip_chance=0.0):
+    """Presses random keys. By `slip_chance`, a key acts as some other key would."""
+    rng = random.Random(1)
+    lines = []
+    for _ in range(sessions):
+        at, opener, numbers = "menu", None, {"menu": 0}
+        lines.append("start 0")
+        for _ in range(presses):
+            key = rng.choice(KEYS)
+            to = moves[at].get(rng.choice(KEYS) if rng.random() < slip_chance else key, at)
+            if to == "play" and at != "play":
+                opener = at
+            at = opener if to == "opener" else to
+            label = f' "{label_of(at)}"' if rng.random() < 0.3 else ""
+            lines.append(f"{key} {numbers.setdefault(at, len(numbers))}{label}")
+    return "\n".join(lines)
+
+
+def run(title, recording, exit_code):
+    with open("large.rec", "w") as file:
+        file.write(recording)
+    began = time.time()
+    done = subprocess.run(
+        [os.environ["PROGRAM"], "large.map", "large.rec", "--json"], stdout=subprocess.PIPE
+    )
+    print(f"{title}: {time.time() - began:.1f} s", flush=True)
+    if done.returncode != exit_code:
+        sys.exit(f"{title}: expected exit code {exit_code}, but got {done.returncode}")
+    return json.loads(done.stdout)
+
+
+moves, design = make_design()
+with open("large.map", "w") as file:
+    file.write(design)
+
+run("many sessions", record(moves, 1000, 500), 0)
+run("one long session", record(moves, 1, 500_000), 0)
+run("an erratic app", record(moves, 100, 500, slip_chance=0.02), 1)
+
+moves["t2_2"]["right"] = "t2_4"
+report = run("one skipped tile", record(moves, 200, 1000), 1)
+found = [(fault["from"]["name"], fault["key"], fault["to"]["name"]) for fault in report["wrong_moves"]]
+assert found == [("t2_2", "right", "t2_4")], found
+assert report["extra_stops"] == []
