@@ -74,3 +74,7 @@ test "an extra stop in a shared dialog isn't a way from one opener to another" {
   expect faults_in(cinema, recording)
     == ["play to extra x2: ok right", "buy to a x1: right right ok right right back"]
 }
+
+test "an element whose text changes under the highlight has stayed put" {
+  expect faults_in(cinema, "start 1 'Sound on', up 1 'Sound off', up 1 'Sound on', right 2") == []
+}

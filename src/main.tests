@@ -114,7 +114,7 @@ test "a dialog is listed for each element that opened it" with scenarios {
     write_file("cinema.map", samples.cinema)
     write_file("a.rec", "start 1\nok 5\nback 1\nright 2\nok 5")
     expect run_command("cinema.map a.rec").stdout
-      .contains("  play (from a)  -  #5 at a.rec:2\n  play (from b)  -  #5 at a.rec:2\n")
+      .contains("  play from a  -  #5 at a.rec:2\n  play from b  -  #5 at a.rec:2\n")
   })
 }
 

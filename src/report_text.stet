@@ -32,7 +32,7 @@ fn table_of(rows: [List<Text>]) -> List<Text> {
 fn element_row(element: Element) -> List<Text> {
   name = element.name else "(extra)"
   [
-    if element.opened_from is some(opener) { "{name} (from {opener})" } else { name },
+    if element.opened_from is some(opener) { "{name} from {opener}" } else { name },
     if element.label is some(label) { lines.quote(label) } else { "-" },
     element.numbers.map(each => "#{each.number} at {each.first_seen}").join(", "),
   ]
