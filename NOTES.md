@@ -17,3 +17,19 @@
 4. No recorded move that goes against the design is left out of the report.
 5. An app that follows its design gets no faults, however its elements are numbered and however few
    labels were recorded.
+
+## Other rules
+- A label that the design gives belongs to the elements that have it. An element without a label
+  matches any other label, so a film called "Search" is taken for the Search button.
+- A label is compared exactly, and an empty one counts as none. An element with the wrong text is
+  reported as an extra stop.
+- A number that's seen with two labels in a session is two elements on the map. Both may be paired
+  with one designed element that has no label, as a toggle is.
+- Two numbers that existed at the same time are never paired with the same element. Distinct
+  elements from different sessions may be, and are then listed on separate lines.
+- The keys on an extra stop aren't judged, and nor is the way back from a dialog that one opened.
+- An extra stop is reported once for each designed move that led to it, and the total counts those
+  reports. One that no designed move led to is reported once.
+- A key in a dialog counts as tested once it was pressed there from any opener.
+- A fault whose sequence has a key that also led elsewhere says how to replay its whole session.
+- A recording with a key that isn't among the design's keys is refused.
