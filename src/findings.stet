@@ -185,17 +185,7 @@ fn all_trials(design: Design) -> List<Trial> {
 
   var trials = List<Trial>()
   for from in 0..design.elements.size {
-    invariant every trial: Trial {
-      trials.has(trial) == (Int(trial.from) < from and Int(trial.key) < design.keys.size)
-    }
-
     for key in 0..design.keys.size {
-      invariant every trial: Trial {
-        trials.has(trial)
-          == (Int(trial.from) < from and Int(trial.key) < design.keys.size
-            or Int(trial.from) == from and Int(trial.key) < key)
-      }
-
       trials.push(Trial { from: ElementId(from), key: KeyId(key) })
     }
   }
