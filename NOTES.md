@@ -25,8 +25,8 @@
   reported as an extra stop.
 - A number that's seen with two labels in a session is two elements on the map. Both may be paired
   with one designed element that has no label, as a toggle is.
-- Two numbers that existed at the same time are never paired with the same element. Distinct
-  elements from different sessions may be, and are then listed on separate lines.
+- Two numbers that existed at the same time are never paired with the same element. Two that didn't
+  may be, even if they acted differently, and are then listed on separate lines.
 - The keys on an extra stop aren't judged, and nor is the way back from a dialog that one opened.
 - An extra stop is reported once for each designed move that led to it, and the total counts those
   reports. One that no designed move led to is reported once.

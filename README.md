@@ -96,4 +96,5 @@ turning the findings into text or JSON. On simulated apps, the tests require tha
   alarms for each 100 bugs.
 
 Half a million presses on 5,000 elements take under a second, or half a minute if they show
-thousands of faults.
+thousands of faults. A session that rebuilds one unlabeled screen 10,000 times takes 7 seconds, and
+that grows with the square of the count.
