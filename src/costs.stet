@@ -50,11 +50,11 @@ pub fn Costs.of_place(self, pairing: Pairing, place: PlaceId, element: ElementId
     none => extra_stop
   }
 
-  own + @moves_of[place].sum(move => @of_move(move, each => if each == place {
-    element
-  } else {
-    pairing.elements[each]
-  }))
+  moves = @moves_of[place].sum(move => {
+    @of_move(move, each => if each == place { element } else { pairing.elements[each] })
+  })
+
+  own + moves
 }
 
 fn Costs.of_move(self, id: MoveId, element_of: fn(PlaceId) -> ElementId?) -> Int {

@@ -9,6 +9,7 @@ import ./design { Design, ElementId }
 import ./focus_map { FocusMap, PlaceId }
 import ./pairing { Pairing }
 
+const chains_per_place = 3
 const patience = 24  // How many renamings a chain may make without reaching a new lowest cost.
 
 data Renaming { place: PlaceId, element: ElementId?, change: Int }  // `change` is to the cost.
@@ -45,7 +46,7 @@ fn Search.improve_from(edit self, place: PlaceId) -> Bool {
     return false
   }
 
-  for renaming in @renamings(place).first_items(3) {
+  for renaming in @renamings(place).first_items(chains_per_place) {
     if @try_chain(renaming) { return true }
   }
 
