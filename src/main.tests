@@ -161,3 +161,242 @@ test "input that can't be used exits with 2" with scenarios {
     expect run_command("row.map").exit_code == 2
   })
 }
+
+// In `recording`, a comma ends a line, and labels are in single quotes.
+fn expect_faults_on_films(recording: Str, stdout: Text) {
+  with_tool(() => {
+    write_file("films.map", samples.films)
+    write_file("r.rec", recording.replace(", ", "\n").replace("'", "\""))
+    expect run_command("films.map r.rec") == CommandResult { exit_code: 1, stdout }
+  })
+}
+
+test "a wrong move is one fault, though its screen is then renumbered" with scenarios {
+  recording =
+    "start 1 'Featured', right 2 'Search', right 3, ok 4, back 5, left 6, left 7, left 7, down 8"
+  expect_faults_on_films(recording, """
+    Elements
+      featured        "Featured"  #1 at r.rec:1
+      search          "Search"    #2 at r.rec:2
+      new1            -           #7 at r.rec:7
+      new2            -           #6 at r.rec:6
+      new3            -           #3 at r.rec:3
+      new3            -           #5 at r.rec:5
+      top1            -           #8 at r.rec:9
+      play from new3  -           #4 at r.rec:4
+
+    Untested moves
+      featured  up down left ok back        at the start
+      search    up down left ok back        after: right
+      new1      up right ok back            after: right right ok back left left
+      new2      up down right ok back       after: right right ok back left
+      new3      up down right back          after: right right
+      top1      up down left right ok back  after: right right ok back left left down
+      top2      up down left right ok back  never reached
+      top3      up down left right ok back  never reached
+      play      up down left right ok       after: right right ok
+      cancel    up down left right ok back  never reached
+
+    Wrong moves
+      right on search should stay put, but went to new3
+        keys: right right
+        seen: r.rec:3
+
+    1 wrong move, 0 extra stops, 52 of 60 moves untested
+
+    """)
+}
+
+test "a wrong move's landing is shown by the edges that come after it" with scenarios {
+  recording =
+    "start 1 'Featured', down 2, left 3, ok 4, back 5, right 5, up 6, left 7, left 8, up 9"
+  expect_faults_on_films(recording, """
+    Elements
+      featured        "Featured"  #1 at r.rec:1
+      featured        -           #9 at r.rec:10
+      new1            -           #2 at r.rec:2
+      new1            -           #8 at r.rec:9
+      new2            -           #7 at r.rec:8
+      new3            -           #6 at r.rec:7
+      top3            -           #3 at r.rec:3
+      top3            -           #5 at r.rec:5
+      play from top3  -           #4 at r.rec:4
+
+    Untested moves
+      featured  up left right ok back       at the start
+      search    up down left right ok back  never reached
+      new1      down right ok back          after: down
+      new2      up down right ok back       after: down left ok back up left
+      new3      up down right ok back       after: down left ok back up
+      top1      up down left right ok back  never reached
+      top2      up down left right ok back  never reached
+      top3      down left back              after: down left
+      play      up down left right ok       after: down left ok
+      cancel    up down left right ok back  never reached
+
+    Wrong moves
+      left on new1 should stay put, but went to top3
+        keys: down left
+        seen: r.rec:3
+
+    1 wrong move, 0 extra stops, 51 of 60 moves untested
+
+    """)
+}
+
+test "a wrong move's landing is remembered through several dialogs" with scenarios {
+  recording = "start 1 'Featured', up 2, ok 3, back 4, ok 5, back 6, up 7, left 8, left 8, up 9"
+  expect_faults_on_films(recording, """
+    Elements
+      featured        "Featured"  #1 at r.rec:1
+      featured        -           #9 at r.rec:10
+      new1            -           #8 at r.rec:8
+      new2            -           #7 at r.rec:7
+      top2            -           #2 at r.rec:2
+      top2            -           #4 at r.rec:4
+      top2            -           #6 at r.rec:6
+      play from top2  -           #3 at r.rec:3
+      play from top2  -           #5 at r.rec:5
+
+    Untested moves
+      featured  down left right ok back     at the start
+      search    up down left right ok back  never reached
+      new1      down right ok back          after: up ok back ok back up left
+      new2      up down right ok back       after: up ok back ok back up
+      new3      up down left right ok back  never reached
+      top1      up down left right ok back  never reached
+      top2      down left right back        after: up
+      top3      up down left right ok back  never reached
+      play      up down left right ok       after: up ok
+      cancel    up down left right ok back  never reached
+
+    Wrong moves
+      up on featured should stay put, but went to top2
+        keys: up
+        seen: r.rec:2
+
+    1 wrong move, 0 extra stops, 53 of 60 moves untested
+
+    """)
+}
+
+test "a film's title doesn't make a wrong move an extra stop" with scenarios {
+  recording = "start 1 'Featured', right 2 'Search', right 3 'Dune', ok 4, right 5, ok 6, ok 7 'Play', back 8, left 9 'Alien', left 10, left 10, down 11"
+  expect_faults_on_films(recording, """
+    Elements
+      featured          "Featured"  #1 at r.rec:1
+      search            "Search"    #2 at r.rec:2
+      new1              -           #10 at r.rec:10
+      new2              "Alien"     #9 at r.rec:9
+      new3              "Dune"      #3 at r.rec:3
+      new3              -           #6 at r.rec:6
+      new3              -           #8 at r.rec:8
+      top1              -           #11 at r.rec:12
+      play from new3    -           #4 at r.rec:4
+      play from new3    "Play"      #7 at r.rec:7
+      cancel from new3  -           #5 at r.rec:5
+
+    Untested moves
+      featured  up down left ok back        at the start
+      search    up down left ok back        after: right
+      new1      up right ok back            after: right right ok right ok ok back left left
+      new2      up down right ok back       after: right right ok right ok ok back left
+      new3      up down right back          after: right right
+      top1      up down left right ok back  after: right right ok right ok ok back left left down
+      top2      up down left right ok back  never reached
+      top3      up down left right ok back  never reached
+      play      up down left ok             after: right right ok
+      cancel    up down left right back     after: right right ok right
+
+    Wrong moves
+      right on search should stay put, but went to new3
+        keys: right right
+        seen: r.rec:3
+
+    1 wrong move, 0 extra stops, 50 of 60 moves untested
+
+    """)
+}
+
+test "wrong moves in two sessions are two faults" with scenarios {
+  recording = "start 1 'Featured', right 2 'Search', right 3, ok 4, back 5, left 6, left 7, left 7, down 8, start 21, up 22, ok 23, back 24, ok 25, back 26, up 27, left 28, left 28, up 29"
+  expect_faults_on_films(recording, """
+    Elements
+      featured        "Featured"  #1 at r.rec:1, #21 at r.rec:10
+      featured        -           #29 at r.rec:19
+      search          "Search"    #2 at r.rec:2
+      new1            -           #7 at r.rec:7
+      new1            -           #28 at r.rec:17
+      new2            -           #6 at r.rec:6
+      new2            -           #27 at r.rec:16
+      new3            -           #3 at r.rec:3
+      new3            -           #5 at r.rec:5
+      top1            -           #8 at r.rec:9
+      top2            -           #22 at r.rec:11
+      top2            -           #24 at r.rec:13
+      top2            -           #26 at r.rec:15
+      play from new3  -           #4 at r.rec:4
+      play from top2  -           #23 at r.rec:12
+      play from top2  -           #25 at r.rec:14
+
+    Untested moves
+      featured  down left ok back           at the start
+      search    up down left ok back        after: right
+      new1      right ok back               after: right right ok back left left
+      new2      up down right ok back       after: right right ok back left
+      new3      up down right back          after: right right
+      top1      up down left right ok back  after: right right ok back left left down
+      top2      down left right back        after: up
+      top3      up down left right ok back  never reached
+      play      up down left right ok       after: up ok
+      cancel    up down left right ok back  never reached
+
+    Wrong moves
+      right on search should stay put, but went to new3
+        keys: right right
+        seen: r.rec:3
+      up on featured should stay put, but went to top2
+        keys: up
+        seen: r.rec:11
+
+    2 wrong moves, 0 extra stops, 48 of 60 moves untested
+
+    """)
+}
+
+test "a real extra stop is still one, in an app that renumbers its screen" with scenarios {
+  recording = "start 1 'Featured', down 2, ok 3 'Play', right 4 'Try Premium', right 5 'Cancel', ok 6, right 7, ok 8, back 9, down 10"
+  expect_faults_on_films(recording, """
+    Elements
+      featured           "Featured"     #1 at r.rec:1
+      new1               -              #2 at r.rec:2
+      new1               -              #6 at r.rec:6
+      new2               -              #7 at r.rec:7
+      new2               -              #9 at r.rec:9
+      top2               -              #10 at r.rec:10
+      play from new1     "Play"         #3 at r.rec:3
+      play from new2     -              #8 at r.rec:8
+      cancel from new1   "Cancel"       #5 at r.rec:5
+      (extra) from new1  "Try Premium"  #4 at r.rec:4
+
+    Untested moves
+      featured  up left right ok back       at the start
+      search    up down left right ok back  never reached
+      new1      up down left back           after: down
+      new2      up left right back          after: down ok right right ok right
+      new3      up down left right ok back  never reached
+      top1      up down left right ok back  never reached
+      top2      up down left right ok back  after: down ok right right ok right ok back down
+      top3      up down left right ok back  never reached
+      play      up down left ok             after: down ok
+      cancel    up down left right back     after: down ok right right
+
+    Extra stops
+      right on play should go to cancel, but stopped on #4 "Try Premium"
+        keys: down ok right
+        seen: r.rec:4
+
+    0 wrong moves, 1 extra stop, 52 of 60 moves untested
+
+    """)
+}

@@ -45,3 +45,19 @@ pub const cinema = """
   dialog payment
     confirm "Confirm" ok=play back=opener
   """
+
+// The design in examples/films.map.
+pub const films = """
+  screen home
+    featured "Featured"  right=search down=new1
+    search "Search"      left=featured down=new1
+    new1  up=featured down=top1 right=new2            ok=play
+    new2  up=featured down=top2 left=new1 right=new3  ok=play
+    new3  up=featured down=top3 left=new2             ok=play
+    top1  up=new1 right=top2                          ok=play
+    top2  up=new2 left=top1 right=top3                ok=play
+    top3  up=new3 left=top2                           ok=play
+  dialog details
+    play "Play"      right=cancel back=opener
+    cancel "Cancel"  left=play ok=opener back=opener
+  """
