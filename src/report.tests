@@ -11,20 +11,22 @@ data Setup {
   bugs: Int,
   labels: Labels,
   has_unique_texts: Bool = false,
+  has_extra_stops: Bool = true,
   rebuilds_dialogs: Bool = false,
+  rebuilds_screens: Bool = false,
 }
 
 fn test_drive(seed: Int, setup: Setup) -> Trip {
   var rng = random.new(seed)
   var designed = television.generate(edit rng, setup.has_unique_texts)
-  if setup.rebuilds_dialogs {
-    for edit page in designed.pages {
-      if page.is_dialog { page.is_rebuilt = true }
+  for edit page in designed.pages {
+    if (if page.is_dialog { setup.rebuilds_dialogs } else { setup.rebuilds_screens }) {
+      page.is_rebuilt = true
     }
   }
 
   var built = designed, tape = Tape {}
-  for _ in 0..setup.bugs { built.add_bug(edit rng, designed) }
+  for _ in 0..setup.bugs { built.add_bug(edit rng, designed, setup.has_extra_stops) }
   for _ in 0..rng.between(1, 5) {
     tape.record(edit rng, built, rng.between(0, 150), setup.labels.chance)
   }
@@ -145,6 +147,60 @@ test "when every label is unique and recorded, the report has exactly the bugs t
   trip = test_drive(seed, Setup { bugs: 3, labels: :always, has_unique_texts: true })
   expect trip.bugs_reported() == trip.bugs_shown()
   trip.expect_exact_untested()
+}
+
+// Returns the app that the report describes, which is the design with each wrong move wired in.
+fn Trip.app_reported(self) -> App {
+  var app = @designed
+  for fault in @report.wrong_moves {
+    from = app.widgets.find_where(widget => widget.name == fault.from.name) else panic("it's named")
+    to = app.widgets.find_where(widget => widget.name == fault.to.name) else panic("it's named")
+    app.widgets[from].wires[Button.from_name(fault.key) else panic("it's a key")] = :to(to)
+  }
+
+  app
+}
+
+// Another wrong move may fit the recording as well as the real one, so this accepts any that does.
+fn Trip.expect_one_wrong_move_to_explain_it(self) {
+  expect @report.wrong_moves.size + @report.extra_stops.size <= 1
+
+  // An extra stop will do only if no key was pressed on it, so that nothing shows what it is.
+  if @report.extra_stops is [fault] {
+    for source in fault.seen { expect @tape.steps.get(step_of(source) + 1)?.button is none }
+    return
+  }
+
+  app = @app_reported()
+  var highlight = Highlight {}, names = List<Text>()
+  for step in @tape.steps {
+    if step.button is some(button) {
+      highlight.press(app, button)
+    } else {
+      highlight = Highlight {}
+    }
+
+    names.push(app.widgets[highlight.widget].name)
+  }
+
+  for element in @report.elements {
+    for number in element.numbers { expect element.name == names[step_of(number.first_seen)] }
+  }
+}
+
+test "one wrong move is at most one fault, which accounts for the name of every element" {
+  (labels, rebuilds) = (each(Labels.all), each(false, true))
+  for seed in 0..250 {
+    trip = test_drive(seed, Setup {
+      bugs: 1,
+      labels,
+      has_extra_stops: false,
+      rebuilds_dialogs: rebuilds,
+      rebuilds_screens: rebuilds,
+    })
+
+    trip.expect_one_wrong_move_to_explain_it()
+  }
 }
 
 // Where labels are missing, several explanations may fit, so this can't be exact. The seeds are

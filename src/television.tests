@@ -94,16 +94,16 @@ pub fn App.wire(self, widget: Size, button: Button) -> Wire {
 }
 
 // Makes one key on one widget stick, skip a widget, jump anywhere or stop on a new widget.
-pub fn App.add_bug(edit self, edit rng: Rng, designed: App) {
+pub fn App.add_bug(edit self, edit rng: Rng, designed: App, may_add_widget: Bool) {
   from = rng.below(designed.widgets.size)
   button = Button.all[rng.below(Button.all.size)]
   :to(next) = designed.wire(from, button) else {
-    if rng.chance(0.7) { return @add_bug(edit rng, designed) }
+    if rng.chance(0.7) { return @add_bug(edit rng, designed, may_add_widget) }
     @widgets[from].wires[button] = :to(rng.below(designed.widgets.size))
     return
   }
 
-  @widgets[from].wires[button] = match rng.below(4) {
+  @widgets[from].wires[button] = match rng.below(if may_add_widget { 4 } else { 3 }) {
     0 => :stays
     1 => if designed.wire(next, button) is :to(after) { :to(after) } else { :stays }
     2 => :to(rng.below(designed.widgets.size))
