@@ -17,6 +17,8 @@
 4. No recorded move that goes against the design is left out of the report.
 5. An app that follows its design gets no faults, however its elements are numbered and however few
    labels were recorded.
+6. A wrong move doesn't turn the correct presses after it into faults, where they show which element
+   it landed on. That move is reported, what follows is named, and those presses count as tested.
 
 ## Other rules
 - A label that the design gives belongs to the elements that have it. An element without a label
@@ -27,6 +29,8 @@
   with one designed element that has no label, as a toggle is.
 - Two numbers that existed at the same time are never paired with the same element. Two that didn't
   may be, even if they acted differently, and are then listed on separate lines.
+- A new stop that the design doesn't account for is an extra stop if no key was pressed on it and
+  its label isn't in the design. Once one was, a wrong move that fits as well is reported instead.
 - The keys on an extra stop aren't judged, and nor is the way back from a dialog that one opened.
 - An extra stop is reported once for each designed move that led to it, and the total counts those
   reports. One that no designed move led to is reported once.

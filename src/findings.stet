@@ -103,6 +103,11 @@ pub fn faults(design: Design, pairing: Pairing, ways: Routes) -> List<Fault> {
   faults
 }
 
+// Returns what each fault would be, without working out its keys.
+pub fn problems(design: Design, map: FocusMap, pairing: Pairing) -> List<Problem> {
+  presses_by_problem(design, map, pairing).keys()
+}
+
 fn presses_by_problem(design: Design, map: FocusMap, pairing: Pairing) -> Map<Problem, List<Size>> {
   claim every problem, presses in result {
     every press in presses { shows(design, map, pairing, press, problem) }

@@ -32,6 +32,13 @@ pub fn refine(design: Design, map: FocusMap, take pairing: Pairing) -> Pairing {
   take search.pairing
 }
 
+// Changes only what has to change, so that no element is in two places at once.
+pub fn without_rivals(design: Design, map: FocusMap, take pairing: Pairing) -> Pairing {
+  var search = Search { design, map, costs: Costs(design, map), pairing }
+  search.drop_rivals()
+  take search.pairing
+}
+
 // Home is certain, and so is a label that only one element has, however many of its moves are
 // wrong.
 fn Search.is_settled(self, place: PlaceId) -> Bool {

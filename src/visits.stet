@@ -15,7 +15,9 @@ pub data Visit {
 data OpenDialog { screen: ScreenId, opener: Size }
 
 // What is believed about each sighting so far: its element, and the topmost dialog that was open.
-type Trail { elements: List<ElementId?> = [], dialogs: List<OpenDialog?> = [] }
+pub type Trail { pub readonly elements: List<ElementId?> = [], dialogs: List<OpenDialog?> = [] }
+
+pub fn Trail.new() -> Trail { Trail {} }
 
 // Returns the visit that each sighting is part of.
 pub fn find(design: Design, recordings: Recordings, believed: [ElementId?] = []) -> List<Visit> {
@@ -27,7 +29,7 @@ pub fn find(design: Design, recordings: Recordings, believed: [ElementId?] = [])
     if has_next_press and screen is not none and screens[at + 1] == screen { continue }
 
     last = if has_next_press { at + 1 } else { at }
-    visits.grow_to(at + 1, Visit { first, last, opener: trail.dialogs[at]?.opener })
+    visits.grow_to(at + 1, Visit { first, last, opener: trail.opener_at(at) })
     first = at + 1
   }
 
@@ -39,7 +41,7 @@ pub fn find(design: Design, recordings: Recordings, believed: [ElementId?] = [])
 // it makes no guess, which assumes the least.
 fn follow(design: Design, recordings: Recordings, believed: [ElementId?]) -> Trail {
   var known = SideTable<StopId, ElementId?>.filled(recordings.stops, none)
-  var outside_dialogs = Set<StopId>(), trail = Trail {}
+  var outside_dialogs = Set<StopId>(), trail = Trail()
   for press, sighting in recordings.sightings {
     if sighting.key is none { known[sighting.stop] = home }
     element = if believed.is_empty() {
@@ -48,20 +50,33 @@ fn follow(design: Design, recordings: Recordings, believed: [ElementId?]) -> Tra
       believed[press]
     }
 
-    dialog = match element {
-      some(id) => trail.dialog_holding(design, id)
-      none if outside_dialogs.has(sighting.stop) => none
-      none => trail.dialog_after(design, recordings.key_of(press))
-    }
-
     known[sighting.stop] = element
-    if dialog is none { outside_dialogs.add(sighting.stop) }
-    trail.elements.push(element)
-    trail.dialogs.push(dialog)
+    trail.push(design, sighting.key, element, was_outside: outside_dialogs.has(sighting.stop))
+    if trail.opener_at(press) is none { outside_dialogs.add(sighting.stop) }
   }
 
   trail
 }
+
+// Adds the next sighting. `was_outside` says that its stop has been seen with no dialog open.
+pub fn Trail.push(edit self, design: Design, key: KeyId?, element: ElementId?, was_outside: Bool) {
+  dialog = match element {
+    some(id) => @dialog_holding(design, id)
+    none if was_outside => none
+    none => @dialog_after(design, key else panic("a session starts on home"))
+  }
+
+  @elements.push(element)
+  @dialogs.push(dialog)
+}
+
+pub fn Trail.truncate(edit self, size: Size) {
+  @elements.truncate(size)
+  @dialogs.truncate(size)
+}
+
+// Returns the sighting that opened the dialog that this one is in.
+pub fn Trail.opener_at(self, sighting: Size) -> Size? { @dialogs[sighting]?.opener }
 
 fn Trail.guess(self, design: Design, recordings: Recordings, press: Size) -> ElementId? {
   label = recordings.stop_at(press).label

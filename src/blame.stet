@@ -1,0 +1,43 @@
+// How much a pairing finds wrong with the app, so that the more believable of two can be reported.
+import ./design { Design }
+import ./findings
+import ./focus_map { FocusMap, PlaceId }
+import ./pairing { Pairing }
+import ./tracing { Cause, Deviations, Trace }
+
+pub data Blame {
+  faults: Int,
+  extra_stops: Int = 0,
+
+  // There are only wrong moves, but an app that always made them wouldn't have gone this way.
+  is_doubtful: Bool = false,
+}
+
+pub Blame is Ordered
+
+pub fn of(design: Design, map: FocusMap, pairing: Pairing) -> Blame {
+  var wrong_moves = Deviations(), faults = 0, extra_stops = 0
+  for problem in findings.problems(design, map, pairing) {
+    faults += 1
+    if problem is :wrong_move(trial, to) {
+      wrong_moves[Cause { from: :designed(trial.from), key: trial.key }] = :designed(to)
+    } else {
+      extra_stops += 1
+    }
+  }
+
+  // The way back from a dialog that nothing opened isn't judged, so it can hide a wrong move.
+  for id: PlaceId, place in map.places {
+    element = pairing.elements[id] else continue
+    if design.is_in_dialog(element) and place.opener is none {
+      faults += 1
+      extra_stops += 1
+    }
+  }
+
+  if faults == 0 or extra_stops > 0 { return Blame { faults, extra_stops } }
+  var trace = Trace(design, map.recordings)
+  trace.follow(wrong_moves)
+  names = map.place_of.map(place => pairing.elements[place])
+  Blame { faults, is_doubtful: trace.trail.elements != names }
+}

@@ -1,0 +1,38 @@
+import ./design as designs
+import ./samples { cinema, films, record }
+
+// Lists each sighting's element. `?` is an extra stop.
+fn explained(design_text: Str, text: Str) -> Text? {
+  design = designs.parse("d", design_text)
+  (try explain(design, record(design, text)))
+    .map(element => if element is some(id) { design.elements[id].name } else { "?" })
+    .join(" ")
+}
+
+test "a wrong move may be shown up only by a later session" {
+  expect explained(films, "start 1, down 2, right 3, start 1, down 2, right 3, right 3, left 4")
+    == "featured new1 new3 featured new1 new3 new3 new2"
+}
+
+test "where several elements fit equally well, the first in the design is taken" {
+  expect explained(films, "start 1, right 2 'Search', right 3, ok 4 'Play', back 5")
+    == "featured search new1 play new1"
+}
+
+test "a new stop is an extra one if no later press shows what it is" {
+  expect explained(films, "start 1, right 2 'Search', right 3") == "featured search ?"
+}
+
+test "the elements after an extra stop are named, whichever key left it" {
+  expect explained(cinema, "start 1, ok 2, right 3, right 4 'Buy', back 5") == "a play ? buy a"
+  expect explained(
+    films,
+    "start 1, right 2 'Search', right 3, left 2, right 3, down 4, down 5, down 5, right 6, right 6",
+  ) == "featured search ? search ? new2 top2 top2 top3 top3"
+}
+
+test "two wrong moves in one session are both found" {
+  recording = "start 1, right 2 'Search', right 3, ok 4, back 5, left 6, left 7, left 7, down 8, down 9, ok 10, back 11, up 12, right 12, up 13 'Featured'"
+  expect explained(films, recording)
+    == "featured search new3 play new3 new2 new1 new1 top1 top3 play top3 new3 new3 featured"
+}

@@ -1,0 +1,150 @@
+// Follows the recorded keys through an app that differs from the design in a few given ways, for as
+// long as the recorded numbers and labels allow that.
+import ./design { Design, ElementId, KeyId, home }
+import ./recordings { Recordings, StopId }
+import ./visits { Trail }
+
+// Where the highlight can be. An extra stop may be renumbered, so it's known by one of its stops.
+pub type Spot = designed(ElementId) | extra(StopId)
+
+pub fn Spot.element(self) -> ElementId? {
+  if self is :designed(id) { id } else { none }
+}
+
+pub data Cause { from: Spot, key: KeyId }
+
+// Where a key leads, if the design says otherwise or says nothing.
+pub type Deviations = Map<Cause, Spot>
+
+data Step {
+  spot: Spot,
+  visit_start: Size,
+  seen_before: Size?,  // The previous sighting of the same designed element.
+}
+
+// What the sightings are, from the first up to where it has got.
+pub type Trace {
+  design: read Design,
+  recordings: read Recordings,
+  pub readonly trail: Trail = Trail(),
+  steps: List<Step> = [],
+  last_seen: SideTable<ElementId, Size?>,
+}
+
+pub fn Trace.new(design: Design, recordings: Recordings) -> Trace {
+  Trace { design, recordings, last_seen: SideTable<ElementId, Size?>.filled(design.elements, none) }
+}
+
+// Returns how many sightings have been accounted for, which is also the position of the next.
+pub fn Trace.reach(self) -> Size { @steps.size }
+
+pub fn Trace.is_complete(self) -> Bool { @reach() == @recordings.sightings.size }
+
+// Returns none at the start of a session.
+pub fn Trace.cause_of(self, sighting: Size) -> Cause? {
+  key = try @recordings.sightings[sighting].key
+  Cause { from: @steps[sighting - 1].spot, key }
+}
+
+// Goes on to the end of the recordings, or to the first sighting that doesn't fit, or to a key on
+// an extra stop that `deviations` doesn't have.
+pub fn Trace.follow(edit self, deviations: Deviations) {
+  while not @is_complete() {
+    next: Spot = if @cause_of(@reach()) is some(cause) {
+      deviations.get(cause) else @designed_outcome(@reach()) else return
+    } else {
+      :designed(home)
+    }
+
+    if not @fits(next) { return }
+    @push(next)
+  }
+}
+
+fn Trace.designed_outcome(self, press: Size) -> Spot? {
+  from = try @steps[press - 1].spot.element()
+  match @design.elements[from].targets[@recordings.key_of(press)] {
+    :stays => :designed(from)
+    :element(to) => :designed(to)
+    :opener => @steps[@trail.opener_at(press - 1) else panic("only a dialog has an opener")].spot
+  }
+}
+
+// An extra stop often just gets in the way of a move. Given that the highlight is on one, this
+// returns where the next key would then lead: onward if it's the same key, and otherwise back.
+pub fn Trace.way_out(self) -> Spot? {
+  var entry = @reach() - 1
+  while @steps[entry - 1].spot == @steps[entry].spot { entry -= 1 }
+  is_same_key = @recordings.key_of(entry) == @recordings.key_of(@reach())
+  if is_same_key { @designed_outcome(entry) } else { @steps[entry - 1].spot }
+}
+
+// Returns what the next sighting is, if its stop has been seen before.
+pub fn Trace.known_spot(self) -> Spot? {
+  (try @steps.get(@recordings.stop_at(@reach()).first_sighting)).spot
+}
+
+// Says whether the next sighting could be of this spot.
+pub fn Trace.fits(self, spot: Spot) -> Bool {
+  match spot {
+    :designed(element) => @fits_element(element)
+    :extra(stop) => @fits_extra(stop)
+  }
+}
+
+fn Trace.fits_element(self, element: ElementId) -> Bool {
+  stop = @recordings.stop_at(@reach())
+  may_be = if @known_spot() is some(known) {
+    known.element() == element
+  } else {
+    @design.can_show(element, stop.label)
+  }
+
+  if not may_be { return false }
+
+  // An element has one number throughout a visit, and only a dialog can have one for each opener.
+  before = @last_seen[element] else return true
+  is_renumbered = before < @visit_start(:designed(element))
+    and (before < stop.first_sighting or @design.is_in_dialog(element))
+  is_renumbered or @recordings.stop_at(before).number == stop.number
+}
+
+fn Trace.fits_extra(self, extra: StopId) -> Bool {
+  at = @reach()
+  if @steps[at - 1].spot == :extra(extra) and @recordings.changes_number(at) { return false }
+  if @known_spot() is some(known) { return known is :extra(_) }
+  label = @recordings.stop_at(at).label else return true
+  @design.with_label(label).is_empty() or @recordings.stops[extra].label == label
+}
+
+// Returns where the next sighting's visit began, if it's of this spot.
+fn Trace.visit_start(self, spot: Spot) -> Size {
+  at = @reach()
+  is_same_visit = @recordings.sightings[at].key is not none
+    and spot is :designed(to)
+    and @steps[at - 1].spot is :designed(from)
+    and @design.elements[from].screen == @design.elements[to].screen
+  if is_same_visit { @steps[at - 1].visit_start } else { at }
+}
+
+fn Trace.push(edit self, spot: Spot) {
+  at = @reach()
+  first = @recordings.stop_at(at).first_sighting
+  was_outside = first < at and @trail.opener_at(first) is none
+  @trail.push(@design, @recordings.sightings[at].key, spot.element(), was_outside)
+  @steps.push(Step {
+    spot: @known_spot() else spot,
+    visit_start: @visit_start(spot),
+    seen_before: if spot is :designed(id) { replace(edit @last_seen[id], at) } else { none },
+  })
+}
+
+// Forgets all but the first `reach` sightings.
+pub fn Trace.rewind(edit self, reach: Size) {
+  for step in reverse @steps[reach..] {
+    if step.spot is :designed(id) { @last_seen[id] = step.seen_before }
+  }
+
+  @steps.truncate(reach)
+  @trail.truncate(reach)
+}

@@ -1,0 +1,30 @@
+import ./design as designs
+import ./samples { cinema, record, shelf }
+
+// Returns how many sightings the design accounts for as it stands.
+fn reach_in(design_text: Str, text: Str) -> Size {
+  design = designs.parse("d", design_text)
+  recordings = record(design, text)
+  var trace = Trace(design, recordings)
+  trace.follow(Map())
+  trace.reach()
+}
+
+test "an element gets a new number only after its screen was left" {
+  expect reach_in(shelf, "start 1, down 2, right 3, left 4") == 3
+  expect reach_in(shelf, "start 1, down 2, right 3, ok 4, back 5, left 6") == 6
+}
+
+test "a number is one element throughout its session, and no longer" {
+  expect reach_in(shelf, "start 1, down 2, right 3, ok 4, back 2") == 4
+  expect reach_in(shelf, "start 1, down 2, start 2, down 1") == 4
+}
+
+test "only a dialog goes back to a number that it had before" {
+  expect reach_in(cinema, "start 1, ok 5, back 2, ok 5, back 1") == 4
+  expect reach_in(cinema, "start 1, ok 5, back 1, right 2, ok 6, back 2, left 1, ok 5") == 8
+}
+
+test "a label has to be one that the element can show" {
+  expect reach_in(shelf, "start 1, down 2 'Tile', right 3 'Menu'") == 2
+}
