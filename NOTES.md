@@ -31,6 +31,8 @@
   may be, even if they acted differently, and are then listed on separate lines.
 - A new stop that the design doesn't account for is an extra stop if no key was pressed on it and
   its label isn't in the design. Once one was, a wrong move that fits as well is reported instead.
+- A key that went wrong only some of the time is a wrong move too, but one that always did is
+  preferred if it explains as much.
 - The keys on an extra stop aren't judged, and nor is the way back from a dialog that one opened.
 - An extra stop is reported once for each designed move that led to it, and the total counts those
   reports. One that no designed move led to is reported once.

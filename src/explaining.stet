@@ -4,7 +4,7 @@
 // a wrong move landed may come many presses later. So this supposes a deviation, and follows the
 // recordings from there to see how far it gets.
 import ./design { Design, ElementId }
-import ./recordings { Recordings }
+import ./recordings { Recordings, StopId }
 import ./tracing { Cause, Deviations, Spot, Trace }
 
 // An extra stop costs less than a wrong move until a key is pressed on it, and more from then on.
@@ -15,9 +15,20 @@ const designed_label_on_extra = 6
 const another_way_to_extra = 5
 const likely_key_on_extra = 2
 const other_key_on_extra = 9
+const lapse = 5           // This is added if a key did something at just one press.
+const dearest_fault = 30  // That's about an extra stop on which every key was pressed.
 
-// A theory is given up once this many others have got as far at no greater cost.
-const beam_width = 16
+// The search makes several passes. The quick ones come first, so that their answers cut the others
+// short. In each:
+// - a theory is given up once `width` others have got as far at no greater cost;
+// - the last `lapses` presses before a sighting that doesn't fit are each suspected of a lapse;
+// - no more than about `effort` sightings are traced, since a very erratic app could take hours.
+table Pass           | width: Size | lapses: Size | effort: Int {
+  narrow             | 1           | 0            | 100_000_000
+  narrow_with_lapses | 1           | 100          | 6_000_000
+  wide               | 32          | 0            | 12_000_000
+  wide_with_lapses   | 16          | 100          | 4_000_000
+}
 
 // Where a key might have led, and what it costs to believe that.
 data Outcome { spot: Spot, cost: Int }
@@ -45,24 +56,40 @@ type Search {
   design: read Design,
   recordings: read Recordings,
   trace: Trace,
+  cost_to_beat: Int,
+  pass: Pass = :narrow,
   queue: Heap<Theory> = Heap(),
   theories_made: Int = 0,
   furthest: List<Theory> = [],  // Of those that have been extended, with the furthest first.
   best: Theory? = none,         // The cheapest that accounts for everything.
 }
 
-// Returns the element of each sighting, or none if no explanation was found.
-pub fn explain(design: Design, recordings: Recordings) -> List<ElementId?>? {
-  var search = Search { design, recordings, trace: Trace(design, recordings) }
-  search.retrace(Theory {})
-  search.offer(Theory {})
-  while search.queue.pop(is_before) is some(theory) {
-    if search.admit(theory) { search.extend(theory) }
+// Returns the element of each sighting, or none if no explanation was found. `faults` is how many
+// another explanation has, since there's no use in one that has more.
+pub fn explain(design: Design, recordings: Recordings, faults: Int) -> List<ElementId?>? {
+  var search = Search {
+    design,
+    recordings,
+    trace: Trace(design, recordings),
+    cost_to_beat: faults * dearest_fault,
   }
 
-  best = try search.best
-  search.retrace(best)
+  for pass in Pass.all { search.run(pass) }
+
+  search.retrace(try search.best)
   search.trace.trail.elements
+}
+
+fn Search.run(edit self, pass: Pass) {
+  @pass = pass
+  @trace = Trace(@design, @recordings)
+  @queue.clear()
+  @furthest.clear()
+  @trace.follow(Map())
+  @offer(Theory {})
+  while @queue.pop(is_before) is some(theory) {
+    if @admit(theory) { @extend(theory) }
+  }
 }
 
 fn Search.retrace(edit self, theory: Theory) {
@@ -70,47 +97,62 @@ fn Search.retrace(edit self, theory: Theory) {
   @trace.follow(theory.deviations)
 }
 
-fn Search.could_improve(self, cost: Int) -> Bool { @best.map(best => cost < best.cost) else true }
+fn Search.is_worth_trying(self, theory: Theory) -> Bool {
+  theory.cost < @cost_to_beat and @trace.effort < @pass.effort
+}
 
-// Keeps the theory that has just been traced.
-fn Search.offer(edit self, take theory: Theory) {
-  if not @could_improve(theory.cost) { return }
-  theory.reach = @trace.reach()
-  theory.serial = @theories_made
+// Keeps the theory that has just been traced, unless it's already outdone.
+fn Search.offer(edit self, traced: Theory) {
+  reach = @trace.reach()
+  if traced.cost >= @cost_to_beat or @rank_of(reach) == @pass.width { return }
+  as_good = @queue.unordered().count(other => other.cost <= traced.cost and other.reach >= reach)
+  if as_good >= @pass.width { return }
+
+  theory = Theory { ..traced, reach, serial: @theories_made }
   @theories_made += 1
-  if @trace.is_complete() { @best = theory } else { @queue.push(theory, is_before) }
+  if @trace.is_complete() {
+    @cost_to_beat = theory.cost
+    @best = theory
+  } else {
+    @queue.push(theory, is_before)
+  }
+}
+
+// Returns how many of the theories that were extended got this far.
+fn Search.rank_of(self, reach: Size) -> Size {
+  @furthest.partition_point(other => other.reach >= reach)
 }
 
 // Says whether the theory is worth extending, and if so remembers it.
 fn Search.admit(edit self, theory: Theory) -> Bool {
-  rank = @furthest.partition_point(other => other.reach >= theory.reach)
-  if rank == beam_width
-      or not @could_improve(theory.cost)
+  rank = @rank_of(theory.reach)
+  if rank == @pass.width
+      or not @is_worth_trying(theory)
       or @furthest.any(other => other.deviations == theory.deviations) {
     return false
   }
 
   @furthest.insert(rank, theory)
-  @furthest.truncate(beam_width)
+  @furthest.truncate(@pass.width)
   true
 }
 
-// Offers each theory that gets further than this one by adding or changing one deviation.
+// Offers each theory that adds or changes one deviation.
 fn Search.extend(edit self, theory: Theory) {
   @retrace(theory)
   for (cause, first_press) in reverse @suspects() {
+    if not @is_worth_trying(theory) { return }
     @trace.rewind(first_press)
     var changed = copy theory
     for outcome in @outcomes(theory, cause) {
       changed.suppose(cause, outcome)
-      if not @could_improve(changed.cost) { continue }
+      if not @is_worth_trying(changed) { continue }
       @trace.rewind(first_press)
       @trace.follow(changed.deviations)
-      if @open_question(changed) is not none {
-        answered = @answer_questions(changed)
-        if @trace.reach() > theory.reach { @offer(answered) }
-      } else if @trace.reach() > theory.reach {
+      if @open_question(changed) is none {
         @offer(changed)
+      } else {
+        @offer(@answer_questions(changed))
       }
     }
   }
@@ -120,11 +162,19 @@ fn Search.extend(edit self, theory: Theory) {
 // that it was pressed, which may be in an earlier session, and they're in that order.
 fn Search.suspects(self) -> List<(Cause, Size)> {
   var unplaced = Set<Cause>()
-  for press in reverse 0..=@trace.reach() { unplaced.add(@trace.cause_of(press) else break) }
+  var start = @trace.reach()
+  while @trace.cause_of(start) is some(cause) {
+    unplaced.add(cause)
+    start -= 1
+  }
 
   var suspects = List<(Cause, Size)>()
   for press in 0..=@trace.reach() {
     cause = @trace.cause_of(press) else continue
+    if cause.from is :designed(_) and press > max(start, @trace.reach() - @pass.lapses) {
+      suspects.push((Cause { ..cause, only_at: press }, press))
+    }
+
     if unplaced.swap_remove(cause) { suspects.push((cause, press)) }
   }
 
@@ -133,36 +183,55 @@ fn Search.suspects(self) -> List<(Cause, Size)> {
 
 // Returns what the next sighting could be.
 fn Search.outcomes(self, theory: Theory, cause: Cause) -> List<Outcome> {
-  way_out = if cause.from is :extra(_) { @trace.way_out() } else { none }
-  var spots = List<Spot>(), outcomes = List<Outcome>()
-  if @trace.known_spot() is some(known) {
-    spots.push(known)
+  stop = @recordings.sightings[@trace.reach()].stop
+  var spots = List<Spot>()
+  if (@trace.known_spot() else @named_by_label(stop)) is some(certain) {
+    spots.push(certain)
   } else {
-    for element: ElementId, _ in @design.elements { spots.push(:designed(element)) }
+    var extras = Set.of([Spot.extra(stop)])
     for _, spot in theory.deviations {
-      if spot is :extra(_) { spots.push_unique(spot) }
+      if spot is :extra(_) { extras.add(spot) }
     }
 
-    stop = @recordings.sightings[@trace.reach()].stop
-    has_designed_label =
-      @recordings.stops[stop].label is some(label) and not @design.with_label(label).is_empty()
-    cost = extra_stop + if has_designed_label { designed_label_on_extra } else { 0 }
-    spots.retain(spot => spot != :extra(stop))
-    outcomes.push(Outcome { spot: :extra(stop), cost })
+    spots = extras.keys()
+    for element: ElementId, _ in @design.elements { spots.push(:designed(element)) }
   }
 
-  for spot in spots {
-    if not @trace.fits(spot) { continue }
+  likely = @likely_spots(theory, cause)
+  spots.filter(spot => @trace.fits(spot)).map(spot => {
     cost = match cause.from {
+      _ if spot == :extra(stop) and @trace.known_spot() is none => @cost_of_extra(stop)
+      :extra(_) => if likely.has(spot) { likely_key_on_extra } else { other_key_on_extra }
+      :designed(_) if likely.has(spot) => 0
       :designed(_) => if spot is :designed(_) { wrong_move } else { another_way_to_extra }
-      :extra(_) if spot == way_out or spot == cause.from => likely_key_on_extra
-      :extra(_) => other_key_on_extra
     }
 
-    outcomes.push(Outcome { spot, cost })
-  }
+    Outcome { spot, cost: cost + if cause.only_at is none { 0 } else { lapse } }
+  })
+}
 
-  outcomes
+// A label that only one element has is believed, unless that element already has another number.
+fn Search.named_by_label(self, stop: StopId) -> Spot? {
+  spot = Spot.designed(try @design.only_with_label(try @recordings.stops[stop].label))
+  if @trace.fits(spot) { spot } else { none }
+}
+
+// Returns where the next key could lead without that being a new fault.
+fn Search.likely_spots(self, theory: Theory, cause: Cause) -> List<Spot> {
+  if cause.from is :extra(_) { return [cause.from, @trace.way_out() else cause.from] }
+  if cause.only_at is none { return [] }
+  var spots = theory.deviations.filter_map((other, spot) => {
+    is_same_key = other != cause and other.from == cause.from and other.key == cause.key
+    if is_same_key { spot } else { none }
+  })
+
+  if @trace.designed_outcome(@trace.reach()) is some(spot) { spots.push(spot) }
+  spots
+}
+
+fn Search.cost_of_extra(self, stop: StopId) -> Int {
+  label = @recordings.stops[stop].label else return extra_stop
+  extra_stop + if @design.with_label(label).is_empty() { 0 } else { designed_label_on_extra }
 }
 
 // Returns the key that the trace has stopped at, if that's just because it's new to an extra stop.
@@ -174,7 +243,7 @@ fn Search.open_question(self, theory: Theory) -> Cause? {
 
 // Takes each such key to lead wherever gets furthest, and traces on from there.
 fn Search.answer_questions(edit self, take theory: Theory) -> Theory {
-  while @could_improve(theory.cost) and @open_question(theory) is some(cause) {
+  while @is_worth_trying(theory) and @open_question(theory) is some(cause) {
     press = @trace.reach()
     var best: Outcome? = none, best_rank = (press, 0)
     for outcome in @outcomes(theory, cause) {

@@ -4,7 +4,7 @@ import ./samples { cinema, films, record }
 // Lists each sighting's element. `?` is an extra stop.
 fn explained(design_text: Str, text: Str) -> Text? {
   design = designs.parse("d", design_text)
-  (try explain(design, record(design, text)))
+  (try explain(design, record(design, text), faults: 2))
     .map(element => if element is some(id) { design.elements[id].name } else { "?" })
     .join(" ")
 }
@@ -35,4 +35,10 @@ test "two wrong moves in one session are both found" {
   recording = "start 1, right 2 'Search', right 3, ok 4, back 5, left 6, left 7, left 7, down 8, down 9, ok 10, back 11, up 12, right 12, up 13 'Featured'"
   expect explained(films, recording)
     == "featured search new3 play new3 new2 new1 new1 top1 top3 play top3 new3 new3 featured"
+}
+
+test "a wrong move is found though the same key was right before and after it" {
+  recording = "start 1, right 2 'Search', right 2, right 3, ok 4, back 5, left 6, left 7, left 7, up 8, right 9, right 9"
+  expect explained(films, recording)
+    == "featured search search new3 play new3 new2 new1 new1 featured search search"
 }

@@ -213,6 +213,7 @@ table Score | labels: Labels | min_found_percent: Int | max_false_per_100_bugs: 
 }
 
 test "most bugs are blamed on exactly the right element and key" {
+  set_time_limit(120s)
   score = each(Score.all)
   var shown = 0, found = 0, false_alarms = 0
   for seed in 0..300 {

@@ -11,7 +11,8 @@ pub fn Spot.element(self) -> ElementId? {
   if self is :designed(id) { id } else { none }
 }
 
-pub data Cause { from: Spot, key: KeyId }
+// A key on a spot: whenever it's pressed, or just at one press.
+pub data Cause { from: Spot, key: KeyId, only_at: Size? = none }
 
 // Where a key leads, if the design says otherwise or says nothing.
 pub type Deviations = Map<Cause, Spot>
@@ -29,6 +30,7 @@ pub type Trace {
   pub readonly trail: Trail = Trail(),
   steps: List<Step> = [],
   last_seen: SideTable<ElementId, Size?>,
+  pub readonly effort: Int = 0,  // How many sightings it has tried, counting those that it forgot.
 }
 
 pub fn Trace.new(design: Design, recordings: Recordings) -> Trace {
@@ -51,17 +53,21 @@ pub fn Trace.cause_of(self, sighting: Size) -> Cause? {
 pub fn Trace.follow(edit self, deviations: Deviations) {
   while not @is_complete() {
     next: Spot = if @cause_of(@reach()) is some(cause) {
-      deviations.get(cause) else @designed_outcome(@reach()) else return
+      deviations.get(Cause { ..cause, only_at: @reach() })
+        else deviations.get(cause)
+        else @designed_outcome(@reach())
+        else return
     } else {
       :designed(home)
     }
 
+    @effort += 1
     if not @fits(next) { return }
     @push(next)
   }
 }
 
-fn Trace.designed_outcome(self, press: Size) -> Spot? {
+pub fn Trace.designed_outcome(self, press: Size) -> Spot? {
   from = try @steps[press - 1].spot.element()
   match @design.elements[from].targets[@recordings.key_of(press)] {
     :stays => :designed(from)
