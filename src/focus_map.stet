@@ -51,10 +51,16 @@ pub spec fn FocusMap.is_start(self, place: PlaceId) -> Bool {
 }
 
 // `believed` has the element of each sighting by an earlier pairing, and is empty if there's none.
-pub fn build(design: Design, take recordings: Recordings, believed: [ElementId?] = []) -> FocusMap {
+// If that `is_certain`, sightings of different elements are never joined.
+pub fn build(
+  design: Design,
+  take recordings: Recordings,
+  believed: [ElementId?] = [],
+  is_certain: Bool = false,
+) -> FocusMap {
   (places, place_of) = separate_places(recordings, visits.find(design, recordings, believed))
   separate = FocusMap(recordings, places, place_of)
-  separate.joined(joining.find_leaders(design, separate))
+  separate.joined(joining.find_leaders(design, separate, if is_certain { believed } else { [] }))
 }
 
 fn FocusMap.new(

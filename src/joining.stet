@@ -16,6 +16,7 @@ type Group {
   leader: PlaceId,
   size: Size = 1,
   label: Text?,
+  element: ElementId? = none,  // This is none for all groups, unless the elements are known.
   is_home: Bool,
   can_be_home: Bool,  // Whether its label allows that.
   presence: Presence,
@@ -24,9 +25,15 @@ type Group {
 
 type Groups { of: SideTable<PlaceId, Group> }
 
-// Returns a place for each one, which is the same for those that are one element.
-pub fn find_leaders(design: Design, map: FocusMap) -> SideTable<PlaceId, PlaceId> {
+// Returns a place for each one, which is the same for those that are one element. `known` has the
+// element of each sighting, and is empty if they aren't known.
+pub fn find_leaders(
+  design: Design,
+  map: FocusMap,
+  known: [ElementId?],
+) -> SideTable<PlaceId, PlaceId> {
   var groups = Groups(design, map)
+  for at, element in known { groups.of[map.place_of[at]].element = element }
   groups.join_renumbered(map)
   groups.join_sessions(map)
   groups.join_by_label(design, map)
@@ -130,7 +137,10 @@ fn Groups.plan_joins(self, a: PlaceId, b: PlaceId) -> List<(PlaceId, PlaceId)>? 
 fn Group.is_apart_from(self, other: Group) -> Bool {
   labels_differ = @label is not none and other.label is not none and @label != other.label
   misnames_home = (@is_home and not other.can_be_home) or (other.is_home and not @can_be_home)
-  labels_differ or misnames_home or @presence.coexists_with(other.presence)
+  @element != other.element
+    or labels_differ
+    or misnames_home
+    or @presence.coexists_with(other.presence)
 }
 
 // Returns the places that have to be the same, if each key is to act alike on the two groups.

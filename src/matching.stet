@@ -18,7 +18,7 @@ pub fn find(design: Design, take recordings: Recordings) -> Match {
   if to_beat <= (Blame { faults: 1 }) { return refined }
 
   elements = explaining.explain(design, refined.map.recordings, to_beat.faults) else return refined
-  map = focus_map.build(design, refined.map.recordings, elements)
+  map = focus_map.build(design, refined.map.recordings, elements, is_certain: true)
   pairing = refining.without_rivals(design, map, carry_over(design, map, elements))
   if blame.of(design, map, pairing) < to_beat { Match { map, pairing } } else { refined }
 }

@@ -1,6 +1,6 @@
 import ./design as designs
 import ./report
-import ./samples { cinema, names, record, shelf }
+import ./samples { cinema, films, names, record, shelf }
 
 fn matched(design_text: Str, text: Str) -> Text {
   design = designs.parse("d", design_text)
@@ -12,6 +12,12 @@ test "a shared dialog without labels is still split by opener after an extra sto
   tiles = cinema.replace("b left=a", "b \"Tile\" left=a").replace("c left=b", "c \"Tile\" left=b")
   expect matched(tiles, "start 1, right 9 'Advert', right 2, ok 5, back 2, right 3, ok 5, back 3")
     == "a ? b play c play"
+}
+
+test "a wrong landing isn't joined to the right one, just because the same key led to both" {
+  recording = "start 1, down 2, left 2, up 1, right 3, left 1, down 2, ok 4, back 5, up 6, start 1, down 2, down 2, right 2, ok 3, back 4, up 5, left 6, left 7, left 7"
+  expect matched(films, recording)
+    == "featured new1 search play new1 featured featured top3 play top3 new3 new2 new1"
 }
 
 table Action {
