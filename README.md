@@ -65,12 +65,18 @@ In both files, `#` starts a comment, and a label may contain `\"` and `\\`.
    element, unless something that was recorded tells them apart (src/joining.stet).
 2. **Pair.** Names spread outward from home (src/spreading.stet). Then they're rearranged for as long
    as that explains the recordings with fewer faults (src/refining.stet).
-3. **Report.** Each press is compared with the design (src/findings.stet), and each fault gets the
+3. **Explain.** If faults remain, it supposes a wrong move or an extra stop, and follows the presses
+   after it to see if they fit (src/explaining.stet). An explanation of every line replaces the
+   pairing if it has fewer faults, or as many that are easier to believe (src/blame.stet).
+4. **Report.** Each press is compared with the design (src/findings.stet), and each fault gets the
    shortest recorded route, avoiding keys that didn't always do the same (src/routes.stet).
 
 With few labels, several explanations may fit, and the blame can fall on a neighbor of the faulty
-element, or on nothing. Recording more labels, or going back over the same ground, settles it.
-Labels also shorten the keys for an app that renumbers its screens.
+element, or on nothing. Where a wrong move could equally well have landed on several elements, the
+report names any one of them, the same on every run, and doesn't say that others fit. An extra stop
+that acts just as a designed element would is taken for a wrong move to that element. Recording more
+labels, or going back over the same ground, settles these. Labels also shorten the keys for an app
+that renumbers its screens.
 
 ## What's proved and what's tested
 
@@ -91,9 +97,20 @@ turning the findings into text or JSON. On simulated apps, the tests require tha
 - when every label is unique and recorded, exactly the bugs that were met are reported;
 - a fault's keys repeat it on the faulty app. This isn't assured if a dialog reuses its numbers and
   the elements around it can't be recognized, and `seen` then says where to find the original keys;
-- with three bugs in an app, the right element and key are blamed for at least 82% of those met if no
-  labels were recorded, and 93% if 40% of sightings have one. There are at most 41 and 8 false
-  alarms for each 100 bugs.
+- one wrong move gives at most one fault, and the design with that move gives every element the name
+  that's reported;
+- 300 apps with three bugs each score at least as well as this table says.
+
+| Screens that are renumbered | Lines with a label | Bugs found | False alarms for each 100 bugs |
+|-|-|-|-|
+| 3 in 10 | none | 88% | 11 |
+| 3 in 10 | 40% | 94% | 7 |
+| all | none | 85% | 18 |
+| all | 40% | 93% | 18 |
+
+A bug is a key on an element that went wrong in a recording, and it's found if an entry blames that
+element and key. Every other entry under Wrong moves and Extra stops is a false alarm, including a
+second one for the same bug, as a renumbered extra stop may get.
 
 Half a million presses on 5,000 elements take under a second, or half a minute if they show
 thousands of faults. A session that rebuilds one unlabeled screen 10,000 times takes 7 seconds, and

@@ -205,11 +205,14 @@ test "one wrong move is at most one fault, which accounts for the name of every 
 
 // Where labels are missing, several explanations may fit, so this can't be exact. The seeds are
 // fixed, and the floors are just under what the program scores today.
-table Score | labels: Labels | min_found_percent: Int | max_false_per_100_bugs: Int {
-  absent    | :absent        | 82                     | 41
-  rare      | :rare          | 87                     | 27
-  common    | :common        | 93                     | 8
-  always    | :always        | 95                     | 5
+table Score | labels: Labels | rebuilds_all: Bool | min_found_percent: Int
+    | max_false_per_100_bugs: Int {
+  absent         | :absent | false | 88 | 11
+  rare           | :rare   | false | 91 | 12
+  common         | :common | false | 94 | 7
+  always         | :always | false | 96 | 5
+  absent_rebuilt | :absent | true  | 85 | 18
+  common_rebuilt | :common | true  | 93 | 18
 }
 
 test "most bugs are blamed on exactly the right element and key" {
@@ -217,11 +220,20 @@ test "most bugs are blamed on exactly the right element and key" {
   score = each(Score.all)
   var shown = 0, found = 0, false_alarms = 0
   for seed in 0..300 {
-    trip = test_drive(seed, Setup { bugs: 3, labels: score.labels })
-    (truth, reported) = (trip.bugs_shown(), trip.bugs_reported())
+    trip = test_drive(seed, Setup {
+      bugs: 3,
+      labels: score.labels,
+      rebuilds_dialogs: score.rebuilds_all,
+      rebuilds_screens: score.rebuilds_all,
+    })
+
+    truth = trip.bugs_shown()
+    blamed = trip.bugs_reported().intersection(truth).size
     shown += truth.size
-    found += reported.intersection(truth).size
-    false_alarms += reported.difference(truth).size
+    found += blamed
+
+    // Every entry is a false alarm, but for one for each real bug that's blamed.
+    false_alarms += trip.report.wrong_moves.size + trip.report.extra_stops.size - blamed
   }
 
   expect found * 100 >= shown * score.min_found_percent
