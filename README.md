@@ -115,3 +115,8 @@ second one for the same bug, as a renumbered extra stop may get.
 Half a million presses on 5,000 elements take under a second, or half a minute if they show
 thousands of faults. A session that rebuilds one unlabeled screen 10,000 times takes 7 seconds, and
 that grows with the square of the count.
+
+The search for an explanation is cut off after about five seconds' work, counted in steps so that
+the report is the same on any machine. On 5,000 unlabeled tiles that are renumbered at each visit,
+that was enough for two wrong moves but not for three. If it finds none, as for a very erratic app,
+the report has the pairing from step 2, where one wrong move may still show as many faults.

@@ -72,8 +72,9 @@ table Labels | chance: F64 {
 test "an app that follows its design has no faults, and each element gets its name" (
   seed: Int,
   labels: Labels,
+  rebuilds_screens: Bool,
 ) {
-  trip = test_drive(seed, Setup { bugs: 0, labels })
+  trip = test_drive(seed, Setup { bugs: 0, labels, rebuilds_screens })
   expect not trip.report.has_faults()
   for element in trip.report.elements {
     for number in element.numbers {
@@ -101,8 +102,14 @@ fn expect_faults_to_repeat(trip: Trip) {
 test "a fault's keys, pressed on the faulty app, repeat the move that was recorded" (
   seed: Int,
   labels: Labels,
+  rebuilds_screens: Bool,
 ) {
-  expect_faults_to_repeat(test_drive(seed, Setup { bugs: 4, labels, rebuilds_dialogs: true }))
+  expect_faults_to_repeat(test_drive(seed, Setup {
+    bugs: 4,
+    labels,
+    rebuilds_dialogs: true,
+    rebuilds_screens,
+  }))
 }
 
 // A dialog that reuses its numbers can only be told from a screen if the elements are recognized.

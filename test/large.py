@@ -39,21 +39,24 @@ def label_of(name):
     return "Tile" if name.startswith("t") else name.title()
 
 
-def record(moves, sessions, presses, slip_chance=0.0):
+def record(moves, sessions, presses, slip_chance=0.0, renumbers=False, label_chance=0.3):
     """Presses random keys. By `slip_chance`, a key acts as some other key would."""
     rng = random.Random(1)
     lines = []
     for _ in range(sessions):
-        at, opener, numbers = "menu", None, {"menu": 0}
+        at, opener, numbers = "menu", None, {("menu", 0): 0}
+        visit = 0
         lines.append("start 0")
         for _ in range(presses):
             key = rng.choice(KEYS)
             to = moves[at].get(rng.choice(KEYS) if rng.random() < slip_chance else key, at)
             if to == "play" and at != "play":
                 opener = at
+            if renumbers and (to == "play") != (at == "play"):
+                visit += 1
             at = opener if to == "opener" else to
-            label = f' "{label_of(at)}"' if rng.random() < 0.3 else ""
-            lines.append(f"{key} {numbers.setdefault(at, len(numbers))}{label}")
+            label = f' "{label_of(at)}"' if rng.random() < label_chance else ""
+            lines.append(f"{key} {numbers.setdefault((at, visit), len(numbers))}{label}")
     return "\n".join(lines)
 
 
@@ -70,6 +73,14 @@ def run(title, recording, exit_code):
     return json.loads(done.stdout)
 
 
+def expect_wrong_move(title, recording, to):
+    """Checks that the only fault is where right on t2_2 went."""
+    report = run(title, recording, 1)
+    found = [(fault["from"]["name"], fault["key"], fault["to"]["name"]) for fault in report["wrong_moves"]]
+    assert found == [("t2_2", "right", to)], found
+    assert report["extra_stops"] == []
+
+
 moves, design = make_design()
 with open("large.map", "w") as file:
     file.write(design)
@@ -79,7 +90,8 @@ run("one long session", record(moves, 1, 500_000), 0)
 run("an erratic app", record(moves, 100, 500, slip_chance=0.02), 1)
 
 moves["t2_2"]["right"] = "t2_4"
-report = run("one skipped tile", record(moves, 200, 1000), 1)
-found = [(fault["from"]["name"], fault["key"], fault["to"]["name"]) for fault in report["wrong_moves"]]
-assert found == [("t2_2", "right", "t2_4")], found
-assert report["extra_stops"] == []
+expect_wrong_move("one skipped tile", record(moves, 200, 1000), "t2_4")
+
+moves["t2_2"]["right"] = "t90_47"
+recording = record(moves, 100, 500, renumbers=True, label_chance=0)
+expect_wrong_move("one jump, with no labels and new numbers at each visit", recording, "t90_47")
