@@ -7,6 +7,8 @@
 - **What does a key do if the design leaves it out?** We take it that the highlight should stay put.
 - **Where does a session begin?** We take it that each begins on the home element, and refuse one
   whose first label says otherwise.
+- **Which is it, if a recording fits both one extra stop and one wrong move?** We take it for the
+  wrong move, so long as a key was pressed after it. A real extra stop can then be misreported.
 
 ## Rules that must always hold
 1. Every key sequence starts at home and uses only moves that were actually recorded. A fault's
@@ -30,7 +32,7 @@
 - Two numbers that existed at the same time are never paired with the same element. Two that didn't
   may be, even if they acted differently, and are then listed on separate lines.
 - A new stop that the design doesn't account for is an extra stop if no key was pressed on it and
-  its label isn't in the design. Once one was, a wrong move that fits as well is reported instead.
+  its label isn't in the design.
 - A key that went wrong only some of the time is a wrong move too, but one that always did is
   preferred if it explains as much.
 - The keys on an extra stop aren't judged, and nor is the way back from a dialog that one opened.

@@ -15,6 +15,8 @@ pub data Match { map: FocusMap, pairing: Pairing }
 pub fn find(design: Design, take recordings: Recordings) -> Match {
   refined = refine_twice(design, recordings)
   to_beat = blame.of(design, refined.map, refined.pairing)
+
+  // Nothing is simpler than one wrong move that accounts for everything.
   if to_beat <= (Blame { faults: 1 }) { return refined }
 
   elements = explaining.explain(design, refined.map.recordings, to_beat.faults) else return refined
