@@ -28,8 +28,7 @@ fn run(options: Options) -> u8 {
     recordings.add_file(designed, file.text(), io.read_text(file.path()))
   }
 
-  matched = matching.find(designed, recordings)
-  found = report.make(designed, matched.map, matched.pairing)
+  found = report.make(designed, matching.find(designed, recordings))
   io.write_stdout(if options.json { "{json.encode(found)}\n" } else { report_text.write(found) })
   if found.has_faults() { 1 } else { 0 }
 }

@@ -165,9 +165,7 @@ test "input that can't be used exits with 2" with scenarios {
 // In `recording`, a comma ends a line, and labels are in single quotes.
 fn expect_faults_on_films(recording: Str, stdout: Text) {
   with_tool(() => {
-    write_file("films.map", samples.films)
-    write_file("r.rec", recording.replace(", ", "\n").replace("'", "\""))
-    expect run_command("films.map r.rec") == CommandResult { exit_code: 1, stdout }
+    expect run_on_films(recording) == CommandResult { exit_code: 1, stdout }
   })
 }
 
@@ -399,4 +397,61 @@ test "a real extra stop is still one, in an app that renumbers its screen" with 
     0 wrong moves, 1 extra stop, 52 of 60 moves untested
 
     """)
+}
+
+fn run_on_films(recording: Str) -> CommandResult {
+  write_file("films.map", samples.films)
+  write_file("r.rec", recording.replace(", ", "\n").replace("'", "\""))
+  run_command("films.map r.rec")
+}
+
+test "a dialog may have the same numbers as the screen beneath it" with scenarios {
+  with_tool(() => {
+    recording = each(
+      "start 1 'Featured', down 3, ok 1 'Play', right 2 'Cancel', back 3, up 1",
+      "start 1, down 3, ok 1 'Play', right 2, back 3, up 1",
+      "start 1, down 3, ok 1, right 2, back 3, up 1",
+    )
+    result = run_on_films(recording)
+    expect result.exit_code == 0
+    expect result.stdout.ends_with(
+      "right\n\n0 wrong moves, 0 extra stops, 55 of 60 moves untested\n"
+    )
+  })
+}
+
+test "a wrong move that a reused number would also explain is reported, with that doubt"
+    with scenarios {
+  with_tool(() => {
+    result = run_on_films("start 1, down 2, right 3, ok 4, back 2")
+    expect result.exit_code == 1
+    expect result.stdout.ends_with("""
+      Wrong moves
+        back on play should go to new2, but went to new1
+          keys: down right ok back
+          seen: r.rec:5
+
+      Doubt
+        r.rec:5 fits either a wrong move, or a correct app that reuses a number; record more presses after it to tell which
+
+      1 wrong move, 0 extra stops, 56 of 60 moves untested
+
+      """)
+  })
+}
+
+test "later presses settle that doubt, either way" with scenarios {
+  with_tool(() => {
+    wrong = run_on_films("start 1, down 2, right 3, ok 4, back 2, left 2")
+    expect wrong.exit_code == 1 and not wrong.stdout.contains("Doubt")
+    right = run_on_films("start 1, down 2, right 3, ok 4, back 2, left 3, left 3")
+    expect right.exit_code == 0 and not right.stdout.contains("Doubt")
+  })
+}
+
+test "if the same key also went right, only the doubt is reported" with scenarios {
+  with_tool(() => {
+    result = run_on_films("start 1, down 2, right 3, ok 4, back 3, ok 4, back 2")
+    expect result.exit_code == 0 and result.stdout.contains("Doubt\n  r.rec:7 fits either")
+  })
 }

@@ -2,6 +2,7 @@
 // it takes a pairing to see where a screen was rebuilt or a dialog opened. So both are done twice.
 // If that finds faults, a simpler explanation is then looked for in the recordings themselves.
 import ./blame { Blame }
+import ./coincidences
 import ./design { Design, ElementId, home }
 import ./explaining
 import ./focus_map { FocusMap }
@@ -9,10 +10,57 @@ import ./pairing { Pairing }
 import ./recordings { Recordings }
 import ./refining
 import ./spreading
+import ./steadiness
+import ./tracing { Habits, Spot, Trace }
 
-pub data Match { map: FocusMap, pairing: Pairing }
+pub data Match { map: FocusMap, pairing: Pairing, doubt: Doubt? = none }
+
+// A reason not to trust the pairing, which the report has to give.
+pub type Doubt =
+  | ambiguous(sighting: Size)  // This may be a wrong move or a coincidence.
 
 pub fn find(design: Design, take recordings: Recordings) -> Match {
+  simplest = find_simplest(design, recordings)
+  blamed = blame.of(design, simplest.map, simplest.pairing)
+  if blamed.faults == 0 { return simplest }
+  as_designed = follow_design(design, simplest.map.recordings) else return simplest
+  settle(design, as_designed, simplest, blamed)
+}
+
+// Returns none if no app that follows the design could have made the recordings.
+fn follow_design(design: Design, recordings: Recordings) -> Match? {
+  for habits in [Habits {}, Habits { reuses_numbers: true }] {
+    var trace = Trace(design, recordings, habits)
+    trace.follow(Map())
+    if trace.is_complete() { return adopt(design, recordings, trace.spots()) }
+  }
+
+  none
+}
+
+// A dialog that returns to the wrong tile can leave the very recording that a correct app would, if
+// that gave the tile's number to another. The design is believed unless the faults are wrong moves
+// that happened every time, and are no more than the coincidences that they do away with.
+fn settle(design: Design, take as_designed: Match, take faulty: Match, blamed: Blame) -> Match {
+  needed = coincidences.find(as_designed.map, as_designed.pairing)
+  remaining = coincidences.find(faulty.map, faulty.pairing)
+  if blamed.extra_stops > 0 or blamed.faults + remaining.size > needed.size { return as_designed }
+
+  is_steady = steadiness.find(design, faulty.map, faulty.pairing).is_all_steady()
+  var chosen = if is_steady { faulty } else { as_designed }
+  chosen.doubt = :ambiguous(needed[0])
+  chosen
+}
+
+// Makes the map and the pairing in which each sighting is of its spot.
+fn adopt(design: Design, recordings: Recordings, spots: [Spot]) -> Match {
+  elements = spots.map(spot => spot.element())
+  map = focus_map.build(design, recordings.separated(spots), elements, is_certain: true)
+  pairing = refining.without_rivals(design, map, carry_over(design, map, elements))
+  Match { map, pairing }
+}
+
+fn find_simplest(design: Design, take recordings: Recordings) -> Match {
   refined = refine_twice(design, recordings)
   to_beat = blame.of(design, refined.map, refined.pairing)
 

@@ -58,7 +58,8 @@ test "whatever was recorded, labels and numbers are never contradicted" (
     )
   }
 
-  Match { map, pairing } = find(design, record(design, text))
+  found = find(design, record(design, text))
+  (map, pairing) = (found.map, found.pairing)
   for at, place in map.place_of {
     label = map.recordings.stop_at(at).label
     expect label is none or label == map.places[place].label
@@ -72,5 +73,5 @@ test "whatever was recorded, labels and numbers are never contradicted" (
     }
   }
 
-  _ = report.make(design, map, pairing)
+  _ = report.make(design, found)
 }

@@ -1,6 +1,7 @@
 // Recorded sessions: which key was pressed, and where the highlight was afterwards.
 import ./design { Design, KeyId, home }
 import ./lines { Line, Mistake }
+import ./tracing { Spot }
 
 pub type SessionId = index of Recordings.sessions
 pub type StopId = index of Recordings.stops
@@ -13,7 +14,13 @@ pub data Stop { session: SessionId, number: Text, label: Text?, first_sighting: 
 
 // One line of a recording. A sighting with a key is also called a press: that key took the
 // highlight here from the sighting before. One without a key starts a session.
-pub data Sighting { key: KeyId?, stop: StopId, line: Int }
+pub data Sighting {
+  key: KeyId?,
+  stop: StopId,
+  line: Int,
+  is_labeled: Bool,    // Whether the stop's label is on this very line.
+  same_number: Size?,  // The last sighting before it in its session that had its number.
+}
 
 pub type Recordings {
   pub readonly sessions: List<Session> = [],
@@ -24,6 +31,15 @@ pub type Recordings {
 pub fn Recordings.new() -> Recordings { Recordings {} }
 
 pub fn Recordings.stop_at(self, sighting: Size) -> read Stop { @stops[@sightings[sighting].stop] }
+
+// Returns the label on this very line, which doesn't rely on what its number meant elsewhere.
+pub fn Recordings.label_at(self, sighting: Size) -> read Text? {
+  if @sightings[sighting].is_labeled and @stop_at(sighting).label is some(label) {
+    label
+  } else {
+    none
+  }
+}
 
 pub fn Recordings.key_of(self, press: Size) -> KeyId {
   @sightings[press].key else panic("a press has a key")
@@ -38,26 +54,42 @@ pub fn Recordings.source_of(self, sighting: Size) -> Text {
   "{@sessions[@stop_at(sighting).session].file}:{@sightings[sighting].line}"
 }
 
-// The stops of the session that's being read.
+// The stops that a line may be another sighting of.
 type KnownNumbers { latest: Map<Text, StopId> = Map(), labeled: Map<(Text, Text), StopId> = Map() }
 
 pub fn Recordings.add_file(edit self, design: Design, file: Str, text: Str) {
   earlier_sessions = @sessions.size
-  var known = KnownNumbers {}
+  var known = KnownNumbers {}, last_seen = Map<Text, Size>()
   lines.for_each(file, text, line => {
     (action, number, label) = read_line(line)
     var key: KeyId? = none
     if action == "start" {
       @sessions.push(Session { file, start: @sightings.size })
       known = KnownNumbers {}
+      last_seen.clear()
     } else {
       if @sessions.size == earlier_sessions { fail line.mistake("expected `start NUMBER` first") }
       key = design.find_key(action)
         else fail line.mistake("`{action}` isn't one of the design's keys")
     }
 
+    // A label that home can't have shows that its number has gone to another element.
+    if not design.can_show(home, label)
+        and known.latest.get(number) is some(latest)
+        and @sightings[@stops[latest].first_sighting].key is none {
+      _ = known.latest.swap_remove(number)
+    }
+
     stop = @stop_for(number, label, edit known)
-    @sightings.push(Sighting { key, stop, line: line.number })
+    same_number = last_seen.get(number)
+    last_seen[number] = @sightings.size
+    @sightings.push(Sighting {
+      key,
+      stop,
+      line: line.number,
+      is_labeled: label is not none,
+      same_number,
+    })
   })
 
   if @sessions.size == earlier_sessions {
@@ -111,12 +143,43 @@ fn Recordings.add_stop(edit self, number: Str, edit known: KnownNumbers) -> Stop
   stop
 }
 
+// Any label that the first number has is home's, for as long as the keys stay on home's screen.
 fn Recordings.check_start(self, design: Design, session: Session) {
-  label = @stop_at(session.start).label else return
-  if design.can_show(home, label) { return }
-  fail Mistake {
-    file: session.file,
-    line: @sightings[session.start].line,
-    message: "a session has to start on `{design.elements[home].name}`, not on {lines.quote(label)}",
+  var element = home
+  for at in session.start..@sightings.size {
+    if at > session.start {
+      key = @sightings[at].key else return
+      element = design.destination(element, key, none) else return
+      if design.elements[element].screen != design.elements[home].screen { return }
+    }
+
+    if @stop_at(at).number != @stop_at(session.start).number { continue }
+    label = @label_at(at) else continue
+    if design.can_show(home, label) { return }
+    fail Mistake {
+      file: session.file,
+      line: @sightings[session.start].line,
+      message: "a session has to start on `{design.elements[home].name}`, not on {lines.quote(label)}",
+    }
   }
+}
+
+// Returns the same lines, sorted into stops afresh now that it's known what each is a sighting of.
+// Two lines are one stop only if they're of one spot, and that had no other number in between.
+pub fn Recordings.separated(self, spots: [Spot]) -> Recordings {
+  var separated = Recordings(), known = Map<Spot, KnownNumbers>()
+  for at, sighting in @sightings {
+    if sighting.key is none {
+      separated.sessions.push(@sessions[@stop_at(at).session])
+      known.clear()
+    }
+
+    number = @stop_at(at).number
+    edit of_spot = known.get_or_insert(spots[at], KnownNumbers {})
+    if not of_spot.latest.has(number) { of_spot = KnownNumbers {} }
+    stop = separated.stop_for(number, @label_at(at), edit of_spot)
+    separated.sightings.push(Sighting { ..sighting, stop })
+  }
+
+  separated
 }

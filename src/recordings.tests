@@ -49,3 +49,16 @@ test "a session doesn't carry on into the next file" {
     ..,
   }
 }
+
+test "a session isn't refused for the label that its first number has on another screen" {
+  var recordings = Recordings {}
+  design = designs.parse("d", "screen s\n home \"Home\" ok=play\ndialog d\n play \"Play\"")
+  recordings.add_file(design, "r", "start 1\nok 1 \"Play\"")
+  expect recordings.stops.map(stop => stop.label) == [none, "Play"]
+}
+
+test "lines are one stop again only if they're of one spot, which kept its number" {
+  spots = [0, 1, 0, 1, 1, 1].map(id => Spot.designed(designs.ElementId(id)))
+  separated = read("start 1\nup 1\nup 1\nup 2\nup 1\nup 1").separated(spots)
+  expect separated.sightings.map(sighting => Int(sighting.stop)) == [0, 1, 0, 2, 3, 3]
+}

@@ -3,6 +3,7 @@ import json { Json }
 import ./design { Design, ElementId }
 import ./findings { Fault, Trial }
 import ./focus_map { FocusMap, PlaceId }
+import ./matching { Doubt, Match }
 import ./pairing { Pairing }
 import ./routes { Route, Routes }
 import ./steadiness { Steadiness }
@@ -13,6 +14,7 @@ pub data Report {
   extra_stops: List<FaultyMove>,
   untested: List<Untested>,
   designed_moves: Int,
+  doubt: Text?,  // Why the rest may be wrong. The JSON leaves this out if there's no reason.
 }
 
 pub Report is Json
@@ -62,7 +64,8 @@ type Sources {
   routes: read Routes,
 }
 
-pub fn make(design: Design, map: FocusMap, pairing: Pairing) -> Report {
+pub fn make(design: Design, matched: Match) -> Report {
+  (map, pairing) = (matched.map, matched.pairing)
   steady = steadiness.find(design, map, pairing)
   ways = routes.find(map, (from, key) => steady.is_steady(from, key))
   sources = Sources { design, map, pairing, steadiness: steady, routes: ways }
@@ -80,6 +83,13 @@ pub fn make(design: Design, map: FocusMap, pairing: Pairing) -> Report {
     extra_stops,
     untested: sources.untested(findings.untested(design, map, pairing)),
     designed_moves: design.elements.size * design.keys.size,
+    doubt: matched.doubt.map(doubt => sources.describe(doubt)),
+  }
+}
+
+fn Sources.describe(self, doubt: Doubt) -> Text {
+  match doubt {
+    :ambiguous(at) => "{@map.recordings.source_of(at)} fits either a wrong move, or a correct app that reuses a number; record more presses after it to tell which"
   }
 }
 

@@ -3,7 +3,7 @@ import random
 import ./design as designs
 import ./matching
 import ./recordings { Recordings }
-import ./television { App, Button, Highlight, Tape }
+import ./television { App, Button, Highlight, Numbering, Tape }
 
 data Trip { designed: App, built: App, tape: Tape, report: Report }
 
@@ -14,11 +14,13 @@ data Setup {
   has_extra_stops: Bool = true,
   rebuilds_dialogs: Bool = false,
   rebuilds_screens: Bool = false,
+  numbering: Numbering = :unique,
 }
 
 fn test_drive(seed: Int, setup: Setup) -> Trip {
   var rng = random.new(seed)
   var designed = television.generate(edit rng, setup.has_unique_texts)
+  designed.numbering = setup.numbering
   for edit page in designed.pages {
     if (if page.is_dialog { setup.rebuilds_dialogs } else { setup.rebuilds_screens }) {
       page.is_rebuilt = true
@@ -34,8 +36,7 @@ fn test_drive(seed: Int, setup: Setup) -> Trip {
   design = designs.parse("d", designed.design_text())
   var recordings = Recordings()
   recordings.add_file(design, "r", tape.text)
-  matched = matching.find(design, recordings)
-  Trip { designed, built, tape, report: make(design, matched.map, matched.pairing) }
+  Trip { designed, built, tape, report: make(design, matching.find(design, recordings)) }
 }
 
 fn step_of(source: Str) -> Size {
@@ -75,14 +76,46 @@ test "an app that follows its design has no faults, and each element gets its na
   rebuilds_screens: Bool,
 ) {
   trip = test_drive(seed, Setup { bugs: 0, labels, rebuilds_screens })
-  expect not trip.report.has_faults()
-  for element in trip.report.elements {
-    for number in element.numbers {
-      expect element.name == trip.name_at(step_of(number.first_seen))
+  trip.expect_the_truth()
+  expect trip.report.doubt is none
+}
+
+fn Trip.expect_the_truth(self) {
+  expect not @report.has_faults()
+  for element in @report.elements {
+    for number in element.numbers { expect element.name == @name_at(step_of(number.first_seen)) }
+  }
+
+  @expect_exact_untested()
+}
+
+// A short recording may be the very one that an app with a wrong move would leave. That's accepted
+// for one app in 40, if the report says so and the wrong move does account for every name.
+fn expect_correct_apps_to_pass(take setup: Setup) {
+  var ambiguous = 0
+  for seed in 0..40 {
+    setup.rebuilds_dialogs = seed % 2 == 1
+    setup.rebuilds_screens = seed % 4 >= 2
+    trip = test_drive(seed, setup)
+    if trip.report.has_faults() {
+      expect trip.report.doubt is not none and trip.report.extra_stops.is_empty()
+      trip.expect_one_wrong_move_to_explain_it()
+      ambiguous += 1
+    } else {
+      trip.expect_the_truth()
     }
   }
 
-  trip.expect_exact_untested()
+  expect ambiguous <= 1
+}
+
+test "nor has it any if it gives one number to several elements" {
+  set_time_limit(120s)
+  expect_correct_apps_to_pass(Setup {
+    bugs: 0,
+    labels: each(Labels.absent, :common),
+    numbering: each(Numbering.by_position, :as_seen, :pooled),
+  })
 }
 
 fn expect_faults_to_repeat(trip: Trip) {

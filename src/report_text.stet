@@ -10,6 +10,7 @@ pub fn write(report: Report) -> Text {
   add_section(edit out, "Untested moves", table_of(report.untested.map(untested_row)))
   add_section(edit out, "Wrong moves", report.wrong_moves.flat_map(fault_lines))
   add_section(edit out, "Extra stops", report.extra_stops.flat_map(fault_lines))
+  if report.doubt is some(doubt) { add_section(edit out, "Doubt", [doubt]) }
 
   untested = report.untested.sum(each => each.keys.size)
   out.add("{report.wrong_moves.size.with_noun("wrong move")}, ")

@@ -33,3 +33,5 @@ fn origin_of(design: Design, map: FocusMap, pairing: Pairing, move: Move) -> Ori
 pub fn Steadiness.is_steady(self, from: PlaceId, key: KeyId) -> Bool {
   not @unsteady.has((from, key))
 }
+
+pub fn Steadiness.is_all_steady(self) -> Bool { @unsteady.is_empty() }

@@ -24,7 +24,14 @@ pub data Widget {
 // One that's rebuilt is renumbered at each visit.
 pub data Page { is_dialog: Bool, is_rebuilt: Bool }
 
-pub data App { pages: List<Page> = [], widgets: List<Widget> = [] }
+pub table Numbering {
+  unique       // No number is ever given to two widgets.
+  by_position  // Each page numbers its own widgets from 0.
+  as_seen      // So does each build of a page, in the order that they're highlighted.
+  pooled       // Each build of a page takes its numbers at random from a pool that all share.
+}
+
+pub data App { pages: List<Page> = [], widgets: List<Widget> = [], numbering: Numbering = :unique }
 
 // Makes an app with a menu, a grid of tiles under each of its entries, and two dialogs.
 pub fn generate(edit rng: Rng, has_unique_texts: Bool) -> App {
@@ -182,9 +189,8 @@ pub data Tape { text: Text = "", steps: List<Step> = [] }
 
 // Records a session of random presses, in which each sighting has its label by `label_chance`.
 pub fn Tape.record(edit self, edit rng: Rng, app: App, presses: Int, label_chance: F64) {
-  var highlight = Highlight {}, numbers = Map<(Size, Int), Int>()
-  var builds = List.filled(app.pages.size, 0)
-  first_number = rng.below(20)
+  var highlight = Highlight {}, numbers = List.filled(app.pages.size, Map<Size, Int>())
+  var unused_number = rng.below(20)
   for step in 0..=presses {
     var button: Button? = none
     if step > 0 {
@@ -192,16 +198,34 @@ pub fn Tape.record(edit self, edit rng: Rng, app: App, presses: Int, label_chanc
       left = app.widgets[highlight.widget].screen
       highlight.press(app, pressed)
       entered = app.widgets[highlight.widget].screen
-      if entered != left and app.pages[entered].is_rebuilt { builds[entered] += 1 }
+      if entered != left and app.pages[entered].is_rebuilt { numbers[entered].clear() }
       button = pressed
     }
 
     widget = app.widgets[highlight.widget]
-    number =
-      numbers.get_or_insert((highlight.widget, builds[widget.screen]), first_number + numbers.size)
+    edit on_page = numbers[widget.screen]
+    if not on_page.has(highlight.widget) {
+      number = match app.numbering {
+        :unique => unused_number
+        :by_position => app.widgets[..highlight.widget].count(each => each.screen == widget.screen)
+        :as_seen => on_page.size
+        :pooled => draw_number(edit rng, app.widgets.size, on_page.values())
+      }
+
+      on_page[highlight.widget] = number
+      unused_number += 1
+    }
+
     label = if rng.chance(label_chance) { " \"{widget.text}\"" } else { "" }
-    @text.add("{button?.name else "start"} {number}{label}\n")
+    @text.add("{button?.name else "start"} {on_page[highlight.widget]}{label}\n")
     @steps.push(Step { button, highlight })
+  }
+}
+
+fn draw_number(edit rng: Rng, pool_size: Int, taken: [Int]) -> Int {
+  loop {
+    number = rng.below(pool_size)
+    if not taken.has(number) { return number }
   }
 }
 

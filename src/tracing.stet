@@ -17,6 +17,12 @@ pub data Cause { from: Spot, key: KeyId, only_at: Size? = none }
 // Where a key leads, if the design says otherwise or says nothing.
 pub type Deviations = Map<Cause, Spot>
 
+// What an app may do that isn't a fault, but makes its recordings say less.
+pub data Habits {
+  // A number may go to another element once its screen is left, so it holds for just one visit.
+  reuses_numbers: Bool = false,
+}
+
 data Step {
   spot: Spot,
   visit_start: Size,
@@ -27,20 +33,28 @@ data Step {
 pub type Trace {
   design: read Design,
   recordings: read Recordings,
+  habits: Habits,
   pub readonly trail: Trail = Trail(),
   steps: List<Step> = [],
   last_seen: SideTable<ElementId, Size?>,
   pub readonly effort: Int = 0,  // How many sightings it has tried, counting those that it forgot.
 }
 
-pub fn Trace.new(design: Design, recordings: Recordings) -> Trace {
-  Trace { design, recordings, last_seen: SideTable<ElementId, Size?>.filled(design.elements, none) }
+pub fn Trace.new(design: Design, recordings: Recordings, habits: Habits = Habits {}) -> Trace {
+  Trace {
+    design,
+    recordings,
+    habits,
+    last_seen: SideTable<ElementId, Size?>.filled(design.elements, none),
+  }
 }
 
 // Returns how many sightings have been accounted for, which is also the position of the next.
 pub fn Trace.reach(self) -> Size { @steps.size }
 
 pub fn Trace.is_complete(self) -> Bool { @reach() == @recordings.sightings.size }
+
+pub fn Trace.spots(self) -> List<Spot> { @steps.map(step => step.spot) }
 
 // Returns none at the start of a session.
 pub fn Trace.cause_of(self, sighting: Size) -> Cause? {
@@ -87,15 +101,29 @@ pub fn Trace.way_out(self) -> Spot? {
 
 // Returns what the next sighting is, if its stop has been seen before.
 pub fn Trace.known_spot(self) -> Spot? {
+  if @habits.reuses_numbers { return none }
   (try @steps.get(@recordings.stop_at(@reach()).first_sighting)).spot
 }
 
 // Says whether the next sighting could be of this spot.
 pub fn Trace.fits(self, spot: Spot) -> Bool {
   match spot {
+    :designed(element) if @habits.reuses_numbers => @fits_in_visit(element)
     :designed(element) => @fits_element(element)
     :extra(stop) => @fits_extra(stop)
   }
+}
+
+// Within a visit, each number is one element and each element has one number.
+fn Trace.fits_in_visit(self, element: ElementId) -> Bool {
+  at = @reach()
+  if not @design.can_show(element, @recordings.label_at(at)) { return false }
+  visit_start = @visit_start(:designed(element))
+  if @recordings.sightings[at].same_number is some(before) and before >= visit_start {
+    return @steps[before].spot == :designed(element)
+  }
+
+  not (@last_seen[element] is some(seen) and seen >= visit_start)
 }
 
 fn Trace.fits_element(self, element: ElementId) -> Bool {

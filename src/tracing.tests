@@ -2,10 +2,10 @@ import ./design as designs
 import ./samples { cinema, record, shelf }
 
 // Returns how many sightings the design accounts for as it stands.
-fn reach_in(design_text: Str, text: Str) -> Size {
+fn reach_in(design_text: Str, text: Str, habits: Habits = Habits {}) -> Size {
   design = designs.parse("d", design_text)
   recordings = record(design, text)
-  var trace = Trace(design, recordings)
+  var trace = Trace(design, recordings, habits)
   trace.follow(Map())
   trace.reach()
 }
@@ -27,4 +27,12 @@ test "only a dialog goes back to a number that it had before" {
 
 test "a label has to be one that the element can show" {
   expect reach_in(shelf, "start 1, down 2 'Tile', right 3 'Menu'") == 2
+}
+
+test "an app that reuses numbers still has to keep them apart within a visit" {
+  habits = Habits { reuses_numbers: true }
+  expect reach_in(shelf, "start 1, down 2, right 3, ok 3, back 2, left 1", habits) == 6
+  expect reach_in(shelf, "start 1, down 2, right 1", habits) == 2
+  expect reach_in(shelf, "start 1, down 2, right 3, left 4", habits) == 3
+  expect reach_in(shelf, "start 1, down 2, right 3, ok 1 'Menu'", habits) == 3
 }
