@@ -55,14 +55,14 @@ pub fn Design.only_with_label(self, label: Str) -> ElementId? {
   if @with_label(label) is [only] { only } else { none }
 }
 
-// A label that the design gives belongs to the elements that have it. Any other label can only be
-// shown by an element that has none.
-pub fn Design.can_show(self, element: ElementId, label: Text?) -> Bool {
+// A label that the design gives is taken to belong to the elements that have it, unless others
+// `may_borrow` it, as a film called "Search" does. An element that has a label shows no other.
+pub fn Design.can_show(self, element: ElementId, label: Text?, may_borrow: Bool = false) -> Bool {
   shown = label else return true
   if @elements[element].label is some(designed) {
     designed == shown
   } else {
-    not @by_label.has(shown)
+    may_borrow or not @by_label.has(shown)
   }
 }
 

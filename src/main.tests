@@ -432,7 +432,7 @@ test "a wrong move that a reused number would also explain is reported, with tha
           seen: r.rec:5
 
       Doubt
-        r.rec:5 fits either a wrong move, or a correct app that reuses a number; record more presses after it to tell which
+        r.rec:5 fits either a wrong move, or a correct app that reuses a number or a label; record more presses after it to tell which
 
       1 wrong move, 0 extra stops, 56 of 60 moves untested
 
@@ -453,5 +453,25 @@ test "if the same key also went right, only the doubt is reported" with scenario
   with_tool(() => {
     result = run_on_films("start 1, down 2, right 3, ok 4, back 3, ok 4, back 2")
     expect result.exit_code == 0 and result.stdout.contains("Doubt\n  r.rec:7 fits either")
+  })
+}
+
+test "a film may be called what a button is" with scenarios {
+  with_tool(() => {
+    result = run_on_films("start 1 'Featured', down 3 'Search', right 4, left 3")
+    expect result.exit_code == 0 and not result.stdout.contains("Doubt")
+    expect result.stdout.contains("  new1      \"Search\"    #3 at r.rec:2\n")
+  })
+}
+
+test "a move to that button is still a wrong one, if what follows fits it" with scenarios {
+  with_tool(() => {
+    certain = run_on_films("start 1 'Featured', down 3 'Search', right 3")
+    unsure = run_on_films("start 1 'Featured', down 3 'Search'")
+    for result in [certain, unsure] {
+      expect result.stdout.contains("down on featured should go to new1, but went to search")
+    }
+
+    expect not certain.stdout.contains("Doubt") and unsure.stdout.contains("r.rec:2 fits either")
   })
 }

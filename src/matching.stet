@@ -11,7 +11,7 @@ import ./recordings { Recordings }
 import ./refining
 import ./spreading
 import ./steadiness
-import ./tracing { Habits, Spot, Trace }
+import ./tracing { Spot, Trace }
 
 pub data Match { map: FocusMap, pairing: Pairing, doubt: Doubt? = none }
 
@@ -29,7 +29,7 @@ pub fn find(design: Design, take recordings: Recordings) -> Match {
 
 // Returns none if no app that follows the design could have made the recordings.
 fn follow_design(design: Design, recordings: Recordings) -> Match? {
-  for habits in [Habits {}, Habits { reuses_numbers: true }] {
+  for habits in tracing.all_habits {
     var trace = Trace(design, recordings, habits)
     trace.follow(Map())
     if trace.is_complete() { return adopt(design, recordings, trace.spots()) }
@@ -39,11 +39,12 @@ fn follow_design(design: Design, recordings: Recordings) -> Match? {
 }
 
 // A dialog that returns to the wrong tile can leave the very recording that a correct app would, if
-// that gave the tile's number to another. The design is believed unless the faults are wrong moves
-// that happened every time, and are no more than the coincidences that they do away with.
+// that gave the tile's number to another. So can a wrong move to the Search button, if a film is
+// called "Search". The design is believed unless the faults are wrong moves that happened every
+// time, and are no more than the coincidences that they do away with.
 fn settle(design: Design, take as_designed: Match, take faulty: Match, blamed: Blame) -> Match {
-  needed = coincidences.find(as_designed.map, as_designed.pairing)
-  remaining = coincidences.find(faulty.map, faulty.pairing)
+  needed = coincidences.find(design, as_designed.map, as_designed.pairing)
+  remaining = coincidences.find(design, faulty.map, faulty.pairing)
   if blamed.extra_stops > 0 or blamed.faults + remaining.size > needed.size { return as_designed }
 
   is_steady = steadiness.find(design, faulty.map, faulty.pairing).is_all_steady()
@@ -56,8 +57,8 @@ fn settle(design: Design, take as_designed: Match, take faulty: Match, blamed: B
 fn adopt(design: Design, recordings: Recordings, spots: [Spot]) -> Match {
   elements = spots.map(spot => spot.element())
   map = focus_map.build(design, recordings.separated(spots), elements, is_certain: true)
-  pairing = refining.without_rivals(design, map, carry_over(design, map, elements))
-  Match { map, pairing }
+  pairing = carry_over(design, map, elements, may_borrow: true)
+  Match { map, pairing: refining.without_rivals(design, map, pairing) }
 }
 
 fn find_simplest(design: Design, take recordings: Recordings) -> Match {
@@ -84,12 +85,18 @@ fn refine_twice(design: Design, take recordings: Recordings) -> Match {
 }
 
 // Gives each place the element that its first sighting had, if that still fits.
-fn carry_over(design: Design, map: FocusMap, elements: [ElementId?]) -> Pairing {
+fn carry_over(
+  design: Design,
+  map: FocusMap,
+  elements: [ElementId?],
+  may_borrow: Bool = false,
+) -> Pairing {
   var pairing = Pairing(map)
   for start in map.starts { pairing.assign(map, start, home) }
   for at, place in map.place_of {
     element = elements[at] else continue
-    if pairing.elements[place] is none and design.can_show(element, map.places[place].label) {
+    if pairing.elements[place] is none
+        and design.can_show(element, map.places[place].label, may_borrow) {
       pairing.assign(map, place, element)
     }
   }

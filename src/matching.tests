@@ -63,7 +63,8 @@ test "whatever was recorded, labels and numbers are never contradicted" (
   for at, place in map.place_of {
     label = map.recordings.stop_at(at).label
     expect label is none or label == map.places[place].label
-    expect pairing.elements[place].map(element => design.can_show(element, label)) != false
+    expect pairing.elements[place].map(element => design.can_show(element, label, may_borrow: true))
+      != false
     if map.recordings.sightings[at].key is none {
       expect pairing.elements[place] == home
     } else if map.recordings.changes_number(at) {

@@ -155,7 +155,7 @@ fn Recordings.check_start(self, design: Design, session: Session) {
 
     if @stop_at(at).number != @stop_at(session.start).number { continue }
     label = @label_at(at) else continue
-    if design.can_show(home, label) { return }
+    if design.can_show(home, label, may_borrow: true) { return }
     fail Mistake {
       file: session.file,
       line: @sightings[session.start].line,

@@ -62,3 +62,9 @@ test "lines are one stop again only if they're of one spot, which kept its numbe
   separated = read("start 1\nup 1\nup 1\nup 2\nup 1\nup 1").separated(spots)
   expect separated.sightings.map(sighting => Int(sighting.stop)) == [0, 1, 0, 2, 3, 3]
 }
+
+test "a home that has no label in the design may show any" {
+  var recordings = Recordings {}
+  design = designs.parse("d", "screen s\n film\n search \"Search\"")
+  expect recordings.add_file(design, "r", "start 1 \"Search\"") succeeds
+}

@@ -89,7 +89,7 @@ pub fn make(design: Design, matched: Match) -> Report {
 
 fn Sources.describe(self, doubt: Doubt) -> Text {
   match doubt {
-    :ambiguous(at) => "{@map.recordings.source_of(at)} fits either a wrong move, or a correct app that reuses a number; record more presses after it to tell which"
+    :ambiguous(at) => "{@map.recordings.source_of(at)} fits either a wrong move, or a correct app that reuses a number or a label; record more presses after it to tell which"
   }
 }
 

@@ -15,12 +15,14 @@ data Setup {
   rebuilds_dialogs: Bool = false,
   rebuilds_screens: Bool = false,
   numbering: Numbering = :unique,
+  borrowed_texts: Int = 0,
 }
 
 fn test_drive(seed: Int, setup: Setup) -> Trip {
   var rng = random.new(seed)
   var designed = television.generate(edit rng, setup.has_unique_texts)
   designed.numbering = setup.numbering
+  for _ in 0..setup.borrowed_texts { designed.borrow_text(edit rng) }
   for edit page in designed.pages {
     if (if page.is_dialog { setup.rebuilds_dialogs } else { setup.rebuilds_screens }) {
       page.is_rebuilt = true
@@ -89,8 +91,8 @@ fn Trip.expect_the_truth(self) {
   @expect_exact_untested()
 }
 
-// A short recording may be the very one that an app with a wrong move would leave. That's accepted
-// for one app in 40, if the report says so and the wrong move does account for every name.
+// A short recording may be the very one that an app with wrong moves would leave. That's accepted
+// for one app in 40, if the report says so and the wrong moves do account for every name.
 fn expect_correct_apps_to_pass(take setup: Setup) {
   var ambiguous = 0
   for seed in 0..40 {
@@ -99,7 +101,7 @@ fn expect_correct_apps_to_pass(take setup: Setup) {
     trip = test_drive(seed, setup)
     if trip.report.has_faults() {
       expect trip.report.doubt is not none and trip.report.extra_stops.is_empty()
-      trip.expect_one_wrong_move_to_explain_it()
+      trip.expect_wrong_moves_to_give_the_names()
       ambiguous += 1
     } else {
       trip.expect_the_truth()
@@ -115,6 +117,16 @@ test "nor has it any if it gives one number to several elements" {
     bugs: 0,
     labels: each(Labels.absent, :common),
     numbering: each(Numbering.by_position, :as_seen, :pooled),
+  })
+}
+
+test "nor if a film's title is a designed label" {
+  set_time_limit(120s)
+  expect_correct_apps_to_pass(Setup {
+    bugs: 0,
+    labels: each(Labels.rare, :always),
+    numbering: each(Numbering.unique, :by_position),
+    borrowed_texts: 2,
   })
 }
 
@@ -211,6 +223,10 @@ fn Trip.expect_one_wrong_move_to_explain_it(self) {
     return
   }
 
+  @expect_wrong_moves_to_give_the_names()
+}
+
+fn Trip.expect_wrong_moves_to_give_the_names(self) {
   app = @app_reported()
   var highlight = Highlight {}, names = List<Text>()
   for step in @tape.steps {

@@ -100,6 +100,14 @@ pub fn App.wire(self, widget: Size, button: Button) -> Wire {
   @widgets[widget].wires.get(button) else :stays
 }
 
+// Gives a tile whose text isn't designed, if there is one, a text that is.
+pub fn App.borrow_text(edit self, edit rng: Rng) {
+  texts = @widgets.filter(widget => widget.is_text_designed).map(widget => widget.text)
+  tiles = List.filled_by(@widgets.size, at => at).filter(at => not @widgets[at].is_text_designed)
+  tile = rng.choice(tiles) else return
+  @widgets[tile].text = texts[rng.below(texts.size)]
+}
+
 // Makes one key on one widget stick, skip a widget, jump anywhere or stop on a new widget.
 pub fn App.add_bug(edit self, edit rng: Rng, designed: App, may_add_widget: Bool) {
   from = rng.below(designed.widgets.size)

@@ -21,7 +21,18 @@ pub type Deviations = Map<Cause, Spot>
 pub data Habits {
   // A number may go to another element once its screen is left, so it holds for just one visit.
   reuses_numbers: Bool = false,
+
+  // An element that has no label in the design may show one that another has.
+  borrows_labels: Bool = false,
 }
+
+// Those that leave the most evidence come first.
+pub const all_habits: List<Habits> = [
+  Habits {},
+  Habits { borrows_labels: true },
+  Habits { reuses_numbers: true },
+  Habits { reuses_numbers: true, borrows_labels: true },
+]
 
 data Step {
   spot: Spot,
@@ -117,7 +128,10 @@ pub fn Trace.fits(self, spot: Spot) -> Bool {
 // Within a visit, each number is one element and each element has one number.
 fn Trace.fits_in_visit(self, element: ElementId) -> Bool {
   at = @reach()
-  if not @design.can_show(element, @recordings.label_at(at)) { return false }
+  if not @design.can_show(element, @recordings.label_at(at), @habits.borrows_labels) {
+    return false
+  }
+
   visit_start = @visit_start(:designed(element))
   if @recordings.sightings[at].same_number is some(before) and before >= visit_start {
     return @steps[before].spot == :designed(element)
@@ -131,7 +145,7 @@ fn Trace.fits_element(self, element: ElementId) -> Bool {
   may_be = if @known_spot() is some(known) {
     known.element() == element
   } else {
-    @design.can_show(element, stop.label)
+    @design.can_show(element, stop.label, @habits.borrows_labels)
   }
 
   if not may_be { return false }
