@@ -475,3 +475,18 @@ test "a move to that button is still a wrong one, if what follows fits it" with 
     expect not certain.stdout.contains("Doubt") and unsure.stdout.contains("r.rec:2 fits either")
   })
 }
+
+test "the report says so if no explanation was found" with scenarios {
+  with_tool(() => {
+    // The search doesn't suppose that a key on an extra stop does different things.
+    write_file("shelf.map", samples.shelf)
+    write_file("a.rec", "start 1\nup 2 \"Advert\"\nup 2\nup 1")
+    expect run_command("shelf.map a.rec").stdout.contains("""
+      Doubt
+        no explanation was found that fits every line, so names may be wrong, and one bug may show as many faults
+
+      """)
+    expect run_command("shelf.map a.rec --json").stdout
+      .contains(`"doubt":"no explanation was found`)
+  })
+}

@@ -18,6 +18,7 @@ pub data Match { map: FocusMap, pairing: Pairing, doubt: Doubt? = none }
 // A reason not to trust the pairing, which the report has to give.
 pub type Doubt =
   | ambiguous(sighting: Size)  // This may be a wrong move or a coincidence.
+  | unexplained                // No app was found that could have made the recordings.
 
 pub fn find(design: Design, take recordings: Recordings) -> Match {
   simplest = find_simplest(design, recordings)
@@ -68,7 +69,11 @@ fn find_simplest(design: Design, take recordings: Recordings) -> Match {
   // Nothing is simpler than one wrong move that accounts for everything.
   if to_beat <= (Blame { faults: 1 }) { return refined }
 
-  elements = explaining.explain(design, refined.map.recordings, to_beat.faults) else return refined
+  elements = explaining.explain(design, refined.map.recordings, to_beat.faults) else {
+    is_explained = to_beat.extra_stops == 0 and not to_beat.is_doubtful
+    return if is_explained { refined } else { Match { ..refined, doubt: :unexplained } }
+  }
+
   map = focus_map.build(design, refined.map.recordings, elements, is_certain: true)
   pairing = refining.without_rivals(design, map, carry_over(design, map, elements))
   if blame.of(design, map, pairing) < to_beat { Match { map, pairing } } else { refined }

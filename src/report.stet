@@ -90,6 +90,7 @@ pub fn make(design: Design, matched: Match) -> Report {
 fn Sources.describe(self, doubt: Doubt) -> Text {
   match doubt {
     :ambiguous(at) => "{@map.recordings.source_of(at)} fits either a wrong move, or a correct app that reuses a number or a label; record more presses after it to tell which"
+    :unexplained => "no explanation was found that fits every line, so names may be wrong, and one bug may show as many faults"
   }
 }
 

@@ -78,7 +78,7 @@ def expect_wrong_move(title, recording, to):
     report = run(title, recording, 1)
     found = [(fault["from"]["name"], fault["key"], fault["to"]["name"]) for fault in report["wrong_moves"]]
     assert found == [("t2_2", "right", to)], found
-    assert report["extra_stops"] == []
+    assert report["extra_stops"] == [] and "doubt" not in report
 
 
 moves, design = make_design()
@@ -87,7 +87,8 @@ with open("large.map", "w") as file:
 
 run("many sessions", record(moves, 1000, 500), 0)
 run("one long session", record(moves, 1, 500_000), 0)
-run("an erratic app", record(moves, 100, 500, slip_chance=0.02), 1)
+erratic = run("an erratic app", record(moves, 100, 500, slip_chance=0.02), 1)
+assert erratic["doubt"].startswith("no explanation was found"), erratic["doubt"]
 
 moves["t2_2"]["right"] = "t2_4"
 expect_wrong_move("one skipped tile", record(moves, 200, 1000), "t2_4")
