@@ -120,17 +120,27 @@ fn presses_by_problem(design: Design, map: FocusMap, pairing: Pairing) -> Map<Pr
   }
 
   // An extra stop that a designed move led to is reported under that move.
-  var explained = Set<PlaceId>()
+  var explained = Set<PlaceId>(), labels = Map<Trial, Text>()
   for move in map.moves {
     if pairing.expected(design, map, move.from, move.key) is not none { explained.add(move.to) }
+    if problem_of(design, map, pairing, move.from, move.key, move.to)
+        is some(:extra_stop(trial, some(label))) {
+      _ = labels.get_or_insert(trial, label)
+    }
   }
 
   var groups = Map<Problem, List<Size>>()
   for press, sighting in map.recordings.sightings {
     key = sighting.key else continue
     (from, to) = (map.place_of[press - 1], map.place_of[press])
-    problem = problem_of(design, map, pairing, from, key, to) else continue
+    var problem = problem_of(design, map, pairing, from, key, to) else continue
     if problem is :further_stop(place) and explained.has(place) { continue }
+
+    // A stop whose label wasn't captured is taken for the one that the same move led to elsewhere.
+    if problem is :extra_stop(trial, none) {
+      problem = :extra_stop(trial, label: labels.get(trial))
+    }
+
     groups.get_or_insert(problem, []).push(press)
   }
 
@@ -154,7 +164,13 @@ fn problem_of(
   }
 
   // The design doesn't say where a key leads from an extra stop, or from a dialog that one opened.
-  if reached is none and from != to { :further_stop(to) } else { none }
+  // That way back is to the stop that opened it, whatever number that has now.
+  is_way_back = pairing.elements[from] is not none
+    and map.places[from].opener is some(opener)
+    and (map.places[to].label is none
+      or map.places[opener].label is none
+      or map.places[to].label == map.places[opener].label)
+  if reached is none and from != to and not is_way_back { :further_stop(to) } else { none }
 }
 
 // Returns the keys that no recording tried on an element, in the design's order.

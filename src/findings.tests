@@ -78,3 +78,11 @@ test "an extra stop in a shared dialog isn't a way from one opener to another" {
 test "an element whose text changes under the highlight has stayed put" {
   expect faults_in(cinema, "start 1 'Sound on', up 1 'Sound off', up 1 'Sound on', right 2") == []
 }
+
+test "coming back to an extra stop that has been renumbered isn't another fault" {
+  design = cinema.replace("b left=a", "b 'B' left=a").replace("'", "\"")
+  expect faults_in(design, "start 1, right 2 'Advert', ok 5 'Play', back 3")
+    == ["a to extra x1: right"]
+  expect faults_in(design, "start 1, right 2 'Advert', ok 5 'Play', back 3 'Offer'")
+    == ["a to extra x1: right", "further x1: right ok back"]
+}

@@ -490,3 +490,18 @@ test "the report says so if no explanation was found" with scenarios {
       .contains(`"doubt":"no explanation was found`)
   })
 }
+
+test "a renumbered extra stop is one fault, though its label wasn't always captured"
+    with scenarios {
+  with_tool(() => {
+    write_file("shelf.map", samples.shelf)
+    write_file("a.rec", "start 1\nup 2\nup 2\nstart 1\nup 2 \"Advert\"\nup 1")
+    expect run_command("shelf.map a.rec").stdout.contains("""
+      Extra stops
+        up on menu should stay put, but stopped on #2 "Advert"
+          keys: up
+          seen: a.rec:2 and 1 more time
+
+      """)
+  })
+}

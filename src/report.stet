@@ -135,11 +135,13 @@ fn Sources.element_at(self, sighting: Size) -> Element {
 fn Sources.faulty_move(self, fault: Fault) -> FaultyMove {
   key = @map.recordings.key_of(fault.example)
   others = fault.presses.filter(press => press != fault.example)
+  var to = @element_at(fault.example)
+  if fault.problem is :extra_stop(_, label) { to.label = label }
   FaultyMove {
     from: @element_at(fault.example - 1),
     key: @design.keys[key],
     expected: @name(@pairing.expected(@design, @map, @map.place_of[fault.example - 1], key)),
-    to: @element_at(fault.example),
+    to,
     keys: @keys(fault.route),
     seen: [@map.recordings.source_of(fault.example)]
       + others.map(press => @map.recordings.source_of(press)),
