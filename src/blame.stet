@@ -1,11 +1,17 @@
 // How much a pairing finds wrong with the app, so that the more believable of two can be reported.
+import ./coincidences
 import ./design { Design }
 import ./findings
 import ./focus_map { FocusMap, PlaceId }
 import ./pairing { Pairing }
 import ./tracing { Cause, Deviations, Trace }
 
+// An app that has this many coincidences is in the habit, so more of them are no surprise.
+const max_coincidences = 6
+
 pub data Blame {
+  weight: Int,  // The faults and the coincidences together.
+  coincidences: Int = 0,
   faults: Int,
   extra_stops: Int = 0,
 
@@ -35,9 +41,11 @@ pub fn of(design: Design, map: FocusMap, pairing: Pairing) -> Blame {
     }
   }
 
-  if faults == 0 or extra_stops > 0 { return Blame { faults, extra_stops } }
+  by_chance = min(coincidences.find(design, map, pairing).size, max_coincidences)
+  blame = Blame { weight: faults + by_chance, coincidences: by_chance, faults, extra_stops }
+  if faults == 0 or extra_stops > 0 { return blame }
   var trace = Trace(design, map.recordings)
   trace.follow(wrong_moves)
   names = map.place_of.map(place => pairing.elements[place])
-  Blame { faults, is_doubtful: trace.trail.elements != names }
+  Blame { ..blame, is_doubtful: trace.trail.elements != names }
 }

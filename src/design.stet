@@ -57,7 +57,7 @@ pub fn Design.only_with_label(self, label: Str) -> ElementId? {
 
 // A label that the design gives is taken to belong to the elements that have it, unless others
 // `may_borrow` it, as a film called "Search" does. An element that has a label shows no other.
-pub fn Design.can_show(self, element: ElementId, label: Text?, may_borrow: Bool = false) -> Bool {
+pub fn Design.can_show(self, element: ElementId, label: Str?, may_borrow: Bool = false) -> Bool {
   shown = label else return true
   if @elements[element].label is some(designed) {
     designed == shown

@@ -3,9 +3,11 @@
 // Refining judges a name by the moves next to it. But when a screen is renumbered, what shows where
 // a wrong move landed may come many presses later. So this supposes a deviation, and follows the
 // recordings from there to see how far it gets.
-import ./design { Design, ElementId }
-import ./recordings { Recordings, StopId }
-import ./tracing { Cause, Deviations, Spot, Trace }
+part surveying
+
+import ./design { Design, ElementId, home }
+import ./recordings { Recordings }
+import ./tracing { Cause, Deviations, Habits, Spot, Trace }
 
 // An extra stop costs less than a wrong move until a key is pressed on it, and more from then on.
 // Leaving one for some unrelated element is nearly as unlikely as a wrong move.
@@ -23,17 +25,20 @@ const dearest_fault = 30  // That's about an extra stop on which every key was p
 // - a theory is given up once `width` others have got as far at no greater cost;
 // - the last `lapses` presses before a sighting that doesn't fit are each suspected of a lapse;
 // - no more than about `effort` sightings are traced, since a very erratic app could take hours.
+// A survey (surveying.stet) keeps no queue of theories, so only its effort matters.
 table Pass           | width: Size | lapses: Size | effort: Int {
   narrow             | 1           | 0            | 100_000_000
   narrow_with_lapses | 1           | 100          | 6_000_000
   wide               | 32          | 0            | 12_000_000
   wide_with_lapses   | 16          | 100          | 4_000_000
+  survey             | 0           | 0            | 60_000_000
 }
 
 // Where a key might have led, and what it costs to believe that.
 data Outcome { spot: Spot, cost: Int }
 
 data Theory {
+  habits: Habits = Habits {},
   deviations: Deviations = Map(),
   costs: Map<Cause, Int> = Map(),
   cost: Int = 0,    // The sum of those.
@@ -64,9 +69,23 @@ type Search {
   best: Theory? = none,         // The cheapest that accounts for everything.
 }
 
-// Returns the element of each sighting, or none if no explanation was found. `faults` is how many
-// another explanation has, since there's no use in one that has more.
-pub fn explain(design: Design, recordings: Recordings, faults: Int) -> List<ElementId?>? {
+// What each sighting is, and what it costs to believe that.
+pub data Explanation {
+  spots: List<Spot>,
+  cost: Int,
+  habits: Habits = Habits {},
+  is_complete: Bool = true,  // Otherwise there are sightings that nothing accounts for.
+}
+
+pub fn Explanation.elements(self) -> List<ElementId?> { @spots.map(spot => spot.element()) }
+
+// The costs are rough, so a small saving is no reason to change the answer.
+pub fn Explanation.beats(self, earlier: Explanation?) -> Bool {
+  @cost + lapse <= (earlier else return true).cost
+}
+
+// `faults` is how many another explanation has, since there's no use in one that has more.
+pub fn explain(design: Design, recordings: Recordings, faults: Int) -> Explanation? {
   var search = Search {
     design,
     recordings,
@@ -74,26 +93,29 @@ pub fn explain(design: Design, recordings: Recordings, faults: Int) -> List<Elem
     cost_to_beat: faults * dearest_fault,
   }
 
-  for pass in Pass.all { search.run(pass) }
+  for pass in [Pass.narrow, :narrow_with_lapses, :wide, :wide_with_lapses] {
+    search.run(pass, Theory {})
+  }
 
-  search.retrace(try search.best)
-  search.trace.trail.elements
+  best = try search.best
+  search.retrace(best)
+  Explanation { spots: search.trace.spots(), cost: best.cost }
 }
 
-fn Search.run(edit self, pass: Pass) {
+fn Search.run(edit self, pass: Pass, start: Theory) {
   @pass = pass
   @trace = Trace(@design, @recordings)
   @queue.clear()
   @furthest.clear()
-  @trace.follow(Map())
-  @offer(Theory {})
+  @retrace(start)
+  @offer(start)
   while @queue.pop(is_before) is some(theory) {
     if @admit(theory) { @extend(theory) }
   }
 }
 
 fn Search.retrace(edit self, theory: Theory) {
-  @trace.rewind(0)
+  @trace.restart(theory.habits)
   @trace.follow(theory.deviations)
 }
 
@@ -185,7 +207,7 @@ fn Search.suspects(self) -> List<(Cause, Size)> {
 fn Search.outcomes(self, theory: Theory, cause: Cause) -> List<Outcome> {
   stop = @recordings.sightings[@trace.reach()].stop
   var spots = List<Spot>()
-  if (@trace.known_spot() else @named_by_label(stop)) is some(certain) {
+  if (@trace.known_spot() else @named_by_label()) is some(certain) {
     spots.push(certain)
   } else {
     var extras = Set.of([Spot.extra(stop)])
@@ -200,7 +222,7 @@ fn Search.outcomes(self, theory: Theory, cause: Cause) -> List<Outcome> {
   likely = @likely_spots(theory, cause)
   spots.filter(spot => @trace.fits(spot)).map(spot => {
     cost = match cause.from {
-      _ if spot == :extra(stop) and @trace.known_spot() is none => @cost_of_extra(stop)
+      _ if spot == :extra(stop) and @trace.known_spot() is none => @cost_of_extra()
       :extra(_) => if likely.has(spot) { likely_key_on_extra } else { other_key_on_extra }
       :designed(_) if likely.has(spot) => 0
       :designed(_) => if spot is :designed(_) { wrong_move } else { another_way_to_extra }
@@ -211,8 +233,9 @@ fn Search.outcomes(self, theory: Theory, cause: Cause) -> List<Outcome> {
 }
 
 // A label that only one element has is believed, unless that element already has another number.
-fn Search.named_by_label(self, stop: StopId) -> Spot? {
-  spot = Spot.designed(try @design.only_with_label(try @recordings.stops[stop].label))
+fn Search.named_by_label(self) -> Spot? {
+  if @trace.habits.borrows_labels { return none }
+  spot = Spot.designed(try @design.only_with_label(try @trace.label()))
   if @trace.fits(spot) { spot } else { none }
 }
 
@@ -229,8 +252,8 @@ fn Search.likely_spots(self, theory: Theory, cause: Cause) -> List<Spot> {
   spots
 }
 
-fn Search.cost_of_extra(self, stop: StopId) -> Int {
-  label = @recordings.stops[stop].label else return extra_stop
+fn Search.cost_of_extra(self) -> Int {
+  label = @trace.label() else return extra_stop
   extra_stop + if @design.with_label(label).is_empty() { 0 } else { designed_label_on_extra }
 }
 

@@ -4,7 +4,7 @@ import ./samples { cinema, films, record }
 // Lists each sighting's element. `?` is an extra stop.
 fn explained(design_text: Str, text: Str) -> Text? {
   design = designs.parse("d", design_text)
-  (try explain(design, record(design, text), faults: 2))
+  (try explain(design, record(design, text), faults: 2)).elements()
     .map(element => if element is some(id) { design.elements[id].name } else { "?" })
     .join(" ")
 }
@@ -41,4 +41,33 @@ test "a wrong move is found though the same key was right before and after it" {
   recording = "start 1, right 2 'Search', right 2, right 3, ok 4, back 5, left 6, left 7, left 7, up 8, right 9, right 9"
   expect explained(films, recording)
     == "featured search search new3 play new3 new2 new1 new1 featured search search"
+}
+
+// Lists each sighting's element, and then what else the survey found.
+fn surveyed(design_text: Str, text: Str) -> Text? {
+  design = designs.parse("d", design_text)
+  found = try survey(design, record(design, text))
+  var words =
+    found.spots.map(spot => if spot is :designed(id) { design.elements[id].name } else { "?" })
+  if found.habits.reuses_numbers { words.push("(reuses numbers)") }
+  if found.habits.borrows_labels { words.push("(borrows labels)") }
+  if not found.is_complete { words.push("(incomplete)") }
+  words.join(" ")
+}
+
+test "a survey finds a wrong move in an app that reuses numbers" {
+  session = "start 1, down 3, right 3, ok 1, right 2, back 3, up 1, right 2, down 3, ok 1, back 3"
+  names = "featured new1 new1 play cancel new1 featured search new1 play new1"
+  expect surveyed(films, "{session}, {session}") == "{names} {names} (reuses numbers)"
+}
+
+test "a survey finds a wrong move in an app whose film is called what a button is" {
+  session = "start 1, down 3 'Search', down 4, right 4, up 3, right 5, left 3, ok 6 'Play'"
+  names = "featured new1 top1 top1 new1 new2 new1 play"
+  expect surveyed(films, "{session}, {session}") == "{names} {names} (borrows labels)"
+}
+
+test "a survey names what it can, though a snag is left" {
+  expect surveyed(samples.shelf, "start 1, up 2 'Advert', up 2, up 1, down 3, right 4, ok 5 'B'")
+    == "menu ? ? menu a b page_b (incomplete)"
 }

@@ -1,10 +1,10 @@
 // Builds the recorded map and pairs it with the design. Each job needs the other's answer, since
 // it takes a pairing to see where a screen was rebuilt or a dialog opened. So both are done twice.
-// If that finds faults, a simpler explanation is then looked for in the recordings themselves.
+// If that finds faults, simpler explanations are then looked for in the recordings themselves.
 import ./blame { Blame }
 import ./coincidences
 import ./design { Design, ElementId, home }
-import ./explaining
+import ./explaining { Explanation }
 import ./focus_map { FocusMap }
 import ./pairing { Pairing }
 import ./recordings { Recordings }
@@ -20,12 +20,23 @@ pub type Doubt =
   | ambiguous(sighting: Size)  // This may be a wrong move or a coincidence.
   | unexplained                // No app was found that could have made the recordings.
 
+// A survey seldom improves on an explanation that has no more faults than this.
+const faults_without_survey = 2
+
+// A match, and how much it finds wrong.
+data Candidate { matched: Match, blame: Blame }
+
+fn Candidate.new(design: Design, take matched: Match) -> Candidate {
+  Candidate { blame: blame.of(design, matched.map, matched.pairing), matched }
+}
+
 pub fn find(design: Design, take recordings: Recordings) -> Match {
-  simplest = find_simplest(design, recordings)
-  blamed = blame.of(design, simplest.map, simplest.pairing)
-  if blamed.faults == 0 { return simplest }
-  as_designed = follow_design(design, simplest.map.recordings) else return simplest
-  settle(design, as_designed, simplest, blamed)
+  refined = Candidate(design, refine_twice(design, recordings))
+  if refined.blame.faults == 0 { return refined.matched }
+
+  as_designed = follow_design(design, refined.matched.map.recordings)
+  simplest = simplify(design, refined, may_survey: as_designed is none)
+  settle(design, as_designed else return simplest.matched, simplest)
 }
 
 // Returns none if no app that follows the design could have made the recordings.
@@ -43,7 +54,8 @@ fn follow_design(design: Design, recordings: Recordings) -> Match? {
 // that gave the tile's number to another. So can a wrong move to the Search button, if a film is
 // called "Search". The design is believed unless the faults are wrong moves that happened every
 // time, and are no more than the coincidences that they do away with.
-fn settle(design: Design, take as_designed: Match, take faulty: Match, blamed: Blame) -> Match {
+fn settle(design: Design, take as_designed: Match, take rival: Candidate) -> Match {
+  (faulty, blamed) = (rival.matched, rival.blame)
   needed = coincidences.find(design, as_designed.map, as_designed.pairing)
   remaining = coincidences.find(design, faulty.map, faulty.pairing)
   if blamed.extra_stops > 0 or blamed.faults + remaining.size > needed.size { return as_designed }
@@ -54,29 +66,58 @@ fn settle(design: Design, take as_designed: Match, take faulty: Match, blamed: B
   chosen
 }
 
-// Makes the map and the pairing in which each sighting is of its spot.
+// Makes the map and the pairing in which each sighting is of its spot, whatever its number.
 fn adopt(design: Design, recordings: Recordings, spots: [Spot]) -> Match {
-  elements = spots.map(spot => spot.element())
-  map = focus_map.build(design, recordings.separated(spots), elements, is_certain: true)
+  pair_as(design, recordings.separated(spots), spots.map(spot => spot.element()))
+}
+
+fn pair_as(design: Design, take recordings: Recordings, elements: [ElementId?]) -> Match {
+  map = focus_map.build(design, recordings, elements, is_certain: true)
   pairing = carry_over(design, map, elements, may_borrow: true)
   Match { map, pairing: refining.without_rivals(design, map, pairing) }
 }
 
-fn find_simplest(design: Design, take recordings: Recordings) -> Match {
-  refined = refine_twice(design, recordings)
-  to_beat = blame.of(design, refined.map, refined.pairing)
-
+// Returns the candidate that blames least, out of this one and those that the searches find.
+fn simplify(design: Design, take refined: Candidate, may_survey: Bool) -> Candidate {
   // Nothing is simpler than one wrong move that accounts for everything.
-  if to_beat <= (Blame { faults: 1 }) { return refined }
+  if refined.blame <= (Blame { weight: 1, faults: 1 }) { return refined }
 
-  elements = explaining.explain(design, refined.map.recordings, to_beat.faults) else {
-    is_explained = to_beat.extra_stops == 0 and not to_beat.is_doubtful
-    return if is_explained { refined } else { Match { ..refined, doubt: :unexplained } }
+  recordings = refined.matched.map.recordings
+  var best = refined
+  best.doubt_unless(best.blame.extra_stops == 0 and not best.blame.is_doubtful)
+  explanation = explaining.explain(design, recordings, best.blame.faults)
+  if explanation is some(found) { best.consider(design, recordings, found) }
+
+  is_simple = best.blame.weight <= faults_without_survey and best.matched.doubt is none
+  if may_survey
+      and not is_simple
+      and explaining.survey(design, recordings) is some(survey)
+      and survey.beats(explanation) {
+    best.consider(design, recordings, survey)
   }
 
-  map = focus_map.build(design, refined.map.recordings, elements, is_certain: true)
-  pairing = refining.without_rivals(design, map, carry_over(design, map, elements))
-  if blame.of(design, map, pairing) < to_beat { Match { map, pairing } } else { refined }
+  best
+}
+
+fn Candidate.doubt_unless(edit self, is_explained: Bool) {
+  @matched.doubt = if is_explained { none } else { :unexplained }
+}
+
+// Takes the explanation's names if they blame less. If they don't, but it's complete, it still
+// shows that the faults aren't too many.
+fn Candidate.consider(edit self, design: Design, recordings: Recordings, explanation: Explanation) {
+  other = Candidate(
+    design,
+    if explanation.habits.reuses_numbers {
+      adopt(design, recordings, explanation.spots)
+    } else {
+      pair_as(design, recordings, explanation.elements())
+    },
+  )
+
+  is_better = other.blame < @blame
+  if is_better { self = other }
+  if is_better or explanation.is_complete { @doubt_unless(explanation.is_complete) }
 }
 
 fn refine_twice(design: Design, take recordings: Recordings) -> Match {

@@ -33,7 +33,7 @@ pub fn Recordings.new() -> Recordings { Recordings {} }
 pub fn Recordings.stop_at(self, sighting: Size) -> read Stop { @stops[@sightings[sighting].stop] }
 
 // Returns the label on this very line, which doesn't rely on what its number meant elsewhere.
-pub fn Recordings.label_at(self, sighting: Size) -> read Text? {
+pub fn Recordings.label_at(self, sighting: Size) -> Str? {
   if @sightings[sighting].is_labeled and @stop_at(sighting).label is some(label) {
     label
   } else {

@@ -36,15 +36,18 @@ pub const all_habits: List<Habits> = [
 
 data Step {
   spot: Spot,
+  stretch_start: Size,
   visit_start: Size,
   seen_before: Size?,  // The previous sighting of the same designed element.
 }
 
-// What the sightings are, from the first up to where it has got.
+// What the sightings are, from the first up to where it has got. They're in stretches, each of
+// which begins with a session or where the trace was resumed, and needn't agree with those before
+// it.
 pub type Trace {
   design: read Design,
   recordings: read Recordings,
-  habits: Habits,
+  pub readonly habits: Habits,
   pub readonly trail: Trail = Trail(),
   steps: List<Step> = [],
   last_seen: SideTable<ElementId, Size?>,
@@ -92,6 +95,20 @@ pub fn Trace.follow(edit self, deviations: Deviations) {
   }
 }
 
+// Begins a stretch, in which the next sighting is of this spot whether it fits or not, and follows
+// on.
+pub fn Trace.resume(edit self, spot: Spot, deviations: Deviations) {
+  @effort += 1
+  @push(spot, is_resumed: true)
+  @follow(deviations)
+}
+
+// Returns where the next sighting's stretch began.
+pub fn Trace.stretch_start(self) -> Size {
+  at = @reach()
+  if @recordings.sightings[at].key is none { at } else { @steps[at - 1].stretch_start }
+}
+
 pub fn Trace.designed_outcome(self, press: Size) -> Spot? {
   from = try @steps[press - 1].spot.element()
   match @design.elements[from].targets[@recordings.key_of(press)] {
@@ -110,10 +127,26 @@ pub fn Trace.way_out(self) -> Spot? {
   if is_same_key { @designed_outcome(entry) } else { @steps[entry - 1].spot }
 }
 
-// Returns what the next sighting is, if its stop has been seen before.
+// Returns what the next sighting is, if its stop has been seen before in its stretch.
 pub fn Trace.known_spot(self) -> Spot? {
   if @habits.reuses_numbers { return none }
-  (try @steps.get(@recordings.stop_at(@reach()).first_sighting)).spot
+  sighting = @recordings.sightings[@reach()]
+  var before = try sighting.same_number
+  if @recordings.sightings[before].stop != sighting.stop {
+    before = @recordings.stops[sighting.stop].first_sighting
+  }
+
+  if @stretch_start() <= before < @reach() { @steps[before].spot } else { none }
+}
+
+// Returns the next sighting's label, which may have been recorded with its number on another line.
+pub fn Trace.label(self) -> Str? {
+  if @habits.reuses_numbers { return @recordings.label_at(@reach()) }
+  if @recordings.stop_at(@reach()).label is some(label) { label } else { none }
+}
+
+pub fn Trace.can_show(self, element: ElementId) -> Bool {
+  @design.can_show(element, @label(), @habits.borrows_labels)
 }
 
 // Says whether the next sighting could be of this spot.
@@ -128,9 +161,7 @@ pub fn Trace.fits(self, spot: Spot) -> Bool {
 // Within a visit, each number is one element and each element has one number.
 fn Trace.fits_in_visit(self, element: ElementId) -> Bool {
   at = @reach()
-  if not @design.can_show(element, @recordings.label_at(at), @habits.borrows_labels) {
-    return false
-  }
+  if not @can_show(element) { return false }
 
   visit_start = @visit_start(:designed(element))
   if @recordings.sightings[at].same_number is some(before) and before >= visit_start {
@@ -145,13 +176,14 @@ fn Trace.fits_element(self, element: ElementId) -> Bool {
   may_be = if @known_spot() is some(known) {
     known.element() == element
   } else {
-    @design.can_show(element, stop.label, @habits.borrows_labels)
+    @can_show(element)
   }
 
   if not may_be { return false }
 
   // An element has one number throughout a visit, and only a dialog can have one for each opener.
   before = @last_seen[element] else return true
+  if before < @stretch_start() { return true }
   is_renumbered = before < @visit_start(:designed(element))
     and (before < stop.first_sighting or @design.is_in_dialog(element))
   is_renumbered or @recordings.stop_at(before).number == stop.number
@@ -161,7 +193,13 @@ fn Trace.fits_extra(self, extra: StopId) -> Bool {
   at = @reach()
   if @steps[at - 1].spot == :extra(extra) and @recordings.changes_number(at) { return false }
   if @known_spot() is some(known) { return known is :extra(_) }
-  label = @recordings.stop_at(at).label else return true
+  if @habits.reuses_numbers
+      and @recordings.sightings[at].same_number is some(before)
+      and before >= @steps[at - 1].visit_start {
+    return @steps[before].spot == :extra(extra)
+  }
+
+  label = @label() else return true
   @design.with_label(label).is_empty() or @recordings.stops[extra].label == label
 }
 
@@ -175,16 +213,22 @@ fn Trace.visit_start(self, spot: Spot) -> Size {
   if is_same_visit { @steps[at - 1].visit_start } else { at }
 }
 
-fn Trace.push(edit self, spot: Spot) {
+fn Trace.push(edit self, spot: Spot, is_resumed: Bool = false) {
   at = @reach()
   first = @recordings.stop_at(at).first_sighting
-  was_outside = first < at and @trail.opener_at(first) is none
+  was_outside = not @habits.reuses_numbers and first < at and @trail.opener_at(first) is none
   @trail.push(@design, @recordings.sightings[at].key, spot.element(), was_outside)
   @steps.push(Step {
-    spot: @known_spot() else spot,
-    visit_start: @visit_start(spot),
+    spot: if is_resumed { spot } else { @known_spot() else spot },
+    stretch_start: if is_resumed { at } else { @stretch_start() },
+    visit_start: if is_resumed { at } else { @visit_start(spot) },
     seen_before: if spot is :designed(id) { replace(edit @last_seen[id], at) } else { none },
   })
+}
+
+pub fn Trace.restart(edit self, habits: Habits) {
+  @rewind(0)
+  @habits = habits
 }
 
 // Forgets all but the first `reach` sightings.

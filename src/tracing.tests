@@ -36,3 +36,13 @@ test "an app that reuses numbers still has to keep them apart within a visit" {
   expect reach_in(shelf, "start 1, down 2, right 3, left 4", habits) == 3
   expect reach_in(shelf, "start 1, down 2, right 3, ok 1 'Menu'", habits) == 3
 }
+
+test "a trace that's resumed forgets what the numbers before it meant" {
+  design = designs.parse("d", shelf)
+  recordings = record(design, "start 1, down 2, right 2, right 1, left 2, left 1")
+  var trace = Trace(design, recordings)
+  trace.follow(Map())
+  expect trace.reach() == 2
+  trace.resume(:designed(ElementId(3)), Map())
+  expect trace.reach() == 5 and trace.stretch_start() == 2
+}
