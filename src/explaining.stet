@@ -5,7 +5,7 @@
 // recordings from there to see how far it gets.
 part surveying
 
-import ./design { Design, ElementId, home }
+import ./design { Design, ElementId, KeyId, home }
 import ./recordings { Recordings }
 import ./tracing { Cause, Deviations, Habits, Spot, Trace }
 

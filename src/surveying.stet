@@ -122,12 +122,12 @@ fn Search.shake(edit self, take start: Tally) -> Tally {
   }
 }
 
-type Change = suppose(Cause, Outcome) | drop(Cause) | adopt(Habits)
+type Change = suppose(List<(Cause, Outcome)>) | drop(Cause) | adopt(Habits)
 
 fn Theory.after(self, change: Change) -> Theory {
   var theory = self
   match change {
-    :suppose(cause, outcome) => theory.suppose(cause, outcome)
+    :suppose(deviations) => for (cause, outcome) in deviations { theory.suppose(cause, outcome) }
     :drop(cause) => theory.forget(cause)
     :adopt(habits) => {
       theory.cost += cost_of(habits) - cost_of(theory.habits)
@@ -157,7 +157,8 @@ fn cost_of(habits: Habits) -> Int {
 fn Search.changes(edit self, tally: Tally) -> List<Change> {
   var changes = List<Change>()
   for proposal in @poll(tally.theory).first_items(proposals_tried) {
-    changes.push(:suppose(proposal.cause, proposal.outcome))
+    changes.push(:suppose([(proposal.cause, proposal.outcome)]))
+    if @as_insertion(proposal) is some(deviations) { changes.push(:suppose(deviations)) }
   }
 
   for cause, _ in tally.theory.deviations {
@@ -169,6 +170,25 @@ fn Search.changes(edit self, tally: Tally) -> List<Change> {
   }
 
   changes
+}
+
+// An extra stop is often a tile that was put between two others, so that it's met from both sides.
+// Either side alone may do away with too few snags to be kept.
+fn Search.as_insertion(self, proposal: Proposal) -> List<(Cause, Outcome)>? {
+  (key, extra) = (proposal.cause.key, proposal.outcome.spot)
+  if extra is :designed(_) { return none }
+  from = try proposal.cause.from.element()
+  :element(to) = @design.elements[from].targets[key] else return none
+  back = KeyId(try @design.elements[to].targets.items.find(:element(from)))
+  [
+    (proposal.cause, proposal.outcome),
+    (Cause { from: extra, key }, Outcome { spot: :designed(to), cost: likely_key_on_extra }),
+    (Cause { from: :designed(to), key: back }, Outcome { spot: extra, cost: another_way_to_extra }),
+    (
+      Cause { from: extra, key: back },
+      Outcome { spot: :designed(from), cost: likely_key_on_extra },
+    ),
+  ]
 }
 
 // Returns the deviations that would get past a snag, with those that get past the most first.

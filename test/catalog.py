@@ -155,3 +155,5 @@ check(40, 100, 0, wrong_moves=6)
 check(4, 83, 17, wrong_moves=3, titles="borrowed")
 check(4, 100, 0, wrong_moves=3, numbering="by position")
 check(4, 100, 0, wrong_moves=3, numbering="as seen")
+check(12, 82, 14, wrong_moves=2, extra_stops=1)
+check(12, 82, 14, wrong_moves=2, extra_stops=1, titles="none")
