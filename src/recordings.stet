@@ -1,5 +1,5 @@
 // Recorded sessions: which key was pressed, and where the highlight was afterwards.
-import ./design { Design, KeyId, home }
+import ./design { Design, ElementId, KeyId, home }
 import ./lines { Line, Mistake }
 import ./tracing { Spot }
 
@@ -156,12 +156,22 @@ fn Recordings.check_start(self, design: Design, session: Session) {
     if @stop_at(at).number != @stop_at(session.start).number { continue }
     label = @label_at(at) else continue
     if design.can_show(home, label, may_borrow: true) { return }
+    if at > session.start and could_be_elsewhere(design, label) { return }
     fail Mistake {
       file: session.file,
       line: @sightings[session.start].line,
       message: "a session has to start on `{design.elements[home].name}`, not on {lines.quote(label)}",
     }
   }
+}
+
+// A wrong move may have led to another screen, where the number is another element's.
+fn could_be_elsewhere(design: Design, label: Str) -> Bool {
+  for id: ElementId, element in design.elements {
+    if element.screen != design.elements[home].screen and design.can_show(id, label) { return true }
+  }
+
+  false
 }
 
 // Returns the same lines, sorted into stops afresh now that it's known what each is a sighting of.

@@ -53,7 +53,7 @@ test "a session doesn't carry on into the next file" {
 test "a session isn't refused for the label that its first number has on another screen" {
   var recordings = Recordings {}
   design = designs.parse("d", "screen s\n home \"Home\" ok=play\ndialog d\n play \"Play\"")
-  recordings.add_file(design, "r", "start 1\nok 1 \"Play\"")
+  recordings.add_file(design, "r", "start 1\n{each("ok", "up")} 1 \"Play\"")
   expect recordings.stops.map(stop => stop.label) == [none, "Play"]
 }
 
