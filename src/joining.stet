@@ -80,17 +80,15 @@ fn Groups.join_sessions(edit self, map: FocusMap) {
 
 // Without this, an app that rebuilds its home screen would never seem to get back there, and each
 // route would be as long as its session. Sessions whose homes weren't joined stay apart, so that
-// every place belongs to one home.
+// every place belongs to one home. A dialog is left out, since its label doesn't say what opened
+// it.
 fn Groups.join_by_label(edit self, design: Design, map: FocusMap) {
   homes = map.recordings.sessions.map(session => @leader(map.place_of[session.start]))
-  var versions = Map<(PlaceId, ElementId, PlaceId?), List<PlaceId>>()
+  var versions = Map<(PlaceId, ElementId), List<PlaceId>>()
   for id: PlaceId, place in map.places {
     element = design.only_with_label(place.label else continue) else continue
-    opener = place.opener.map(opened_from => @leader(opened_from))
-    @join_a_version(
-      edit versions.get_or_insert((homes[Int(place.sessions[0])], element, opener), []),
-      id,
-    )
+    if design.is_in_dialog(element) { continue }
+    @join_a_version(edit versions.get_or_insert((homes[Int(place.sessions[0])], element), []), id)
   }
 }
 

@@ -73,3 +73,7 @@ test "a label doesn't join sessions whose homes contradict each other" {
   expect places_in(shelf, "start 7 'Menu', left 8, start 8, left 8, right 4 'Menu'")
     == [0, 1, 2, 2, 3]
 }
+
+test "a label doesn't join two dialogs, since other tiles may have opened them" {
+  expect places_in(cinema, "start 1, ok 2 'Play', up 3, right 4, ok 5 'Play'") == [0, 1, 2, 3, 4]
+}

@@ -13,7 +13,15 @@ import ./spreading
 import ./steadiness
 import ./tracing { Spot, Trace }
 
-pub data Match { map: FocusMap, pairing: Pairing, doubt: Doubt? = none }
+pub data Match {
+  map: FocusMap,
+  pairing: Pairing,
+  doubt: Doubt? = none,
+
+  // If a faulty app may have reused its numbers, only the names say which lines are of one element.
+  // They may be wrong, so a route mustn't take a shortcut through the map.
+  allows_shortcuts: Bool = true,
+}
 
 // A reason not to trust the pairing, which the report has to give.
 pub type Doubt =
@@ -63,6 +71,7 @@ fn settle(design: Design, take as_designed: Match, take rival: Candidate) -> Mat
   is_steady = steadiness.find(design, faulty.map, faulty.pairing).is_all_steady()
   var chosen = if is_steady { faulty } else { as_designed }
   chosen.doubt = :ambiguous(needed[0])
+  chosen.allows_shortcuts = false
   chosen
 }
 
@@ -89,11 +98,9 @@ fn simplify(design: Design, take refined: Candidate, may_survey: Bool) -> Candid
   if explanation is some(found) { best.consider(design, recordings, found) }
 
   is_simple = best.blame.weight <= faults_without_survey and best.matched.doubt is none
-  if may_survey
-      and not is_simple
-      and explaining.survey(design, recordings) is some(survey)
-      and survey.beats(explanation) {
-    best.consider(design, recordings, survey)
+  if may_survey and not is_simple and explaining.survey(design, recordings) is some(survey) {
+    if survey.beats(explanation) { best.consider(design, recordings, survey) }
+    if survey.habits.reuses_numbers { best.matched.allows_shortcuts = false }
   }
 
   best

@@ -67,7 +67,8 @@ type Sources {
 pub fn make(design: Design, matched: Match) -> Report {
   (map, pairing) = (matched.map, matched.pairing)
   steady = steadiness.find(design, map, pairing)
-  ways = routes.find(map, (from, key) => steady.is_steady(from, key))
+  var ways = routes.find(map, (from, key) => steady.is_steady(from, key))
+  if not matched.allows_shortcuts { ways.avoid_shortcuts(design) }
   sources = Sources { design, map, pairing, steadiness: steady, routes: ways }
   var wrong_moves = List<FaultyMove>(), extra_stops = List<FaultyMove>()
   for fault in findings.faults(design, pairing, ways) {
@@ -161,16 +162,16 @@ fn Sources.replay(self, fault: Fault) -> Replay? {
 }
 
 fn Sources.untested(self, trials: [Trial]) -> List<Untested> {
-  var nearest = Map<ElementId, PlaceId>()
-  for place: PlaceId, _ in @map.places {
+  var nearest = Map<ElementId, Size>()
+  for at, place in @map.place_of {
     element = @pairing.elements[place] else continue
-    edit best = nearest.get_or_insert(element, place)
-    if @routes.efforts[place] < @routes.efforts[best] { best = place }
+    edit best = nearest.get_or_insert(element, at)
+    if @routes.effort_to(at) < @routes.effort_to(best) { best = at }
   }
 
   trials.chunks_by(trial => trial.from).map(group => Untested {
     element: @design.elements[group[0].from].name,
     keys: group.map(trial => @design.keys[trial.key]),
-    reached_by: nearest.get(group[0].from).map(place => @keys(@routes.to(place))),
+    reached_by: nearest.get(group[0].from).map(at => @keys(@routes.to(at))),
   })
 }

@@ -131,11 +131,19 @@ test "nor if a film's title is a designed label" {
 }
 
 fn expect_faults_to_repeat(trip: Trip) {
+  var recorded = Set<(Size, Button, Size)>()
+  for at, step in trip.tape.steps {
+    button = step.button else continue
+    recorded.add((trip.tape.steps[at - 1].highlight.widget, button, step.highlight.widget))
+  }
+
   for fault in trip.report.wrong_moves + trip.report.extra_stops {
     var highlight = Highlight {}, from = 0
     for key in fault.keys {
       from = highlight.widget
-      highlight.press(trip.built, Button.from_name(key) else panic("it's a key"))
+      button = Button.from_name(key) else panic("it's a key")
+      highlight.press(trip.built, button)
+      expect recorded.has((from, button, highlight.widget))
     }
 
     step = step_of(fault.seen[0])
@@ -157,13 +165,26 @@ test "a fault's keys, pressed on the faulty app, repeat the move that was record
   }))
 }
 
-// A dialog that reuses its numbers can only be told from a screen if the elements are recognized.
 test "so do its keys through a dialog that's shared" (seed: Int) {
   expect_faults_to_repeat(test_drive(seed, Setup {
     bugs: 4,
     labels: :always,
     has_unique_texts: true,
   }))
+}
+
+test "and if its elements aren't recognized, or one number is given to several" {
+  set_time_limit(120s)
+  (labels, numbering) = (each(Labels.absent, :common), each(Numbering.all))
+  for seed in 0..12 {
+    expect_faults_to_repeat(test_drive(seed, Setup {
+      bugs: 4,
+      labels,
+      numbering,
+      rebuilds_dialogs: numbering is :as_seen | :pooled,
+      rebuilds_screens: seed % 2 == 0,
+    }))
+  }
 }
 
 // Returns "ELEMENT KEY" for each designed key that really went wrong in the recording.

@@ -1,5 +1,5 @@
 // Short ways to reach each place from home, by recorded moves alone.
-import ./design { KeyId }
+import ./design { Design, KeyId, home }
 import ./focus_map { FocusMap, MoveId, PlaceId }
 
 // The presses to repeat, in order. Each is a position in the recordings' sightings.
@@ -25,12 +25,21 @@ pub Effort is Ordered
 pub type Routes {
   pub readonly map: read FocusMap,
   last_moves: SideTable<PlaceId, MoveId?>,
-  pub readonly efforts: SideTable<PlaceId, Effort>,
+  efforts: SideTable<PlaceId, Effort>,
+
+  // If shortcuts aren't allowed, how many presses each sighting is from one that's surely of home.
+  presses_from_home: List<Size> = [],
 }
   claim every place, last_move in @last_moves.items {
     if last_move is some(id) {
       Int(id) < @map.moves.size and Int(@map.moves[id].to) == place
     }
+  }
+  claim @presses_from_home.size <= @map.place_of.size
+  claim every at, presses in @presses_from_home {
+    presses <= at
+      and @map.is_start(@map.place_of[at - presses])
+      and every press in at - presses + 1..at + 1 { @map.is_press(press) }
   }
 
 pub fn find(map: FocusMap, is_steady: fn(PlaceId, KeyId) -> Bool) -> Routes {
@@ -58,7 +67,44 @@ pub fn Effort.after_move(self, is_steady: Bool) -> Effort {
   Effort { unsteady_moves: @unsteady_moves + Int(not is_steady), keys: @keys + 1 }
 }
 
-pub fn Routes.to(self, goal: PlaceId) -> Route {
+// Nobody could repeat more keys than this, so a shortcut is then taken after all.
+const max_repeated_keys = 1000
+
+// From now on a route repeats a session, from its start or the last time that it showed home's
+// label.
+pub fn Routes.avoid_shortcuts(edit self, design: Design) {
+  claim identical(@map, old @map)
+
+  var presses = 0
+  for at, sighting in @map.recordings.sightings {
+    shows_home = @map.recordings.label_at(at) is some(label)
+      and design.only_with_label(label) == home
+      and @map.starts.has(@map.place_of[at])
+    presses = if sighting.key is none or shows_home { 0 } else { presses + 1 }
+    @presses_from_home.push(presses)
+  }
+}
+
+// Returns how many presses to repeat just as they were recorded, or none to take the shortest way.
+fn Routes.presses_to_repeat(self, sighting: Size) -> Size? {
+  presses = try @presses_from_home.get(sighting)
+  if presses <= max_repeated_keys { presses } else { none }
+}
+
+pub fn Routes.effort_to(self, sighting: Size) -> Effort {
+  if @presses_from_home.is_empty() { return @efforts[@map.place_of[sighting]] }
+  Effort { keys: @presses_from_home[sighting] }
+}
+
+// Returns a route to the place of this sighting.
+pub fn Routes.to(self, sighting: Size) -> Route {
+  claim leads_to(@map, result, @map.place_of[sighting])
+
+  presses = @presses_to_repeat(sighting) else return @shortest_to(@map.place_of[sighting])
+  List.filled_by(presses, step => sighting - presses + 1 + step)
+}
+
+fn Routes.shortest_to(self, goal: PlaceId) -> Route {
   claim leads_to(@map, result, goal)
 
   // The route is found from its end, so `place` is where the part that's known begins.
@@ -88,5 +134,5 @@ pub fn Routes.through(self, press: Size) -> Route {
   proved require @map.is_press(press)
   claim leads_to(@map, result, @map.place_of[press]) and result.last() == press
 
-  @to(@map.place_of[press - 1]) + [press]
+  @to(press - 1) + [press]
 }

@@ -25,7 +25,15 @@ data Proposal { cause: Cause, outcome: Outcome, votes: Int = 0, sightings_gained
 // Returns none if the recordings are too much to survey.
 pub fn survey(design: Design, recordings: Recordings) -> Explanation? {
   var search = Search.for_survey(design, recordings)
-  best = search.shake(try search.sweep(Theory {}))
+  plain = try search.sweep(Theory {})
+  var best = search.shake(plain)
+
+  // Deviations can do away with the same snags as a habit, and then stand in its way.
+  for habits in tracing.all_habits[1..] {
+    start = search.sweep(Theory {}.after(:adopt(habits)), plain.cost) else continue
+    other = search.shake(start)
+    if other.cost < best.cost { best = other }
+  }
 
   // What's left is usually a key that went wrong just now and then.
   search.cost_to_beat = best.cost + snag

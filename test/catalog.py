@@ -115,6 +115,18 @@ class App:
         return "\n".join(lines), truth
 
 
+def check_keys(seed, app, fault, truth, made):
+    """Presses the fault's keys on the app. Each has to make a move that was really recorded."""
+    highlight = HOME
+    for key in fault["keys"]:
+        before, highlight = highlight, app.press(highlight, key)
+        move = (before[0], key, highlight[0])
+        assert move in made, f"seed {seed}: {move} was never recorded"
+
+    line = int(fault["seen"][0].split(":")[1])
+    assert move == (truth[line - 2][1], *truth[line - 1]), f"seed {seed}: line {line} isn't repeated"
+
+
 def score(seed, setup):
     app = App(seed, **setup)
     recording, truth = app.record()
@@ -128,6 +140,9 @@ def score(seed, setup):
     assert done.returncode == (1 if faults else 0)
 
     made = {(before, key, after) for (_, before), (key, after) in zip(truth, truth[1:])}
+    for fault in faults:
+        check_keys(seed, app, fault, truth, made)
+
     bugs = {
         (element, key)
         for element, key, _ in made
@@ -157,3 +172,4 @@ check(4, 100, 0, wrong_moves=3, numbering="by position")
 check(4, 100, 0, wrong_moves=3, numbering="as seen")
 check(12, 82, 14, wrong_moves=2, extra_stops=1)
 check(12, 82, 14, wrong_moves=2, extra_stops=1, titles="none")
+check(4, 93, 0, wrong_moves=2, extra_stops=1, titles="none", numbering="shared dialog")
