@@ -35,12 +35,14 @@ pub type Routes {
       Int(id) < @map.moves.size and Int(@map.moves[id].to) == place
     }
   }
-  claim @presses_from_home.size <= @map.place_of.size
-  claim every at, presses in @presses_from_home {
-    presses <= at
-      and @map.is_start(@map.place_of[at - presses])
-      and every press in at - presses + 1..at + 1 { @map.is_press(press) }
-  }
+  claim every at, presses in @presses_from_home { follows_home(@map, at, presses) }
+
+// Whether this many presses led to the sighting from a place where a session began.
+spec fn follows_home(map: FocusMap, sighting: Int, presses: Int) -> Bool {
+  0 <= presses <= sighting < map.place_of.size
+    and map.is_start(map.place_of[sighting - presses])
+    and every press in sighting - presses + 1..sighting + 1 { map.is_press(press) }
+}
 
 pub fn find(map: FocusMap, is_steady: fn(PlaceId, KeyId) -> Bool) -> Routes {
   var last_moves = SideTable<PlaceId, MoveId?>.filled(map.places, none)
@@ -75,14 +77,18 @@ const max_repeated_keys = 1000
 pub fn Routes.avoid_shortcuts(edit self, design: Design) {
   claim identical(@map, old @map)
 
-  var presses = 0
+  var counts = List<Size>()
   for at, sighting in @map.recordings.sightings {
+    invariant counts.size == at
+    invariant every done, count in counts { follows_home(@map, done, count) }
+
     shows_home = @map.recordings.label_at(at) is some(label)
       and design.only_with_label(label) == home
       and @map.starts.has(@map.place_of[at])
-    presses = if sighting.key is none or shows_home { 0 } else { presses + 1 }
-    @presses_from_home.push(presses)
+    counts.push(if sighting.key is none or shows_home { 0 } else { counts[at - 1] + 1 })
   }
+
+  @presses_from_home = counts
 }
 
 // Returns how many presses to repeat just as they were recorded, or none to take the shortest way.
