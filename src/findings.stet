@@ -24,19 +24,19 @@ spec fn element_of(pairing: Pairing, place: PlaceId?) -> ElementId? {
   try pairing.elements.get(try place)
 }
 
-spec fn element_at(map: FocusMap, pairing: Pairing, sighting: Int) -> ElementId? {
+pub spec fn element_at(map: FocusMap, pairing: Pairing, sighting: Int) -> ElementId? {
   element_of(pairing, map.place_of.get(sighting))
 }
 
 // Whether this sighting is a press of the trial's key, made on the trial's element.
-spec fn tries(map: FocusMap, pairing: Pairing, press: Int, trial: Trial) -> Bool {
+pub spec fn tries(map: FocusMap, pairing: Pairing, press: Int, trial: Trial) -> Bool {
   map.is_press(press)
     and map.recordings.sightings[press].key == trial.key
     and element_at(map, pairing, press - 1) == trial.from
 }
 
 // Whether the press was made on an element of the design, and didn't do what the design says.
-spec fn goes_against(design: Design, map: FocusMap, pairing: Pairing, press: Int) -> Bool {
+pub spec fn goes_against(design: Design, map: FocusMap, pairing: Pairing, press: Int) -> Bool {
   if not map.is_press(press) { return false }
   key = map.recordings.sightings[press].key else return false
   from = element_at(map, pairing, press - 1) else return false
@@ -53,7 +53,7 @@ spec fn goes_against(design: Design, map: FocusMap, pairing: Pairing, press: Int
 }
 
 // Whether the press did just what the problem says.
-spec fn shows(
+pub spec fn shows(
   design: Design,
   map: FocusMap,
   pairing: Pairing,
@@ -71,14 +71,17 @@ spec fn shows(
   }
 }
 
+pub spec fn is_sound(design: Design, map: FocusMap, pairing: Pairing, fault: Fault) -> Bool {
+  shows(design, map, pairing, fault.example, fault.problem)
+    and (every press in fault.presses { shows(design, map, pairing, press, fault.problem) })
+    and fault.route.last() == fault.example
+    and routes.leads_to(map, fault.route, map.place_of[fault.example])
+}
+
 // Returns the faults, in the order that they were first seen.
 pub fn faults(design: Design, pairing: Pairing, ways: Routes) -> List<Fault> {
   // Each fault was really recorded, and comes with recorded moves that lead from home through it.
-  claim every fault in result {
-    shows(design, ways.map, pairing, fault.example, fault.problem)
-      and fault.route.last() == fault.example
-      and routes.leads_to(ways.map, fault.route, ways.map.place_of[fault.example])
-  }
+  claim every fault in result { is_sound(design, ways.map, pairing, fault) }
 
   // No press that goes against the design is left out.
   claim every press in 0..ways.map.recordings.sightings.size {

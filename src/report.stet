@@ -1,6 +1,8 @@
 // What was found, in the names that the design and the recordings use.
+part truthfulness
+
 import json { Json }
-import ./design { Design, ElementId }
+import ./design { Design, ElementId, KeyId }
 import ./findings { Fault, Trial }
 import ./focus_map { FocusMap, PlaceId }
 import ./matching { Doubt, Match }
@@ -63,29 +65,89 @@ type Sources {
   steadiness: read Steadiness,
   routes: read Routes,
 }
+  claim identical(@routes.map, @map)
 
 pub fn make(design: Design, matched: Match) -> Report {
+  // Each entry is a fault that was recorded, and its keys are recorded moves from home through it.
+  claim every entry in result.wrong_moves {
+    is_true(design, matched.map, matched.pairing, entry, true)
+  }
+
+  claim every entry in result.extra_stops {
+    is_true(design, matched.map, matched.pairing, entry, false)
+  }
+
+  // Each press that goes against the design has its line in some entry.
+  claim every press in 0..matched.map.recordings.sightings.size {
+    if findings.goes_against(design, matched.map, matched.pairing, press) {
+      (any entry in result.wrong_moves { entry.seen.has(matched.map.recordings.source_of(press)) })
+        or any entry in result.extra_stops {
+          entry.seen.has(matched.map.recordings.source_of(press))
+        }
+    }
+  }
+
+  // No key that's listed as untested was tried, and each that wasn't tried is listed.
+  claim every entry in result.untested {
+    any from: ElementId {
+      is_untested(design, matched.map, matched.pairing, entry, from)
+    }
+  }
+
+  claim every trial: Trial {
+    if Int(trial.from) < design.elements.size
+        and Int(trial.key) < design.keys.size
+        and not was_tried(matched.map, matched.pairing, trial) {
+      any entry in result.untested { lists(design, entry, trial) }
+    }
+  }
+
   (map, pairing) = (matched.map, matched.pairing)
   steady = steadiness.find(design, map, pairing)
   var ways = routes.find(map, (from, key) => steady.is_steady(from, key))
   if not matched.allows_shortcuts { ways.avoid_shortcuts(design) }
   sources = Sources { design, map, pairing, steadiness: steady, routes: ways }
-  var wrong_moves = List<FaultyMove>(), extra_stops = List<FaultyMove>()
-  for fault in findings.faults(design, pairing, ways) {
-    match fault.problem {
-      :wrong_move(_, _) => wrong_moves.push(sources.faulty_move(fault))
-      :extra_stop(_, _) | :further_stop(_) => extra_stops.push(sources.faulty_move(fault))
-    }
-  }
-
+  (wrong_moves, extra_stops) = sources.faulty_moves()
   Report {
     elements: sources.elements(),
     wrong_moves,
     extra_stops,
-    untested: sources.untested(findings.untested(design, map, pairing)),
+    untested: sources.untested(),
     designed_moves: design.elements.size * design.keys.size,
     doubt: matched.doubt.map(doubt => sources.describe(doubt)),
   }
+}
+
+// Returns the wrong moves and the extra stops.
+fn Sources.faulty_moves(self) -> (List<FaultyMove>, List<FaultyMove>) {
+  claim every entry in result.0 { is_true(@design, @map, @pairing, entry, true) }
+  claim every entry in result.1 { is_true(@design, @map, @pairing, entry, false) }
+  claim every press in 0..@map.recordings.sightings.size {
+    if findings.goes_against(@design, @map, @pairing, press) {
+      (any entry in result.0 { entry.seen.has(@map.recordings.source_of(press)) })
+        or any entry in result.1 { entry.seen.has(@map.recordings.source_of(press)) }
+    }
+  }
+
+  var wrong_moves = List<FaultyMove>(), extra_stops = List<FaultyMove>()
+  faults = findings.faults(@design, @pairing, @routes)
+  for at, fault in faults {
+    invariant every entry in wrong_moves { is_true(@design, @map, @pairing, entry, true) }
+    invariant every entry in extra_stops { is_true(@design, @map, @pairing, entry, false) }
+    invariant every done in faults[..at] {
+      every press in done.presses {
+        (any entry in wrong_moves { entry.seen.has(@map.recordings.source_of(press)) })
+          or any entry in extra_stops { entry.seen.has(@map.recordings.source_of(press)) }
+      }
+    }
+
+    match fault.problem {
+      :wrong_move(_, _) => wrong_moves.push(@faulty_move(fault))
+      :extra_stop(_, _) | :further_stop(_) => extra_stops.push(@faulty_move(fault))
+    }
+  }
+
+  (wrong_moves, extra_stops)
 }
 
 fn Sources.describe(self, doubt: Doubt) -> Text {
@@ -98,6 +160,8 @@ fn Sources.describe(self, doubt: Doubt) -> Text {
 fn Sources.name(self, element: ElementId?) -> Text? { @design.elements[try element].name }
 
 fn Sources.keys(self, route: Route) -> List<Text> {
+  claim spells(@design, @map, result, route)
+
   route.map(press => @design.keys[@map.recordings.key_of(press)])
 }
 
@@ -134,6 +198,10 @@ fn Sources.element_at(self, sighting: Size) -> Element {
 }
 
 fn Sources.faulty_move(self, fault: Fault) -> FaultyMove {
+  proved require findings.is_sound(@design, @map, @pairing, fault)
+  claim is_true(@design, @map, @pairing, result, fault.problem is :wrong_move(_, _))
+  claim every press in fault.presses { result.seen.has(@map.recordings.source_of(press)) }
+
   key = @map.recordings.key_of(fault.example)
   others = fault.presses.filter(press => press != fault.example)
   var to = @element_at(fault.example)
@@ -161,7 +229,73 @@ fn Sources.replay(self, fault: Fault) -> Replay? {
   Replay { from: recordings.source_of(start), presses: fault.example - start }
 }
 
-fn Sources.untested(self, trials: [Trial]) -> List<Untested> {
+fn Sources.untested(self) -> List<Untested> {
+  claim every entry in result {
+    any from: ElementId { is_untested(@design, @map, @pairing, entry, from) }
+  }
+
+  claim every trial: Trial {
+    if Int(trial.from) < @design.elements.size
+        and Int(trial.key) < @design.keys.size
+        and not was_tried(@map, @pairing, trial) {
+      any entry in result { lists(@design, entry, trial) }
+    }
+  }
+
+  trials = Set.of(findings.untested(@design, @map, @pairing))
+  nearest = @nearest_sightings()
+  var entries = List<Untested>()
+  for from: ElementId, element in @design.elements {
+    invariant every trial: Trial {
+      if Int(trial.from) < Int(from) and trials.has(trial) {
+        any entry in entries { lists(@design, entry, trial) }
+      }
+    }
+
+    invariant every entry in entries {
+      any of: ElementId { is_untested(@design, @map, @pairing, entry, of) }
+    }
+
+    keys = @keys_among(trials, from)
+    if keys.is_empty() { continue }
+    entries.push(Untested { element: element.name, keys, reached_by: @keys_to(from, nearest) })
+  }
+
+  entries
+}
+
+fn Sources.keys_among(self, trials: Set<Trial>, from: ElementId) -> List<Text> {
+  claim every name in result {
+    any key: KeyId {
+      @design.keys.get(Int(key)) == name and trials.has(Trial { from, key })
+    }
+  }
+
+  claim every key: KeyId {
+    if @design.keys.get(Int(key)) is some(name) and trials.has(Trial { from, key }) {
+      result.has(name)
+    }
+  }
+
+  var keys = List<Text>()
+  for key: KeyId, name in @design.keys {
+    if trials.has(Trial { from, key }) { keys.push(name) }
+  }
+
+  keys
+}
+
+fn Sources.keys_to(self, element: ElementId, nearest: Map<ElementId, Size>) -> List<Text>? {
+  proved require every id, at in nearest { findings.element_at(@map, @pairing, at) == id }
+  claim if result is some(keys) { reaches(@design, @map, @pairing, keys, element) }
+
+  @keys(@routes.to(try nearest.get(element)))
+}
+
+// Returns the sighting of each element that's easiest to reach.
+fn Sources.nearest_sightings(self) -> Map<ElementId, Size> {
+  claim every element, at in result { findings.element_at(@map, @pairing, at) == element }
+
   var nearest = Map<ElementId, Size>()
   for at, place in @map.place_of {
     element = @pairing.elements[place] else continue
@@ -169,9 +303,5 @@ fn Sources.untested(self, trials: [Trial]) -> List<Untested> {
     if @routes.effort_to(at) < @routes.effort_to(best) { best = at }
   }
 
-  trials.chunks_by(trial => trial.from).map(group => Untested {
-    element: @design.elements[group[0].from].name,
-    keys: group.map(trial => @design.keys[trial.key]),
-    reached_by: nearest.get(group[0].from).map(at => @keys(@routes.to(at))),
-  })
+  nearest
 }
