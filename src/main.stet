@@ -7,7 +7,7 @@ import ./design
 import ./lines { Mistake }
 import ./matching
 import ./recordings { Recordings }
-import ./report
+import ./report { Report }
 import ./report_text
 
 // Pairs a television interface's designed focus map with recorded remote control sessions.
@@ -21,7 +21,15 @@ type Files = List<cli.File> where it.size > 0
 
 Options is cli.Cli { design as "DESIGN", recordings as "RECORDING" }
 
+// The report is all that's printed, and the exit code says whether it has faults.
 fn run(options: Options) -> u8 {
+  claim if succeeds {
+    any report.make(_, _) returned found {
+      io.printed() == render(found, options.json).bytes
+        and (result == 0) == (found.wrong_moves.is_empty() and found.extra_stops.is_empty())
+    }
+  }
+
   designed = design.parse(options.design.text(), io.read_text(options.design.path()))
   var recordings = Recordings()
   for file in options.recordings {
@@ -29,8 +37,17 @@ fn run(options: Options) -> u8 {
   }
 
   found = report.make(designed, matching.find(designed, recordings))
-  io.write_stdout(if options.json { "{json.encode(found)}\n" } else { report_text.write(found) })
+  io.write_stdout(render(found, options.json))
   if found.has_faults() { 1 } else { 0 }
+}
+
+fn render(found: Report, as_json: Bool) -> Text {
+  if as_json { "{json.encode(found)}\n" } else { report_text.write(found) }
+}
+
+// Whoever reads the JSON gets the very report that was made.
+pub proof fn json_reads_back(found: Report) {
+  claim json.try_decode<Report>(json.encode(found)) == found
 }
 
 fn main() -> u8 {

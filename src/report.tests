@@ -3,6 +3,7 @@ import random
 import ./design as designs
 import ./matching
 import ./recordings { Recordings }
+import ./report_text
 import ./television { App, Button, Highlight, Numbering, Tape }
 
 data Trip { designed: App, built: App, tape: Tape, report: Report }
@@ -89,6 +90,15 @@ fn Trip.expect_the_truth(self) {
   }
 
   @expect_exact_untested()
+  for untested in @report.untested {
+    keys = untested.reached_by else continue
+    var highlight = Highlight {}
+    for key in keys {
+      highlight.press(@built, Button.from_name(key) else panic("it's a key"))
+    }
+
+    expect @built.widgets[highlight.widget].name == untested.element
+  }
 }
 
 // A short recording may be the very one that an app with wrong moves would leave. That's accepted
@@ -315,4 +325,29 @@ test "most bugs are blamed on exactly the right element and key" {
 
   expect found * 100 >= shown * score.min_found_percent
   expect false_alarms * 100 <= shown * score.max_false_per_100_bugs
+}
+
+// Returns the lines under a title of the printed report, with single spaces between their words.
+fn printed_under(printed: Str, title: Str) -> List<Text> {
+  section =
+    printed.split_text("\n\n").first_where(each => each.starts_with("{title}\n")) else return []
+  section.lines()[1..].map(line => line.words().list().join(" "))
+}
+
+test "the text has just the report's keys and untested moves, in order" (seed: Int) {
+  report = test_drive(seed, Setup { bugs: 3, labels: :common }).report
+  printed = report_text.write(report)
+  for (title, faults) in [
+    ("Wrong moves", report.wrong_moves),
+    ("Extra stops", report.extra_stops),
+  ] {
+    expect printed_under(printed, title).filter(line => line.starts_with("keys:"))
+      == faults.map(fault => "keys: {fault.keys.join(" ")}")
+  }
+
+  expect printed_under(printed, "Untested moves") == report.untested.map(each => {
+    keys = each.reached_by else return "{each.element} {each.keys.join(" ")} never reached"
+    way = if keys.is_empty() { "at the start" } else { "after: {keys.join(" ")}" }
+    "{each.element} {each.keys.join(" ")} {way}"
+  })
 }

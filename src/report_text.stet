@@ -5,25 +5,62 @@ import ./lines
 import ./report { Element, FaultyMove, Report, Untested }
 
 pub fn write(report: Report) -> Text {
-  var out = ""
-  add_section(edit out, "Elements", table_of(report.elements.map(element_row)))
-  add_section(edit out, "Untested moves", table_of(report.untested.map(untested_row)))
-  add_section(edit out, "Wrong moves", report.wrong_moves.flat_map(fault_lines))
-  add_section(edit out, "Extra stops", report.extra_stops.flat_map(fault_lines))
-  if report.doubt is some(doubt) { add_section(edit out, "Doubt", [doubt]) }
+  claim every line in all_lines(report) { result.contains(printable(line)) }
 
-  untested = report.untested.sum(each => each.keys.size)
-  out.add("{report.wrong_moves.size.with_noun("wrong move")}, ")
-  out.add("{report.extra_stops.size.with_noun("extra stop")}, ")
-  out.add("{untested.with_commas()} of {report.designed_moves.with_noun("move")} untested\n")
+  var out = ""
+  for line in all_lines(report) { out.add(printable(line)) }
   out
 }
 
-fn add_section(edit out: Text, title: Str, body: [Text]) {
-  if body.is_empty() { return }
-  out.add("{title}\n")
-  for line in body { out.add("  {printf.replace_control_chars(line)}\n") }
-  out.add("\n")
+fn printable(line: Str) -> Text { "{printf.replace_control_chars(line)}\n" }
+
+fn all_lines(report: Report) -> List<Text> {
+  // Each fault's keys are printed, and each row of untested moves.
+  claim every fault in report.wrong_moves { result.has(indented(keys_line(fault))) }
+  claim every fault in report.extra_stops { result.has(indented(keys_line(fault))) }
+  claim every row in table_of(report.untested.map(untested_row)) { result.has(indented(row)) }
+  claim if report.doubt is some(doubt) { result.has(indented(doubt)) }
+
+  var out = section("Elements", table_of(report.elements.map(element_row)))
+  out += section("Untested moves", table_of(report.untested.map(untested_row)))
+  out += section("Wrong moves", faults_lines(report.wrong_moves))
+  out += section("Extra stops", faults_lines(report.extra_stops))
+  if report.doubt is some(doubt) { out += section("Doubt", [doubt]) }
+  out.push(totals(report))
+  out
+}
+
+fn totals(report: Report) -> Text {
+  untested = report.untested.sum(each => each.keys.size)
+  "{report.wrong_moves.size.with_noun("wrong move")}, "
+    + "{report.extra_stops.size.with_noun("extra stop")}, "
+    + "{untested.with_commas()} of {report.designed_moves.with_noun("move")} untested"
+}
+
+fn section(title: Str, body: [Text]) -> List<Text> {
+  claim every line in body { result.has(indented(line)) }
+
+  if body.is_empty() { return [] }
+  var out: List<Text> = [title]
+  for line in body { out.push(indented(line)) }
+  out.push("")
+  out
+}
+
+fn indented(line: Str) -> Text { "  {line}" }
+
+fn faults_lines(faults: [FaultyMove]) -> List<Text> {
+  claim every fault in faults { result.has(keys_line(fault)) }
+
+  var out = List<Text>()
+  for fault in faults { out += fault_lines(fault) }
+  out
+}
+
+fn keys_line(fault: FaultyMove) -> Text {
+  claim result == "  keys: {fault.keys.join(" ")}"
+
+  "  keys: {fault.keys.join(" ")}"
 }
 
 fn table_of(rows: [List<Text>]) -> List<Text> {
@@ -40,6 +77,14 @@ fn element_row(element: Element) -> List<Text> {
 }
 
 fn untested_row(untested: Untested) -> List<Text> {
+  claim if untested.reached_by is some(keys) and not keys.is_empty() {
+    result.last() == "after: {keys.join(" ")}"
+  }
+
+  claim result is [element, keys, _]
+    and element == untested.element
+    and keys == untested.keys.join(" ")
+
   way = match untested.reached_by {
     none => "never reached"
     some([]) => "at the start"
@@ -50,6 +95,8 @@ fn untested_row(untested: Untested) -> List<Text> {
 }
 
 fn fault_lines(fault: FaultyMove) -> List<Text> {
+  claim result.has(keys_line(fault))
+
   more = if fault.seen.size > 1 {
     " and {(fault.seen.size - 1).with_noun("more time")}"
   } else {
@@ -58,7 +105,7 @@ fn fault_lines(fault: FaultyMove) -> List<Text> {
 
   var text: List<Text> = [
     "{fault.key} on {describe(fault.from)} {what_happened(fault)}",
-    "  keys: {fault.keys.join(" ")}",
+    keys_line(fault),
     "  seen: {fault.seen[0]}{more}",
   ]
   if fault.replay is some(replay) {
