@@ -1,8 +1,8 @@
 // What a pairing has to put down to chance, rather than to a fault.
-import ./design { Design, ElementId }
+import ./design { Design, ElementId, KeyId }
 import ./focus_map { FocusMap }
 import ./pairing { Pairing }
-import ./recordings { SessionId }
+import ./recordings { Recordings, SessionId, StopId }
 
 // Returns each sighting at which an element first has a number that another had in its session, or
 // a label that the design gives to another.
@@ -22,4 +22,23 @@ pub fn find(design: Design, map: FocusMap, pairing: Pairing) -> List<Size> {
   }
 
   found
+}
+
+// An app that has more lapses than both of these is taken to be reusing its numbers.
+const max_lapses = 20
+const max_lapse_percent = 5
+
+// Says whether a key that's pressed again on the same number often moves where it had stayed put,
+// or the reverse. That needs no pairing, and takes no time.
+pub fn is_reuse_evident(recordings: Recordings) -> Bool {
+  var first_moved = Map<(StopId, KeyId), Bool>(), presses = 0, lapses = 0
+  for press, sighting in recordings.sightings {
+    key = sighting.key else continue
+    (from, moved) = (recordings.sightings[press - 1].stop, recordings.changes_number(press))
+    presses += 1
+    if first_moved.get_or_insert((from, key), moved) != moved { lapses += 1 }
+  }
+
+  repeats = presses - first_moved.size
+  lapses > max_lapses and lapses * 100 > repeats * max_lapse_percent
 }

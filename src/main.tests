@@ -505,3 +505,11 @@ test "a renumbered extra stop is one fault, though its label wasn't always captu
       """)
   })
 }
+
+test "a wrong way back isn't put down to reused numbers, however many sessions end with it"
+    with scenarios {
+  with_tool(() => {
+    result = run_on_films("start 1, down 2, right 3, ok 4, back 2, ".repeat(100))
+    expect result.stdout.contains("back on play should go to new2, but went to new1")
+  })
+}

@@ -39,11 +39,16 @@ fn Candidate.new(design: Design, take matched: Match) -> Candidate {
 }
 
 pub fn find(design: Design, take recordings: Recordings) -> Match {
+  // Looking for faults in such numbers could take minutes, and find none that could be believed.
+  reuses_numbers = coincidences.is_reuse_evident(recordings)
+  if reuses_numbers and follow_design(design, recordings) is some(correct) { return correct }
+
   refined = Candidate(design, refine_twice(design, recordings))
   if refined.blame.faults == 0 { return refined.matched }
 
   as_designed = follow_design(design, refined.matched.map.recordings)
-  simplest = simplify(design, refined, may_survey: as_designed is none)
+  var simplest = simplify(design, refined, may_survey: as_designed is none)
+  if reuses_numbers { simplest.matched.allows_shortcuts = false }
   settle(design, as_designed else return simplest.matched, simplest)
 }
 

@@ -39,7 +39,7 @@ def label_of(name):
     return "Tile" if name.startswith("t") else name.title()
 
 
-def record(moves, sessions, presses, slip_chance=0.0, renumbers=False, label_chance=0.3):
+def record(moves, sessions, presses, slip_chance=0.0, renumbers=False, label_chance=0.3, reuses=False):
     """Presses random keys. By `slip_chance`, a key acts as some other key would."""
     rng = random.Random(1)
     lines = []
@@ -54,6 +54,8 @@ def record(moves, sessions, presses, slip_chance=0.0, renumbers=False, label_cha
                 opener = at
             if renumbers and (to == "play") != (at == "play"):
                 visit += 1
+                if reuses:
+                    numbers.clear()
             at = opener if to == "opener" else to
             label = f' "{label_of(at)}"' if rng.random() < label_chance else ""
             lines.append(f"{key} {numbers.setdefault((at, visit), len(numbers))}{label}")
@@ -87,8 +89,17 @@ with open("large.map", "w") as file:
 
 run("many sessions", record(moves, 1000, 500), 0)
 run("one long session", record(moves, 1, 500_000), 0)
+run("numbers that start again at each visit", record(moves, 1000, 500, renumbers=True, reuses=True), 0)
 erratic = run("an erratic app", record(moves, 100, 500, slip_chance=0.02), 1)
 assert erratic["doubt"].startswith("no explanation was found"), erratic["doubt"]
+
+# This is too much to explain, so its keys have to be a session's own, from its start or the menu.
+recording = record(moves, 10, 500, slip_chance=0.02, renumbers=True, reuses=True)
+pressed = [line.split()[0] for line in recording.splitlines()]
+report = run("an erratic app whose numbers start again", recording, 1)
+for fault in report["wrong_moves"] + report["extra_stops"]:
+    line = int(fault["seen"][0].split(":")[1])
+    assert fault["keys"] == pressed[line - len(fault["keys"]) : line], fault
 
 moves["t2_2"]["right"] = "t2_4"
 expect_wrong_move("one skipped tile", record(moves, 200, 1000), "t2_4")
