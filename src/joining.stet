@@ -87,7 +87,8 @@ fn Groups.join_by_label(edit self, design: Design, map: FocusMap) {
   var versions = Map<(PlaceId, ElementId), List<PlaceId>>()
   for id: PlaceId, place in map.places {
     element = design.only_with_label(place.label else continue) else continue
-    if design.is_in_dialog(element) { continue }
+    is_borrowed = @of[id].element is some(known) and known != element
+    if is_borrowed or design.is_in_dialog(element) { continue }
     @join_a_version(edit versions.get_or_insert((homes[Int(place.sessions[0])], element), []), id)
   }
 }

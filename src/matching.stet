@@ -11,7 +11,7 @@ import ./recordings { Recordings }
 import ./refining
 import ./spreading
 import ./steadiness
-import ./tracing { Spot, Trace }
+import ./tracing { Habits, Spot, Trace }
 
 pub data Match {
   map: FocusMap,
@@ -44,7 +44,10 @@ pub fn find(design: Design, take recordings: Recordings) -> Match {
   if reuses_numbers and follow_design(design, recordings) is some(correct) { return correct }
 
   refined = Candidate(design, refine_twice(design, recordings))
-  if refined.blame.faults == 0 { return refined.matched }
+  if refined.blame.faults == 0
+      and walk(design, refined.matched.map.recordings, Habits {}) is not none {
+    return refined.matched
+  }
 
   as_designed = follow_design(design, refined.matched.map.recordings)
   var simplest = simplify(design, refined, may_survey: as_designed is none)
@@ -55,12 +58,17 @@ pub fn find(design: Design, take recordings: Recordings) -> Match {
 // Returns none if no app that follows the design could have made the recordings.
 fn follow_design(design: Design, recordings: Recordings) -> Match? {
   for habits in tracing.all_habits {
-    var trace = Trace(design, recordings, habits)
-    trace.follow(Map())
-    if trace.is_complete() { return adopt(design, recordings, trace.spots()) }
+    if walk(design, recordings, habits) is some(spots) { return adopt(design, recordings, spots) }
   }
 
   none
+}
+
+// Returns where the design has each key lead, unless the numbers and labels rule that out.
+fn walk(design: Design, recordings: Recordings, habits: Habits) -> List<Spot>? {
+  var trace = Trace(design, recordings, habits)
+  trace.follow(Map())
+  if trace.is_complete() { trace.spots() } else { none }
 }
 
 // A dialog that returns to the wrong tile can leave the very recording that a correct app would, if
@@ -71,7 +79,9 @@ fn settle(design: Design, take as_designed: Match, take rival: Candidate) -> Mat
   (faulty, blamed) = (rival.matched, rival.blame)
   needed = coincidences.find(design, as_designed.map, as_designed.pairing)
   remaining = coincidences.find(design, faulty.map, faulty.pairing)
-  if blamed.extra_stops > 0 or blamed.faults + remaining.size > needed.size { return as_designed }
+  is_tie =
+    blamed.faults > 0 and blamed.extra_stops == 0 and blamed.faults + remaining.size <= needed.size
+  if not is_tie { return as_designed }
 
   is_steady = steadiness.find(design, faulty.map, faulty.pairing).is_all_steady()
   var chosen = if is_steady { faulty } else { as_designed }

@@ -76,3 +76,9 @@ test "whatever was recorded, labels and numbers are never contradicted" (
 
   _ = report.make(design, found)
 }
+
+test "a borrowed label doesn't join a dialog that two elements opened" {
+  design = "screen s\n a \"A\" right=b ok=c\n b ok=c\ndialog d\n c back=opener"
+  expect matched(design, "start 1, right 2, ok 3 'A', back 2, start 1, ok 3 'A', back 1")
+    == "a b c c"
+}

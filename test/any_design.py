@@ -1,0 +1,122 @@
+#!/usr/bin/env python3
+"""Runs the built program, $PROGRAM, on small designs that are wired at random.
+
+They have what the other simulated apps lack: dialogs that open each other, screens that are entered
+from a dialog, and texts that change. An app that follows its design has to pass, with the right
+names. One that sometimes jumps anywhere only has to get a report or a refusal.
+"""
+import json
+import os
+import random
+import subprocess
+from collections import Counter
+from concurrent.futures import ThreadPoolExecutor
+
+KEYS = ["up", "down", "ok", "back"]
+APPS = 6000
+
+
+class App:
+    def __init__(self, seed):
+        rng = self.rng = random.Random(seed)
+        self.is_dialog = [False] + [rng.random() < 0.6 for _ in range(rng.randint(0, 3))]
+        self.screens = [screen for screen in range(len(self.is_dialog)) for _ in range(rng.randint(1, 4))]
+        self.labels = [rng.choice([None, None, "A", "B", f"L{at}"]) for at in range(len(self.screens))]
+        self.moves = [
+            {key: self.any_target(screen) for key in KEYS if rng.random() < 0.7} for screen in self.screens
+        ]
+        self.titles = [label or rng.choice(["A", "X", "Y"]) for label in self.labels]
+        self.changes_titles = rng.random() < 0.3
+        self.numbering = rng.choice(["kept", "fresh", "by position", "pooled"])
+        self.label_chance = rng.choice([0, 0.3, 1])
+        self.slip_chance = rng.choice([0, 0, 0.03, 0.2])
+
+    def any_target(self, screen):
+        if self.is_dialog[screen] and self.rng.random() < 0.3:
+            return "opener"
+        return self.rng.randrange(len(self.screens))
+
+    def design(self):
+        lines = ["keys " + " ".join(KEYS)]
+        for at, screen in enumerate(self.screens):
+            if at == self.screens.index(screen):
+                lines.append("dialog d" if self.is_dialog[screen] else "screen s")
+            label = f'"{self.labels[at]}"' if self.labels[at] else ""
+            lines.append(f"  {at} {label} " + " ".join(f"{key}={to}" for key, to in self.moves[at].items()))
+        return "\n".join(lines)
+
+    def new_number(self, element, taken, line):
+        if self.numbering == "by position":
+            return element - self.screens.index(self.screens[element])
+        if self.numbering == "pooled":
+            return self.rng.choice([number for number in range(6) if number not in taken])
+        return line
+
+    def press(self, element, key, openers):
+        """`openers` has the element that opened each dialog that's open, with the topmost last."""
+        to = self.moves[element].get(key, element)
+        if to == "opener":
+            to = list(openers.values())[-1]
+        if self.rng.random() < self.slip_chance:
+            to = self.rng.randrange(len(self.screens))
+        screen = self.screens[to]
+        if self.is_dialog[screen]:
+            openers.setdefault(screen, element)
+        while openers and list(openers)[-1] != screen:
+            openers.popitem()
+        return to
+
+    def record(self):
+        """Returns the recording, and the element of each of its lines."""
+        rng, lines, truth = self.rng, [], []
+        for _ in range(rng.randint(1, 3)):
+            element, key, openers, numbers = 0, "start", {}, {}
+            for _ in range(rng.randint(1, 50)):
+                screen = self.screens[element]
+                on_screen = numbers.setdefault(screen, {})
+                if element not in on_screen:
+                    on_screen[element] = self.new_number(element, on_screen.values(), len(lines))
+                if self.changes_titles and not self.labels[element]:
+                    self.titles[element] = rng.choice(["A", "X", "Y"])
+                label = f' "{self.titles[element]}"' if rng.random() < self.label_chance else ""
+                lines.append(f"{key} {on_screen[element]}{label}")
+                truth.append(element)
+
+                key = rng.choice(KEYS)
+                element = self.press(element, key, openers)
+                may_rebuild = self.screens[element] != screen and self.numbering in ["fresh", "pooled"]
+                if may_rebuild and rng.random() < 0.8:
+                    numbers[self.screens[element]] = {}
+        return "\n".join(lines), truth
+
+
+def judge(seed):
+    app = App(seed)
+    recording, truth = app.record()
+    files = {f"{seed}.map": app.design(), f"{seed}.rec": recording}
+    for name, text in files.items():
+        with open(name, "w") as file:
+            file.write(text)
+    done = subprocess.run([os.environ["PROGRAM"], *files, "--json"], capture_output=True, text=True)
+    if app.slip_chance:
+        is_refused = done.returncode == 2 and "a session has to start on" in done.stderr
+        assert done.returncode in [0, 1] or is_refused, f"seed {seed}: {done.stderr}"
+        return "faulty"
+
+    assert done.returncode in [0, 1], f"seed {seed}: {done.stderr}"
+    report = json.loads(done.stdout)
+    if done.returncode == 1:
+        assert "fits either" in report.get("doubt", ""), f"seed {seed}: a correct app got a fault"
+        return "ambiguous"
+
+    for element in report["elements"]:
+        for number in element["numbers"]:
+            line = int(number["first_seen"].split(":")[1])
+            assert element["name"] == str(truth[line - 1]), f"seed {seed}: line {line} is misnamed"
+    return "passed"
+
+
+with ThreadPoolExecutor(os.cpu_count()) as pool:
+    verdicts = Counter(pool.map(judge, range(APPS)))
+print(dict(verdicts))
+assert verdicts["ambiguous"] * 100 <= 2 * verdicts["passed"], "too many correct apps are in doubt"
