@@ -1,12 +1,19 @@
 # Notes
 
 ## Open questions about the spec
+- **Which is it, if a recording fits both a correct app and a faulty one?** Rules 4 and 5 can't both
+  be kept then. `start 1, down 2, right 3, ok 4, back 2` is a dialog that returned to the wrong tile,
+  or a screen that came back with its numbers moved round. A last line `down 3 "Search"` is a wrong
+  move, or a film of that name. We report the wrong moves if they happened every time, and are no
+  more than the reused numbers and labels that they do away with. The report then has a doubt.
 - **How unstable are the numbers?** We take it that a number means nothing outside its session, that
   it holds while the highlight stays on one screen, and that an element may have a new one when its
-  screen is next visited. An app that renumbers a screen while it's in use gets false faults.
+  screen is next visited, even one that another element had. An app gets false faults if it
+  renumbers a screen while it's in use, or gives two elements of it one number at once, since that
+  looks just like a dead key.
 - **What does a key do if the design leaves it out?** We take it that the highlight should stay put.
 - **Where does a session begin?** We take it that each begins on the home element, and refuse one
-  whose first label says otherwise.
+  whose first label says otherwise, unless that label may be another element's with the same number.
 - **Which is it, if a recording fits both one extra stop and one wrong move?** We take it for the
   wrong move, so long as a key was pressed after it. A real extra stop can then be misreported.
 
@@ -23,8 +30,10 @@
    it landed on. That move is reported, what follows is named, and those presses count as tested.
 
 ## Other rules
-- A label that the design gives belongs to the elements that have it. An element without a label
-  matches any other label, so a film called "Search" is taken for the Search button.
+- An element without a designed label may show any text. A label that the design gives is still
+  taken for the element that has it, unless a film of that name explains the recordings better.
+- If the design fits only with a reused number or label, and a key that sometimes went wrong would
+  explain as much, there's a doubt but no fault.
 - A label is compared exactly, and an empty one counts as none. An element with the wrong text is
   reported as an extra stop.
 - A number that's seen with two labels in a session is two elements on the map. Both may be paired
@@ -37,7 +46,8 @@
   preferred if it explains as much.
 - The keys on an extra stop aren't judged, and nor is the way back from a dialog that one opened.
 - An extra stop is reported once for each designed move that led to it, and the total counts those
-  reports. One that no designed move led to is reported once.
+  reports. A sighting without a label takes the first one that the same move led to. One that no
+  designed move led to is reported once.
 - A key in a dialog counts as tested once it was pressed there from any opener.
 - A fault whose sequence has a key that also led elsewhere says how to replay its whole session.
 - A recording with a key that isn't among the design's keys is refused.

@@ -28,6 +28,12 @@ That prints [examples/report.txt](examples/report.txt), which ends:
 `--json` prints the same report as JSON. The exit code is 0 if there are no faults, 1 if there are,
 and 2 if the input can't be used. An untested move isn't a fault.
 
+The report ends with a **Doubt**, which is `doubt` in the JSON, in two cases:
+- No explanation was found that fits every line. Names may then be wrong, and one bug may show as
+  many faults.
+- The recordings fit both a wrong move and a correct app that reuses a number or a label. It's listed
+  as a fault if that key always went wrong. A few more presses after it usually settle which it is.
+
 ## The design
 
     keys up down left right ok back
@@ -55,7 +61,8 @@ and 2 if the input can't be used. An untested move isn't a fault.
 
 `start` begins a session on the home element, and a file may have several. Each other line is a key,
 the number of the element that then had the highlight, and its label if that was captured. Numbers
-may differ between sessions, and whenever a screen or dialog is entered again.
+may differ between sessions, and whenever a screen or dialog is entered again. One number may belong
+to several elements, so long as they aren't on one screen during one visit.
 
 In both files, `#` starts a comment, and a label may contain `\"` and `\\`.
 
@@ -68,55 +75,80 @@ In both files, `#` starts a comment, and a label may contain `\"` and `\\`.
 3. **Explain.** If faults remain, it supposes a wrong move or an extra stop, and follows the presses
    after it to see if they fit (src/explaining.stet). An explanation of every line replaces the
    pairing if it has fewer faults, or as many that are easier to believe (src/blame.stet).
-4. **Report.** Each press is compared with the design (src/findings.stet), and each fault gets the
-   shortest recorded route, avoiding keys that didn't always do the same (src/routes.stet).
+4. **Survey.** If several remain, it weighs all of the recordings at once, and keeps the wrong moves
+   and extra stops that account for the most (src/surveying.stet). It may also suppose that the app
+   reuses numbers, or that a film is called what a button is. If that alone accounts for
+   everything, the design is believed (src/matching.stet).
+5. **Report.** Each press is compared with the design (src/findings.stet), and each fault gets the
+   shortest recorded route, avoiding keys that didn't always do the same (src/routes.stet). If a
+   faulty app seems to reuse numbers, a shortcut can't be trusted, so the route is a session's own
+   keys, from its start or the last line with home's label, unless those are more than 1,000.
 
 With few labels, several explanations may fit, and the blame can fall on a neighbor of the faulty
 element, or on nothing. Where a wrong move could equally well have landed on several elements, the
 report names any one of them, the same on every run, and doesn't say that others fit. An extra stop
 that acts just as a designed element would is taken for a wrong move to that element. Recording more
 labels, or going back over the same ground, settles these. Labels also shorten the keys for an app
-that renumbers its screens.
+that renumbers its screens. A film's title isn't used to recognize its tile on a later visit.
 
 ## What's proved and what's tested
 
-**Proved,** for whatever map and pairing were found:
-- Each fault's sequence starts where a session started, and ends with a press that shows the fault.
-  Each of its steps is a recorded press, made from where the step before it ended.
-- A key is called untested exactly when it was never pressed on that element, and such a key is
-  never blamed for a fault.
-- A wrong move is always a recorded press that goes against the design, and every such press is in
-  some fault.
+**Proved** of the report, for whatever map and pairing were found (src/report.stet):
+- Each fault's keys are those of recorded presses. They start where a session started, each is made
+  from the place on the map where the one before it ended, and the last shows the fault. The entry
+  names that press's key and both of its ends. The keys to an untested element lead there likewise.
+- Each key that's listed as untested was never pressed on that element, and each that was never
+  pressed is listed. A fault always blames a key that was pressed.
+- A wrong move is always a recorded press that goes against the design, and every such press has its
+  line in some fault's `seen`.
+
+**Proved** of what's printed (src/main.stet, src/report_text.stet):
+- The command prints that report, as text or JSON, and exits with 0 exactly when it has no faults.
+- The JSON reads back as the same report.
+- The text has each fault's keys, each row of the table of untested moves, and any doubt.
+
+The proofs stop at the map. That a place on it is really one element, and has the right name, is
+only tested. So are the rest of each entry, the table's layout, that the text has no other keys,
+that `--json` chooses the JSON, and that a design's names are unique.
 
 **Checked on every run,** by a check that's proved: two recorded elements are one on the map only if
 each key that was pressed on both led to the same place.
 
 **Only tested:** reading the files, finding the map and the pairing, that sequences are short, and
-turning the findings into text or JSON. On simulated apps, the tests require that:
-- an app that follows its design gets no faults, and every element its right name;
+when there's a doubt. On simulated apps, the tests require that:
+- an app that follows its design gets no faults, and every element its right name. That includes
+  designs that are wired at random, numbers that are reused, and films that have a button's label.
+  With those last two, one or two short recordings in 100 are just what a faulty app would leave,
+  and each gets that fault with a doubt;
 - when every label is unique and recorded, exactly the bugs that were met are reported;
-- a fault's keys repeat it on the faulty app. This isn't assured if a dialog reuses its numbers and
-  the elements around it can't be recognized, and `seen` then says where to find the original keys;
+- a fault's keys repeat it on the faulty app, and each of them makes a move that was really recorded.
+  This isn't assured if a key only sometimes goes wrong, or if a faulty app reuses a number or a
+  label and that goes unnoticed, as happened in 1 of 800 apps whose films had a button's label.
+  `seen` then says where to find the original keys;
 - one wrong move gives at most one fault, and the design with that move gives every element the name
   that's reported;
+- on 40 apps with 60 unlabeled tiles and six wrong moves each, which are renumbered at each visit,
+  exactly the bugs that were met are reported. With extra stops or reused numbers, no report has
+  over twice as many faults as bugs without a doubt (test/catalog.py). Other apps do less well: 1
+  in 80 gets a surplus fault, and a bug that's met just once may be missed or put on a neighbor;
 - 300 apps with three bugs each score at least as well as this table says.
 
 | Screens that are renumbered | Lines with a label | Bugs found | False alarms for each 100 bugs |
 |-|-|-|-|
-| 3 in 10 | none | 88% | 11 |
-| 3 in 10 | 40% | 94% | 7 |
-| all | none | 85% | 18 |
-| all | 40% | 93% | 18 |
+| 3 in 10 | none | 89% | 7 |
+| 3 in 10 | 40% | 95% | 3 |
+| all | none | 86% | 10 |
+| all | 40% | 94% | 3 |
 
 A bug is a key on an element that went wrong in a recording, and it's found if an entry blames that
 element and key. Every other entry under Wrong moves and Extra stops is a false alarm, including a
-second one for the same bug, as a renumbered extra stop may get.
+second one for the same bug.
 
 Half a million presses on 5,000 elements take under a second, or half a minute if they show
 thousands of faults. A session that rebuilds one unlabeled screen 10,000 times takes 7 seconds, and
 that grows with the square of the count.
 
-The search for an explanation is cut off after about five seconds' work, counted in steps so that
-the report is the same on any machine. On 5,000 unlabeled tiles that are renumbered at each visit,
-that was enough for two wrong moves but not for three. If it finds none, as for a very erratic app,
-the report has the pairing from step 2, where one wrong move may still show as many faults.
+The searches are cut off after about five seconds' work, counted in steps so that the report
+is the same on any machine. On 60 unlabeled tiles that are renumbered at each visit, six bugs take
+about a second, 14 are usually explained, and 30 aren't. On 5,000, two wrong moves were explained
+but not three. Without an explanation, the report has the best pairing that was found, and a doubt.

@@ -294,12 +294,12 @@ test "one wrong move is at most one fault, which accounts for the name of every 
 // fixed, and the floors are just under what the program scores today.
 table Score | labels: Labels | rebuilds_all: Bool | min_found_percent: Int
     | max_false_per_100_bugs: Int {
-  absent         | :absent | false | 88 | 11
-  rare           | :rare   | false | 91 | 12
-  common         | :common | false | 94 | 7
-  always         | :always | false | 96 | 5
-  absent_rebuilt | :absent | true  | 85 | 18
-  common_rebuilt | :common | true  | 93 | 18
+  absent         | :absent | false | 89 | 7
+  rare           | :rare   | false | 92 | 5
+  common         | :common | false | 95 | 3
+  always         | :always | false | 96 | 2
+  absent_rebuilt | :absent | true  | 86 | 10
+  common_rebuilt | :common | true  | 94 | 3
 }
 
 test "most bugs are blamed on exactly the right element and key" {
