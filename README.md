@@ -150,5 +150,5 @@ that grows with the square of the count.
 
 The searches are cut off after about five seconds' work, counted in steps so that the report
 is the same on any machine. On 60 unlabeled tiles that are renumbered at each visit, six bugs take
-about a second, 14 are usually explained, and 30 aren't. On 5,000, two wrong moves were explained
-but not three. Without an explanation, the report has the best pairing that was found, and a doubt.
+about a second, 14 are usually explained, and 30 aren't. On 5,000, three wrong moves may already
+be too many. Without an explanation, the report has the best pairing that was found, and a doubt.

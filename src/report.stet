@@ -133,6 +133,8 @@ fn Sources.faulty_moves(self) -> (List<FaultyMove>, List<FaultyMove>) {
   faults = findings.faults(@design, @pairing, @routes)
   for at, fault in faults {
     invariant every entry in wrong_moves { is_true(@design, @map, @pairing, entry, true) }
+
+    // The prover can find this one, but it's kept to show that both lists are treated alike.
     invariant every entry in extra_stops { is_true(@design, @map, @pairing, entry, false) }
     invariant every done in faults[..at] {
       every press in done.presses {

@@ -79,9 +79,6 @@ pub fn Routes.avoid_shortcuts(edit self, design: Design) {
 
   var counts = List<Size>()
   for at, sighting in @map.recordings.sightings {
-    invariant counts.size == at
-    invariant every done, count in counts { follows_home(@map, done, count) }
-
     shows_home = @map.recordings.label_at(at) is some(label)
       and design.only_with_label(label) == home
       and @map.starts.has(@map.place_of[at])
