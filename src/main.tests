@@ -513,3 +513,15 @@ test "a wrong way back isn't put down to reused numbers, however many sessions e
     expect result.stdout.contains("back on play should go to new2, but went to new1")
   })
 }
+
+test "two keys that go wrongly to one button aren't put down to a film of that name"
+    with scenarios {
+  with_tool(() => {
+    result = run_on_films(
+      "start 1, down 2, ok 3, back 7 'Featured', start 1, down 2, ok 3, right 4, back 7 'Featured'"
+    )
+    expect result.exit_code == 1
+    expect result.stdout.contains("back on play should go to new1, but went to featured")
+    expect result.stdout.contains("back on cancel should go to new1, but went to featured")
+  })
+}
