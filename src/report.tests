@@ -1,5 +1,5 @@
 // These tests run the whole analysis on simulated televisions, and compare it with the truth.
-import random
+import random { Rng }
 import ./design as designs
 import ./matching
 import ./recordings { Recordings }
@@ -36,10 +36,14 @@ fn test_drive(seed: Int, setup: Setup) -> Trip {
     tape.record(edit rng, built, rng.between(0, 150), setup.labels.chance)
   }
 
+  Trip { designed, built, tape, report: report_on(designed, tape.text) }
+}
+
+fn report_on(designed: App, recording: Str) -> Report {
   design = designs.parse("d", designed.design_text())
   var recordings = Recordings()
-  recordings.add_file(design, "r", tape.text)
-  Trip { designed, built, tape, report: make(design, matching.find(design, recordings)) }
+  recordings.add_file(design, "r", recording)
+  make(design, matching.find(design, recordings))
 }
 
 fn step_of(source: Str) -> Size {
@@ -287,6 +291,39 @@ test "one wrong move is at most one fault, which accounts for the name of every 
     })
 
     trip.expect_one_wrong_move_to_explain_it()
+  }
+}
+
+// Returns a session that ends at the first press that goes wrong, as a test script would.
+fn script_until_wrong(edit rng: Rng, designed: App, built: App, labels: Labels) -> Text {
+  var tape = Tape {}, intended = Highlight {}
+  tape.record(edit rng, built, 30, labels.chance)
+  lines = tape.text.lines()
+  for at, step in tape.steps {
+    intended.press(designed, step.button else continue)
+    if intended != step.highlight { return "{lines[..at + 1].join("\n")}\n" }
+  }
+
+  tape.text
+}
+
+test "a fault that one session shows isn't hidden by another that shows a fault too" {
+  set_time_limit(120s)
+  labels = each(Labels.common, :always)
+  for seed in 0..300 {
+    var rng = random.new(seed)
+    var designed = television.generate(edit rng, false)
+    for edit page in designed.pages { page.is_rebuilt = true }
+    var built = copy designed
+    built.forget_openers(landing: rng.below(designed.widgets.size))
+
+    scripts = List
+      .filled_by(6, _ => script_until_wrong(edit rng, designed, built, labels))
+      .filter(script => report_on(designed, script).has_faults())
+    for at in 1..scripts.size {
+      together = report_on(designed, scripts[at - 1] + scripts[at])
+      expect together.has_faults() or together.doubt is not none
+    }
   }
 }
 

@@ -126,6 +126,15 @@ pub fn App.add_bug(edit self, edit rng: Rng, designed: App, may_add_widget: Bool
   }
 }
 
+// Makes every key that should close a dialog lead to one widget, whichever opened it.
+pub fn App.forget_openers(edit self, landing: Size) {
+  for edit widget in @widgets {
+    for button in Button.all {
+      if widget.wires.get(button) == :opener { widget.wires[button] = :to(landing) }
+    }
+  }
+}
+
 fn App.add_extra(edit self, from: Size, button: Button, next: Size) -> Size {
   var extra = Widget {
     name: "extra",
