@@ -5,7 +5,8 @@
   be kept then. `start 1, down 2, right 3, ok 4, back 2` is a dialog that returned to the wrong tile,
   or a screen that came back with its numbers moved round. A last line `down 3 "Search"` is a wrong
   move, or a film of that name. We report the wrong moves if they happened every time, and are no
-  more than the reused numbers and labels that they do away with. The report then has a doubt.
+  more than the reused numbers and labels that they do away with. A label counts once for each move
+  that led to it. The report then has a doubt.
 - **How unstable are the numbers?** We take it that a number means nothing outside its session, that
   it holds while the highlight stays on one screen, and that an element may have a new one when its
   screen is next visited, even one that another element had. An app gets false faults if it

@@ -5,20 +5,25 @@ import ./pairing { Pairing }
 import ./recordings { Recordings, SessionId, StopId }
 
 // Returns each sighting at which an element first has a number that another had in its session, or
-// a label that the design gives to another.
+// at which a move first leads to a label that the design gives to another element. A label counts
+// for each move, since it takes a wrong move for each to explain it away.
 pub fn find(design: Design, map: FocusMap, pairing: Pairing) -> List<Size> {
-  var holders = Map<(SessionId, Text), Set<ElementId?>>(), borrowed = Set<(ElementId, Text?)>()
+  var holders = Map<(SessionId, Text), Set<ElementId?>>()
+  var borrowed = Set<(ElementId, Text?)>(), ways_in = Set<(ElementId?, KeyId?, ElementId, Text?)>()
   var found = List<Size>()
-  for stop in map.recordings.stops {
-    element = pairing.elements[map.place_of[stop.first_sighting]]
-    edit of_number = holders.get_or_insert((stop.session, stop.number), Set())
-    if of_number.add(element) and of_number.size > 1 { found.push(stop.first_sighting) }
-
-    if element is some(id)
-        and not design.can_show(id, stop.label)
-        and borrowed.add((id, stop.label)) {
-      found.push(stop.first_sighting)
+  for at, sighting in map.recordings.sightings {
+    (stop, element) = (map.recordings.stop_at(at), pairing.elements[map.place_of[at]])
+    if at == stop.first_sighting {
+      edit of_number = holders.get_or_insert((stop.session, stop.number), Set())
+      if of_number.add(element) and of_number.size > 1 { found.push(at) }
     }
+
+    id = element else continue
+    if design.can_show(id, stop.label) { continue }
+    from = if sighting.key is none { none } else { pairing.elements[map.place_of[at - 1]] }
+    is_new_label = borrowed.add((id, stop.label))
+    is_new_way = from != element and ways_in.add((from, sighting.key, id, stop.label))
+    if is_new_label or is_new_way { found.push(at) }
   }
 
   found

@@ -49,10 +49,13 @@ pub fn find(design: Design, take recordings: Recordings) -> Match {
     return refined.matched
   }
 
-  as_designed = follow_design(design, refined.matched.map.recordings)
-  var simplest = simplify(design, refined, may_survey: as_designed is none)
+  if follow_design(design, refined.matched.map.recordings) is some(as_designed) {
+    return settle(design, as_designed, wrong_moves_alone(design, refined) else return as_designed)
+  }
+
+  var simplest = simplify(design, refined)
   if reuses_numbers { simplest.matched.allows_shortcuts = false }
-  settle(design, as_designed else return simplest.matched, simplest)
+  simplest.matched
 }
 
 // Returns none if no app that follows the design could have made the recordings.
@@ -71,6 +74,18 @@ fn walk(design: Design, recordings: Recordings, habits: Habits) -> List<Spot>? {
   if trace.is_complete() { trace.spots() } else { none }
 }
 
+// Returns the candidate that blames least, of those that have wrong moves and no extra stops.
+fn wrong_moves_alone(design: Design, take refined: Candidate) -> Candidate? {
+  recordings = refined.matched.map.recordings
+  explained = explaining.explain(design, recordings, refined.blame.faults)
+    .map(found => Candidate(design, pair_as(design, recordings, found.elements())))
+
+  var candidates: List<Candidate> = [refined]
+  if take explained is some(other) { candidates.push(other) }
+  candidates.retain(each => each.blame.faults > 0 and each.blame.extra_stops == 0)
+  candidates.swap_remove(try candidates.find_min_by(each => each.blame))
+}
+
 // A dialog that returns to the wrong tile can leave the very recording that a correct app would, if
 // that gave the tile's number to another. So can a wrong move to the Search button, if a film is
 // called "Search". The design is believed unless the faults are wrong moves that happened every
@@ -79,9 +94,7 @@ fn settle(design: Design, take as_designed: Match, take rival: Candidate) -> Mat
   (faulty, blamed) = (rival.matched, rival.blame)
   needed = coincidences.find(design, as_designed.map, as_designed.pairing)
   remaining = coincidences.find(design, faulty.map, faulty.pairing)
-  is_tie =
-    blamed.faults > 0 and blamed.extra_stops == 0 and blamed.faults + remaining.size <= needed.size
-  if not is_tie { return as_designed }
+  if blamed.faults + remaining.size > needed.size { return as_designed }
 
   is_steady = steadiness.find(design, faulty.map, faulty.pairing).is_all_steady()
   var chosen = if is_steady { faulty } else { as_designed }
@@ -102,7 +115,7 @@ fn pair_as(design: Design, take recordings: Recordings, elements: [ElementId?]) 
 }
 
 // Returns the candidate that blames least, out of this one and those that the searches find.
-fn simplify(design: Design, take refined: Candidate, may_survey: Bool) -> Candidate {
+fn simplify(design: Design, take refined: Candidate) -> Candidate {
   // Nothing is simpler than one wrong move that accounts for everything.
   if refined.blame <= (Blame { weight: 1, faults: 1 }) { return refined }
 
@@ -113,7 +126,7 @@ fn simplify(design: Design, take refined: Candidate, may_survey: Bool) -> Candid
   if explanation is some(found) { best.consider(design, recordings, found) }
 
   is_simple = best.blame.weight <= faults_without_survey and best.matched.doubt is none
-  if may_survey and not is_simple and explaining.survey(design, recordings) is some(survey) {
+  if not is_simple and explaining.survey(design, recordings) is some(survey) {
     if survey.beats(explanation) { best.consider(design, recordings, survey) }
     if survey.habits.reuses_numbers { best.matched.allows_shortcuts = false }
   }
