@@ -525,3 +525,25 @@ test "two keys that go wrongly to one button aren't put down to a film of that n
     expect result.stdout.contains("back on cancel should go to new1, but went to featured")
   })
 }
+
+test "a key that opens the wrong dialog isn't put down to its numbers without a word"
+    with scenarios {
+  with_tool(() => {
+    write_file(
+      "two.map",
+      """
+        screen home
+          film right=settings ok=play
+          settings left=film ok=language
+        dialog details
+          play back=opener
+        dialog options
+          language back=opener
+        """,
+    )
+    write_file("a.rec", "start 1\nok 5\nback 1\nright 2\nok 5\nback 2")
+    result = run_command("two.map a.rec")
+    expect result.exit_code == 1 and result.stdout.contains("a.rec:5 fits either")
+    expect result.stdout.contains("ok on settings should go to language, but went to play")
+  })
+}
