@@ -3,7 +3,8 @@
 
 They have what the other simulated apps lack: dialogs that open each other, screens that are entered
 from a dialog, and texts that change. An app that follows its design has to pass, with the right
-names. One that sometimes jumps anywhere only has to get a report or a refusal.
+names. One that sometimes jumps anywhere only has to get a report or a refusal. One that has a wrong
+move mustn't pass without a word, if its numbers show that it left the design.
 """
 import json
 import os
@@ -90,14 +91,18 @@ class App:
         return "\n".join(lines), truth
 
 
-def judge(seed):
-    app = App(seed)
-    recording, truth = app.record()
-    files = {f"{seed}.map": app.design(), f"{seed}.rec": recording}
+def run(seed, design, recording):
+    files = {f"{seed}.map": design, f"{seed}.rec": recording}
     for name, text in files.items():
         with open(name, "w") as file:
             file.write(text)
-    done = subprocess.run([os.environ["PROGRAM"], *files, "--json"], capture_output=True, text=True)
+    return subprocess.run([os.environ["PROGRAM"], *files, "--json"], capture_output=True, text=True)
+
+
+def judge(seed):
+    app = App(seed)
+    recording, truth = app.record()
+    done = run(seed, app.design(), recording)
     if app.slip_chance:
         is_refused = done.returncode == 2 and "a session has to start on" in done.stderr
         assert done.returncode in [0, 1] or is_refused, f"seed {seed}: {done.stderr}"
@@ -116,7 +121,35 @@ def judge(seed):
     return "passed"
 
 
+def needs_reused_number(designed, recording):
+    """Says whether following the design would give one number to two elements."""
+    for key, number, *_ in map(str.split, recording.splitlines()):
+        if key == "start":
+            element, openers, holders = 0, {}, {}
+        else:
+            element = designed.press(element, key, openers)
+        if holders.setdefault(number, element) != element:
+            return True
+    return False
+
+
+def judge_one_wrong_move(seed):
+    designed, app = App(seed), App(seed)
+    designed.slip_chance = app.slip_chance = app.label_chance = 0
+    app.numbering = "kept"
+    app.rng.choice(app.moves)[app.rng.choice(KEYS)] = app.rng.randrange(len(app.screens))
+    recording, _ = app.record()
+    if not needs_reused_number(designed, recording):
+        return "unseen"
+
+    done = run(seed, designed.design(), recording)
+    assert done.returncode in [0, 1], f"seed {seed}: {done.stderr}"
+    assert done.returncode == 1 or "doubt" in json.loads(done.stdout), f"seed {seed} passed"
+    return "noticed"
+
+
 with ThreadPoolExecutor(os.cpu_count()) as pool:
     verdicts = Counter(pool.map(judge, range(APPS)))
+    verdicts.update(pool.map(judge_one_wrong_move, range(APPS)))
 print(dict(verdicts))
 assert verdicts["ambiguous"] * 100 <= 2 * verdicts["passed"], "too many correct apps are in doubt"
