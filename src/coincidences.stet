@@ -13,10 +13,8 @@ pub fn find(design: Design, map: FocusMap, pairing: Pairing) -> List<Size> {
   var found = List<Size>()
   for at, sighting in map.recordings.sightings {
     (stop, element) = (map.recordings.stop_at(at), pairing.elements[map.place_of[at]])
-    if at == stop.first_sighting {
-      edit of_number = holders.get_or_insert((stop.session, stop.number), Set())
-      if of_number.add(element) and of_number.size > 1 { found.push(at) }
-    }
+    edit of_number = holders.get_or_insert((stop.session, stop.number), Set())
+    if of_number.add(element) and of_number.size > 1 { found.push(at) }
 
     id = element else continue
     if design.can_show(id, stop.label) { continue }

@@ -77,7 +77,7 @@ fn walk(design: Design, recordings: Recordings, habits: Habits) -> List<Spot>? {
 // Returns the candidate that blames least, of those that have wrong moves and no extra stops.
 fn wrong_moves_alone(design: Design, take refined: Candidate) -> Candidate? {
   recordings = refined.matched.map.recordings
-  explained = explaining.explain(design, recordings, refined.blame.faults)
+  explained = explaining.explain(design, recordings, refined.blame.weight)
     .map(found => Candidate(design, pair_as(design, recordings, found.elements())))
 
   var candidates: List<Candidate> = [refined]
