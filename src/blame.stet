@@ -2,7 +2,7 @@
 import ./coincidences
 import ./design { Design }
 import ./findings
-import ./focus_map { FocusMap, PlaceId }
+import ./focus_map { FocusMap }
 import ./pairing { Pairing }
 import ./tracing { Cause, Deviations, Trace }
 
@@ -28,15 +28,6 @@ pub fn of(design: Design, map: FocusMap, pairing: Pairing) -> Blame {
     if problem is :wrong_move(trial, to) {
       wrong_moves[Cause { from: :designed(trial.from), key: trial.key }] = :designed(to)
     } else {
-      extra_stops += 1
-    }
-  }
-
-  // The way back from a dialog that nothing opened isn't judged, so it can hide a wrong move.
-  for id: PlaceId, place in map.places {
-    element = pairing.elements[id] else continue
-    if design.is_in_dialog(element) and place.opener is none {
-      faults += 1
       extra_stops += 1
     }
   }

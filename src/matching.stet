@@ -12,6 +12,7 @@ import ./refining
 import ./spreading
 import ./steadiness
 import ./tracing { Habits, Spot, Trace }
+import ./visits
 
 pub data Match {
   map: FocusMap,
@@ -122,7 +123,7 @@ fn simplify(design: Design, take refined: Candidate) -> Candidate {
   recordings = refined.matched.map.recordings
   var best = refined
   best.doubt_unless(best.blame.extra_stops == 0 and not best.blame.is_doubtful)
-  explanation = explaining.explain(design, recordings, best.blame.faults)
+  explanation = explaining.explain(design, recordings, best.blame.weight)
   if explanation is some(found) { best.consider(design, recordings, found) }
 
   is_simple = best.blame.weight <= faults_without_survey and best.matched.doubt is none
@@ -162,7 +163,20 @@ fn refine_twice(design: Design, take recordings: Recordings) -> Match {
 
   map = focus_map.build(design, draft.recordings, elements)
   pairing = refining.refine(design, map, carry_over(design, map, elements))
-  Match { map, pairing }
+  names = map.place_of.map(place => pairing.elements[place])
+  if keeps_openers(design, map, names) { return Match { map, pairing } }
+  pair_as(design, map.recordings, names)
+}
+
+// A map's openers come from the names that it was built with. If those have changed since, a way
+// back could be judged against the wrong element, or not at all.
+fn keeps_openers(design: Design, map: FocusMap, names: [ElementId?]) -> Bool {
+  for at, visit in visits.find(design, map.recordings, names) {
+    opener = visit.opener.map(opened_at => map.place_of[opened_at])
+    if names[at] is not none and opener != map.places[map.place_of[at]].opener { return false }
+  }
+
+  true
 }
 
 // Gives each place the element that its first sighting had, if that still fits.

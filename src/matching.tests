@@ -65,6 +65,10 @@ test "whatever was recorded, labels and numbers are never contradicted" (
     expect label is none or label == map.places[place].label
     expect pairing.elements[place].map(element => design.can_show(element, label, may_borrow: true))
       != false
+    if pairing.elements[place] is some(element) and design.is_in_dialog(element) {
+      expect map.places[place].opener is not none
+    }
+
     if map.recordings.sightings[at].key is none {
       expect pairing.elements[place] == home
     } else if map.recordings.changes_number(at) {
