@@ -547,3 +547,41 @@ test "a key that opens the wrong dialog isn't put down to its numbers without a 
     expect result.stdout.contains("ok on settings should go to language, but went to play")
   })
 }
+
+test "if each line has a label of its own, reused numbers don't make one an extra stop"
+    with scenarios {
+  with_tool(() => {
+    write_file(
+      "shop.map",
+      """
+        screen home
+          films "Films" right=shop ok=play
+          shop "Shop" left=films ok=buy
+        screen store
+          buy "Buy" back=shop
+        dialog details
+          play "Play" back=opener
+        """,
+    )
+    write_file(
+      "a.rec",
+      """
+        start 2 "Films"
+        ok 2 "Play"
+        back 1 "Films"
+        right 2 "Shop"
+        ok 1 "Buy"
+        back 2 "Films"
+        """,
+    )
+    expect run_command("shop.map a.rec").stdout.ends_with("""
+      Wrong moves
+        back on buy should go to shop, but went to films
+          keys: right ok back
+          seen: a.rec:6
+
+      1 wrong move, 0 extra stops, 19 of 24 moves untested
+
+      """)
+  })
+}
