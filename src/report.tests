@@ -236,6 +236,25 @@ test "when every label is unique and recorded, the report has exactly the bugs t
   trip.expect_exact_untested()
 }
 
+test "so it has however the elements are numbered, and each fault's keys repeat it" {
+  set_time_limit(120s)
+  numbering = each(Numbering.all)
+  for seed in 0..200 {
+    trip = test_drive(seed, Setup {
+      bugs: 3,
+      labels: :always,
+      has_unique_texts: true,
+      numbering,
+      rebuilds_dialogs: seed % 2 == 0,
+      rebuilds_screens: seed % 4 < 2,
+    })
+
+    expect trip.bugs_reported() == trip.bugs_shown()
+    trip.expect_exact_untested()
+    expect_faults_to_repeat(trip)
+  }
+}
+
 // Returns the app that the report describes, which is the design with each wrong move wired in.
 fn Trip.app_reported(self) -> App {
   var app = @designed
