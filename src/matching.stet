@@ -55,6 +55,14 @@ pub fn find(design: Design, take recordings: Recordings) -> Match {
   }
 
   var simplest = simplify(design, refined)
+
+  // Where labels name every line, numbers that are reused can only mislead. Others may still show
+  // that an extra stop has a designed label.
+  if follow_labels(design, simplest.matched.map.recordings) is some(labeled)
+      and (labeled.blame.coincidences > 0 or labeled.blame < simplest.blame) {
+    return labeled.matched
+  }
+
   if reuses_numbers { simplest.matched.allows_shortcuts = false }
   simplest.matched
 }
@@ -73,6 +81,25 @@ fn walk(design: Design, recordings: Recordings, habits: Habits) -> List<Spot>? {
   var trace = Trace(design, recordings, habits)
   trace.follow(Map())
   if trace.is_complete() { trace.spots() } else { none }
+}
+
+// Names each line by its label alone. Returns none if a line has none, or one that several may
+// show.
+fn follow_labels(design: Design, recordings: Recordings) -> Candidate? {
+  has_any_text = design.elements.any(element => element.label is none)
+  var spots = List<Spot>()
+  for at, sighting in recordings.sightings {
+    spot: Spot = match design.with_label(try recordings.label_at(at)) {
+      [only] => :designed(only)
+      [] if not has_any_text => :extra(sighting.stop)
+      else => return none
+    }
+
+    if sighting.key is none and spot != :designed(home) { return none }
+    spots.push(spot)
+  }
+
+  Candidate(design, adopt(design, recordings, spots))
 }
 
 // Returns the candidate that blames least, of those that have wrong moves and no extra stops.
