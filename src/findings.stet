@@ -46,9 +46,13 @@ pub spec fn goes_against(design: Design, map: FocusMap, pairing: Pairing, press:
   match target {
     :stays => reached != from
     :element(to) => reached != to
-    :opener => map.places.get(Int(map.place_of[press - 1])) is some(place)
-      and element_of(pairing, place.opener) is some(opener)
-      and reached != opener
+    :opener => {
+      place = map.places.get(Int(map.place_of[press - 1])) else return false
+
+      // Whatever opened a dialog, a way back has to move the highlight.
+      opener = element_of(pairing, place.opener) else return reached == from
+      reached != opener
+    }
   }
 }
 
