@@ -45,7 +45,8 @@
   its label isn't in the design.
 - A key that went wrong only some of the time is a wrong move too, but one that always did is
   preferred if it explains as much.
-- The keys on an extra stop aren't judged, and nor is the way back from a dialog that one opened.
+- The keys on an extra stop aren't judged. The way back from a dialog that one opened is a wrong move
+  only if it stays put, and that entry has no `expected`.
 - An extra stop is reported once for each designed move that led to it, and the total counts those
   reports. A sighting without a label takes the first one that the same move led to. One that no
   designed move led to is reported once.

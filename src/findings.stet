@@ -163,15 +163,18 @@ fn problem_of(
   to: PlaceId,
 ) -> Problem? {
   reached = pairing.elements[to]
-  if pairing.elements[from] is some(start)
-      and pairing.expected(design, map, from, key) is some(expected) {
+  if pairing.elements[from] is some(start) {
     trial = Trial { from: start, key }
-    end = reached else return :extra_stop(trial, label: map.places[to].label)
-    return if end == expected { none } else { :wrong_move(trial, to: end) }
+    if pairing.expected(design, map, from, key) is some(expected) {
+      end = reached else return :extra_stop(trial, label: map.places[to].label)
+      return if end == expected { none } else { :wrong_move(trial, to: end) }
+    }
+
+    if reached == start { return :wrong_move(trial, to: start) }
   }
 
-  // The design doesn't say where a key leads from an extra stop, or from a dialog that one opened.
-  // That way back is to the stop that opened it, whatever number that has now.
+  // The design doesn't say where a key leads from an extra stop, or from a dialog that one opened,
+  // so long as it moves. That way back is to the stop that opened it, whatever number that has now.
   is_way_back = pairing.elements[from] is not none
     and map.places[from].opener is some(opener)
     and (map.places[to].label is none

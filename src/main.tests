@@ -588,12 +588,12 @@ test "if each line has a label of its own, reused numbers don't make one an extr
 
 test "a dead way back is a wrong move, even if an extra stop opened the dialog" with scenarios {
   with_tool(() => {
-    expect run_on_films("start 1, right 5 'Advert', ok 6 'Play', back 6, back 6").stdout
+    expect run_on_films("start 1, right 5 'Advert', up 5, ok 6 'Play', back 6, back 6").stdout
       .contains("""
         Wrong moves
           back on play stayed put
             keys: right ok back
-            seen: r.rec:4 and 1 more time
+            seen: r.rec:5 and 1 more time
 
         """)
   })
