@@ -201,6 +201,47 @@ test "and if its elements aren't recognized, or one number is given to several" 
   }
 }
 
+table Arrow {
+  left
+  right
+}
+
+table Seen {
+  first
+  second
+  advert
+  offer
+}
+
+type Script = List<(Arrow, Seen)> where it.size <= 4
+
+test "keys that showed one thing in one session and another in the next always come with a replay" (
+  scripts: [Script; 3],
+) {
+  var text = "", seen_after = Map<List<Text>, Set<Seen>>()
+  for script in scripts {
+    var keys = List<Text>()
+    text.add("start 0 \"first\"\n")
+    for (arrow, seen) in script {
+      text.add("{arrow.name} {Int(seen)} \"{seen.name}\"\n")
+      keys.push(arrow.name)
+      seen_after.get_or_insert(keys, Set()).add(seen)
+    }
+  }
+
+  design = designs.parse("d", "screen s\n a \"first\" right=b\n b \"second\" left=a")
+  var recordings = Recordings()
+  recordings.add_file(design, "r", text)
+  report = make(design, matching.find(design, recordings))
+  for fault in report.wrong_moves + report.extra_stops {
+    for keys, seen in seen_after {
+      if seen.size > 1 and fault.keys.first_items(keys.size) == keys {
+        expect fault.replay is not none
+      }
+    }
+  }
+}
+
 // Returns "ELEMENT KEY" for each designed key that really went wrong in the recording.
 fn Trip.bugs_shown(self) -> Set<Text> {
   var shown = Set<Text>()
