@@ -601,14 +601,14 @@ test "a dead way back is a wrong move, even if an extra stop opened the dialog" 
 
 test "a key that led to two extra stops doesn't always do the same" with scenarios {
   with_tool(() => {
-    expect run_on("start 1\nright 5 \"Advert\"\nstart 1\nright 6 \"Offer\"").stdout.contains("""
+    expect run_on("start 1\nleft 5 \"Advert\"\nstart 1\nleft 6 \"Offer\"").stdout.contains("""
       Extra stops
-        right on first should go to second, but stopped on #5 "Advert"
-          keys: right
+        left on first should stay put, but stopped on #5 "Advert"
+          keys: left
           seen: a.rec:2
           these keys don't always do the same; if need be, repeat 1 key from a.rec:1
-        right on first should go to second, but stopped on #6 "Offer"
-          keys: right
+        left on first should stay put, but stopped on #6 "Offer"
+          keys: left
           seen: a.rec:4
           these keys don't always do the same; if need be, repeat 1 key from a.rec:3
 

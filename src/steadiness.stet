@@ -4,30 +4,58 @@ import ./design { Design, ElementId, KeyId }
 import ./focus_map { FocusMap, Move, PlaceId }
 import ./pairing { Pairing }
 
+// An extra stop may be several places, so it's known by a move that led to it.
 type Origin =
   | designed(from: ElementId, expected: ElementId?)  // A dialog may lead back to many openers.
-  | extra(PlaceId)
+  | extra(after: Outcome, key: KeyId)
+
+type Outcome = designed(ElementId) | extra(label: Text?) | stays_on_extra
 
 pub type Steadiness { unsteady: Set<(PlaceId, KeyId)> }
 
 pub fn find(design: Design, map: FocusMap, pairing: Pairing) -> Steadiness {
-  var outcomes = Map<(Origin, KeyId), Set<ElementId?>>()
-  origins = map.moves.map(move => (origin_of(design, map, pairing, move), move.key))
+  var outcomes = Map<(Origin, KeyId), Set<Outcome>>()
+  origins = map.moves.map(move => origins_of(design, map, pairing, move))
   for at, move in map.moves {
-    outcomes.get_or_insert(origins[at], Set()).add(pairing.elements[move.to])
+    is_staying = move.from == move.to and pairing.elements[move.to] is none
+    outcome: Outcome = if is_staying { :stays_on_extra } else { landing_on(map, pairing, move.to) }
+    for origin in origins[at] {
+      outcomes.get_or_insert((origin, move.key), Set()).add(outcome)
+    }
   }
 
   var unsteady = Set<(PlaceId, KeyId)>()
   for at, move in map.moves {
-    if outcomes[origins[at]].size > 1 { unsteady.add((move.from, move.key)) }
+    if origins[at].any(origin => differ(outcomes[(origin, move.key)])) {
+      unsteady.add((move.from, move.key))
+    }
   }
 
   Steadiness { unsteady }
 }
 
-fn origin_of(design: Design, map: FocusMap, pairing: Pairing, move: Move) -> Origin {
-  from = pairing.elements[move.from] else return :extra(move.from)
-  :designed(from, expected: pairing.expected(design, map, move.from, move.key))
+fn origins_of(design: Design, map: FocusMap, pairing: Pairing, move: Move) -> Set<Origin> {
+  if pairing.elements[move.from] is some(from) {
+    expected = pairing.expected(design, map, move.from, move.key)
+    return Set.of([Origin.designed(from, expected)])
+  }
+
+  ways_in =
+    map.places[move.from].moves_in.map(id => map.moves[id]).filter(way => way.from != way.to)
+  Set.of(ways_in.map(way => Origin.extra(landing_on(map, pairing, way.from), way.key)))
+}
+
+fn landing_on(map: FocusMap, pairing: Pairing, place: PlaceId) -> Outcome {
+  :designed(pairing.elements[place] else return :extra(map.places[place].label))
+}
+
+// An extra stop whose label wasn't captured may be any other.
+fn differ(outcomes: Set<Outcome>) -> Bool {
+  outcomes.size > 2 or (outcomes.size == 2 and not is_one_extra_stop(outcomes))
+}
+
+fn is_one_extra_stop(outcomes: Set<Outcome>) -> Bool {
+  outcomes.has(:extra(none)) and outcomes.all(outcome => outcome is :extra(_))
 }
 
 pub fn Steadiness.is_steady(self, from: PlaceId, key: KeyId) -> Bool {
