@@ -9,6 +9,7 @@ import time
 
 ROWS, COLUMNS = 100, 50
 KEYS = ["up", "down", "left", "right", "ok", "back"]
+TIME_LIMIT = 120  # In seconds, for each run. That's many times what any takes.
 
 
 def make_design():
@@ -66,9 +67,8 @@ def run(title, recording, exit_code):
     with open("large.rec", "w") as file:
         file.write(recording)
     began = time.time()
-    done = subprocess.run(
-        [os.environ["PROGRAM"], "large.map", "large.rec", "--json"], stdout=subprocess.PIPE
-    )
+    command = [os.environ["PROGRAM"], "large.map", "large.rec", "--json"]
+    done = subprocess.run(command, stdout=subprocess.PIPE, timeout=TIME_LIMIT)
     print(f"{title}: {time.time() - began:.1f} s", flush=True)
     if done.returncode != exit_code:
         sys.exit(f"{title}: expected exit code {exit_code}, but got {done.returncode}")
@@ -90,6 +90,8 @@ with open("large.map", "w") as file:
 run("many sessions", record(moves, 1000, 500), 0)
 run("one long session", record(moves, 1, 500_000), 0)
 run("numbers that start again at each visit", record(moves, 1000, 500, renumbers=True, reuses=True), 0)
+soak = "".join(f"\nok {2 * turn + 2}\nback {2 * turn + 3}" for turn in range(200_000))
+run("one dialog opened again and again, with new numbers", "start 0\ndown 1" + soak, 0)
 erratic = run("an erratic app", record(moves, 100, 500, slip_chance=0.02), 1)
 assert erratic["doubt"].startswith("no explanation was found"), erratic["doubt"]
 
