@@ -2,7 +2,7 @@
 """Runs the built program, $PROGRAM, on simulated apps that each have several bugs.
 
 Each has a menu, 6 rows of 10 tiles that have no label in the design, and a dialog. It's recorded
-for 10 sessions of 300 presses, with labels on 40% of the lines.
+for 10 sessions of 300 presses, unless a check says otherwise, with labels on 40% of the lines.
 """
 import json
 import os
@@ -16,6 +16,7 @@ ROWS, COLUMNS = 6, 10
 KEYS = ["up", "down", "left", "right", "ok", "back"]
 OPPOSITE = {"up": "down", "down": "up", "left": "right", "right": "left"}
 TILES = [f"t{row}_{column}" for row in range(ROWS) for column in range(COLUMNS)]
+TIME_LIMIT = 120  # In seconds, for each run. That's many times what any takes.
 DIALOG = ["play", "cancel"]
 HOME = ("featured", None)  # An element, and the one that opened its dialog.
 
@@ -99,12 +100,12 @@ class App:
         is_kept = self.numbering == "shared dialog" and element in DIALOG
         return numbers.setdefault((element, 0 if is_kept else visit), len(numbers))
 
-    def record(self):
+    def record(self, sessions, presses):
         """Returns the recording, and the key and the element of each of its lines."""
         lines, truth = [], []
-        for _ in range(10):
+        for _ in range(sessions):
             highlight, key, visit, numbers = HOME, "start", 0, {}
-            for _ in range(301):
+            for _ in range(presses + 1):
                 element, opener = highlight
                 label = f' "{self.labels[element]}"' if self.rng.random() < 0.4 else ""
                 lines.append(f"{key} {self.number_of(element, visit, numbers)}{label}")
@@ -127,14 +128,13 @@ def check_keys(seed, app, fault, truth, made):
     assert move == (truth[line - 2][1], *truth[line - 1]), f"seed {seed}: line {line} isn't repeated"
 
 
-def score(seed, setup):
+def score(seed, sessions=10, presses=300, **setup):
     app = App(seed, **setup)
-    recording, truth = app.record()
+    recording, truth = app.record(sessions, presses)
     with open(f"{seed}.rec", "w") as file:
         file.write(recording)
-    done = subprocess.run(
-        [os.environ["PROGRAM"], "catalog.map", f"{seed}.rec", "--json"], stdout=subprocess.PIPE
-    )
+    command = [os.environ["PROGRAM"], "catalog.map", f"{seed}.rec", "--json"]
+    done = subprocess.run(command, stdout=subprocess.PIPE, timeout=TIME_LIMIT)
     report = json.loads(done.stdout)
     faults = report["wrong_moves"] + report["extra_stops"]
     assert done.returncode == (1 if faults else 0)
@@ -156,20 +156,34 @@ def score(seed, setup):
 def check(apps, min_found, max_false, **setup):
     """The seeds are fixed, and the limits, for each 100 bugs, are just what it scores today."""
     with ThreadPoolExecutor(os.cpu_count()) as pool:
-        total = sum(pool.map(lambda seed: score(seed, setup), range(apps)), Counter())
+        total = sum(pool.map(lambda seed: score(seed, **setup), range(apps)), Counter())
     print(setup, dict(total), flush=True)
     bugs = total["bugs"]
     if total["found"] * 100 < bugs * min_found or total["false_alarms"] * 100 > bugs * max_false:
         sys.exit(f"{setup}: expected {min_found} found and {max_false} false for each 100 bugs")
 
 
+def check_usual_sizes():
+    check(40, 100, 0, wrong_moves=6)
+    check(4, 83, 17, wrong_moves=3, titles="borrowed")
+    check(4, 100, 0, wrong_moves=3, numbering="by position")
+    check(4, 100, 0, wrong_moves=3, numbering="as seen")
+    check(12, 82, 14, wrong_moves=2, extra_stops=1)
+    check(12, 82, 14, wrong_moves=2, extra_stops=1, titles="none")
+    check(4, 93, 0, wrong_moves=2, extra_stops=1, titles="none", numbering="shared dialog")
+
+
+def check_long_recordings():
+    """Thirty times as many presses mustn't take minutes, nor give a worse report."""
+    for numbering in ["fresh", "shared dialog", "by position", "as seen"]:
+        for sessions, presses in [(300, 300), (1, 90_000)]:
+            check(1, 100, 0, wrong_moves=2, numbering=numbering, sessions=sessions, presses=presses)
+
+
 with open("catalog.map", "w") as file:
     file.write(DESIGN_TEXT)
 
-check(40, 100, 0, wrong_moves=6)
-check(4, 83, 17, wrong_moves=3, titles="borrowed")
-check(4, 100, 0, wrong_moves=3, numbering="by position")
-check(4, 100, 0, wrong_moves=3, numbering="as seen")
-check(12, 82, 14, wrong_moves=2, extra_stops=1)
-check(12, 82, 14, wrong_moves=2, extra_stops=1, titles="none")
-check(4, 93, 0, wrong_moves=2, extra_stops=1, titles="none", numbering="shared dialog")
+if "--long" in sys.argv:
+    check_long_recordings()
+else:
+    check_usual_sizes()
