@@ -1,4 +1,5 @@
 // Says which element of the design each recorded place is.
+import ./bookings { Bookings }
 import ./design { Design, ElementId, KeyId }
 import ./focus_map { FocusMap, PlaceId }
 import ./recordings { SessionId }
@@ -7,7 +8,7 @@ pub type Pairing {
   // A place without an element is an extra stop.
   pub readonly elements: SideTable<PlaceId, ElementId?>,
   // The places that have each element, by session. A dialog is counted afresh for each opener.
-  holders: Map<(ElementId, SessionId, PlaceId?), List<PlaceId>> = Map(),
+  holders: Map<(ElementId, SessionId, PlaceId?), Bookings> = Map(),
 }
 
 pub fn Pairing.new(map: FocusMap) -> Pairing {
@@ -16,13 +17,14 @@ pub fn Pairing.new(map: FocusMap) -> Pairing {
 
 pub fn Pairing.assign(edit self, map: FocusMap, place: PlaceId, element: ElementId?) {
   opener = map.places[place].opener
-  for session in map.places[place].sessions {
+  for span in map.places[place].presence.spans {
+    session = map.recordings.stop_at(span.first).session
     if @elements[place] is some(previous) {
-      @holders.get_or_insert((previous, session, opener), []).retain(holder => holder != place)
+      @holders[(previous, session, opener)].remove(place, span)
     }
 
     if element is some(next) {
-      @holders.get_or_insert((next, session, opener), []).push(place)
+      @holders.get_or_insert((next, session, opener), Bookings()).add(place, span)
     }
   }
 
@@ -33,12 +35,15 @@ pub fn Pairing.assign(edit self, map: FocusMap, place: PlaceId, element: Element
 // there are any, they can't all be that element.
 pub fn Pairing.rivals(self, map: FocusMap, place: PlaceId, element: ElementId) -> List<PlaceId> {
   opener = map.places[place].opener
+  presence = map.places[place].presence
   var holders = Set<PlaceId>()
-  for session in map.places[place].sessions {
-    if @holders.get((element, session, opener)) is some(found) { holders.extend(found) }
+  for span in presence.spans {
+    session = map.recordings.stop_at(span.first).session
+    if @holders.get((element, session, opener)) is some(bookings) {
+      bookings.find_during(span, edit holders)
+    }
   }
 
-  presence = map.places[place].presence
   holders.keys()
     .filter(holder => holder != place and presence.coexists_with(map.places[holder].presence))
 }

@@ -5,7 +5,7 @@
 pub data Span { number: Text, first: Size, last: Size }
 
 // The spans are in order, and don't overlap.
-pub type Presence { spans: List<Span> }
+pub type Presence { pub readonly spans: List<Span> }
 
 pub fn Presence.new(span: Span) -> Presence { Presence { spans: [span] } }
 
