@@ -57,6 +57,11 @@ pub fn Costs.of_place(self, pairing: Pairing, place: PlaceId, element: ElementId
   own + moves
 }
 
+// Returns about how many steps `of_place` takes.
+pub fn Costs.work_for(self, place: PlaceId) -> Int {
+  @moves_of[place].size + @map.places[place].presence.spans.size
+}
+
 fn Costs.of_move(self, id: MoveId, element_of: fn(PlaceId) -> ElementId?) -> Int {
   move = @map.moves[id]
   from = element_of(move.from) else {

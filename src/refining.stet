@@ -12,9 +12,20 @@ import ./pairing { Pairing }
 const chains_per_place = 3
 const patience = 24  // How many renamings a chain may make without reaching a new lowest cost.
 
+// No chain is begun once this many moves have been weighed. Where numbers are reused, each place
+// has moves to most of the others, and the chains could go on for many minutes.
+const base_effort = 50_000_000
+const effort_per_move = 2000
+
 data Renaming { place: PlaceId, element: ElementId?, change: Int }  // `change` is to the cost.
 
-type Search { design: read Design, map: read FocusMap, costs: Costs, pairing: Pairing }
+type Search {
+  design: read Design,
+  map: read FocusMap,
+  costs: Costs,
+  pairing: Pairing,
+  effort: Int = 0,
+}
 
 pub fn refine(design: Design, map: FocusMap, take pairing: Pairing) -> Pairing {
   var search = Search { design, map, costs: Costs(design, map), pairing }
@@ -48,6 +59,7 @@ fn Search.is_settled(self, place: PlaceId) -> Bool {
 }
 
 fn Search.improve_from(edit self, place: PlaceId) -> Bool {
+  if @effort >= base_effort + effort_per_move * @map.moves.size { return false }
   if @is_settled(place) { return false }
   if @pairing.elements[place] is not none and @costs.in_dispute_with(@pairing, place).is_empty() {
     return false
@@ -68,10 +80,10 @@ fn Search.renaming(self, place: PlaceId, element: ElementId?) -> Renaming {
 }
 
 // Returns the renamings of this place to another element, with the best first.
-fn Search.renamings(self, place: PlaceId) -> List<Renaming> {
-  @costs.candidates(@pairing, place)
-    .map(element => @renaming(place, element))
-    .sorted_by(each => each.change)
+fn Search.renamings(edit self, place: PlaceId) -> List<Renaming> {
+  candidates = @costs.candidates(@pairing, place)
+  @effort += (candidates.size + 1) * @costs.work_for(place)
+  candidates.map(element => @renaming(place, element)).sorted_by(each => each.change)
 }
 
 // Makes a renaming, and then keeps making the best one that's next to those before. Returns whether
