@@ -54,6 +54,15 @@ pub fn Recordings.source_of(self, sighting: Size) -> Text {
   "{@sessions[@stop_at(sighting).session].file}:{@sightings[sighting].line}"
 }
 
+// Returns the recordings as far as this many sightings. Each stop keeps its id and its label.
+pub fn Recordings.first(self, sightings: Size) -> Recordings {
+  Recordings {
+    sessions: @sessions.filter(session => session.start < sightings),
+    stops: @stops.filter(stop => stop.first_sighting < sightings),
+    sightings: @sightings.first_items(sightings),
+  }
+}
+
 // The stops that a line may be another sighting of.
 type KnownNumbers { latest: Map<Text, StopId> = Map(), labeled: Map<(Text, Text), StopId> = Map() }
 

@@ -68,3 +68,9 @@ test "a home that has no label in the design may show any" {
   design = designs.parse("d", "screen s\n film\n search \"Search\"")
   expect recordings.add_file(design, "r", "start 1 \"Search\"") succeeds
 }
+
+test "the first sightings are what the first lines would give" {
+  all = ["start 7", "up 8", "up 7", "start 8", "up 9", "up 8"]
+  count = each(1..=all.size)
+  expect read(all.join("\n")).first(count) == read(all[..count].join("\n"))
+}

@@ -17,6 +17,8 @@ const proposals_tried = 60  // In each round.
 // One sweep may take this share of the effort, or there's no hope of finishing.
 const sweeps_needed = 20
 
+const sample_size = 5000  // Sightings.
+
 // A theory, and what it costs together with the snags that it leaves.
 data Tally { theory: Theory, cost: Int, snags: Int }
 
@@ -24,15 +26,39 @@ data Proposal { cause: Cause, outcome: Outcome, votes: Int = 0, sightings_gained
 
 // Returns none if the recordings are too much to survey.
 pub fn survey(design: Design, recordings: Recordings) -> Explanation? {
-  var search = Search.for_survey(design, recordings)
-  plain = try search.sweep(Theory {})
-  var best = search.shake(plain)
+  whole = survey_from(design, recordings, none)
+  if whole?.is_complete == true or recordings.sightings.size <= sample_size { return whole }
+
+  // Long recordings meet each deviation so often that the effort is spent before one is found.
+  // Once a sample has shown them, few snags are left.
+  sample = recordings.first(sample_size)
+  var search = Search.for_survey(design, sample)
+  seed = search.best_from_design() else return whole
+  seeded = survey_from(design, recordings, seed.theory) else return whole
+  if seeded.beats(whole) { seeded } else { whole }
+}
+
+// Climbs from the design alone, with each set of habits in turn.
+fn Search.best_from_design(edit self) -> Tally? {
+  plain = try @sweep(Theory {})
+  var best = @shake(plain)
 
   // Deviations can do away with the same snags as a habit, and then stand in its way.
   for habits in tracing.all_habits[1..] {
-    start = search.sweep(Theory {}.after(:adopt(habits)), plain.cost) else continue
-    other = search.shake(start)
+    start = @sweep(Theory {}.after(:adopt(habits)), plain.cost) else continue
+    other = @shake(start)
     if other.cost < best.cost { best = other }
+  }
+
+  best
+}
+
+fn survey_from(design: Design, recordings: Recordings, seed: Theory?) -> Explanation? {
+  var search = Search.for_survey(design, recordings)
+  best = if seed is some(theory) {
+    search.shake(try search.sweep(theory))
+  } else {
+    try search.best_from_design()
   }
 
   // What's left is usually a key that went wrong just now and then.
