@@ -548,21 +548,20 @@ test "a key that opens the wrong dialog isn't put down to its numbers without a 
   })
 }
 
+const shop = """
+  screen home
+    films "Films" right=shop ok=play
+    shop "Shop" left=films ok=buy
+  screen store
+    buy "Buy" back=shop
+  dialog details
+    play "Play" back=opener
+  """
+
 test "if each line has a label of its own, reused numbers don't make one an extra stop"
     with scenarios {
   with_tool(() => {
-    write_file(
-      "shop.map",
-      """
-        screen home
-          films "Films" right=shop ok=play
-          shop "Shop" left=films ok=buy
-        screen store
-          buy "Buy" back=shop
-        dialog details
-          play "Play" back=opener
-        """,
-    )
+    write_file("shop.map", shop)
     write_file(
       "a.rec",
       """
@@ -611,6 +610,35 @@ test "a key that led to two extra stops doesn't always do the same" with scenari
           keys: left
           seen: a.rec:4
           these keys don't always do the same; if need be, repeat 1 key from a.rec:3
+
+      """)
+  })
+}
+
+test "a stop that has a button's label, but acts differently, isn't that button" with scenarios {
+  with_tool(() => {
+    write_file("shop.map", shop)
+    write_file(
+      "a.rec",
+      """
+        start 1
+        ok 5 "Play"
+        ok 5
+        back 1
+        right 2
+        ok 6 "Play"
+        left 2
+        ok 6
+        ok 7 "Buy"
+        """,
+    )
+    expect run_command("shop.map a.rec").stdout.ends_with("""
+      Extra stops
+        ok on shop should go to buy, but stopped on #6 "Play"
+          keys: right ok
+          seen: a.rec:6 and 1 more time
+
+      0 wrong moves, 1 extra stop, 19 of 24 moves untested
 
       """)
   })
