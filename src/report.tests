@@ -296,6 +296,47 @@ test "so it has however the elements are numbered, and each fault's keys repeat 
   }
 }
 
+// Says whether some key was pressed on both widgets, and led to different ones.
+fn Tape.tells_apart(self, first: Size, second: Size) -> Bool {
+  var outcomes = Map<(Size, Button), Size>()
+  for at, step in @steps {
+    button = step.button else continue
+    outcomes[(@steps[at - 1].highlight.widget, button)] = step.highlight.widget
+  }
+
+  Button.all.any(button => {
+    outcomes.get((first, button)) is some(ours)
+      and outcomes.get((second, button)) is some(theirs)
+      and ours != theirs
+      and (ours, theirs) != (first, second)
+  })
+}
+
+test "an extra stop never gets the name of an element with its label that acted differently" {
+  set_time_limit(120s)
+  var tried = 0
+  for seed in 0..600 {
+    var rng = random.new(seed)
+    var designed = television.generate(edit rng, true)
+    for edit page in designed.pages { page.is_rebuilt = false }
+    var built = copy designed, tape = Tape {}
+    built.add_bug(edit rng, designed, true)
+    (extra, namesake) = (designed.widgets.size, rng.below(designed.widgets.size))
+    if built.widgets.size == extra { continue }
+
+    built.widgets[extra].text = designed.widgets[namesake].text
+    tape.record(edit rng, built, 150, 1.0)
+    if not tape.tells_apart(extra, namesake) { continue }
+    tried += 1
+    for element in report_on(designed, tape.text).elements {
+      step = tape.steps[step_of(element.numbers[0].first_seen)]
+      if step.highlight.widget == extra { expect element.name is none }
+    }
+  }
+
+  expect tried >= 20
+}
+
 // Returns the app that the report describes, which is the design with each wrong move wired in.
 fn Trip.app_reported(self) -> App {
   var app = @designed
