@@ -6,6 +6,7 @@ import ./coincidences
 import ./design { Design, ElementId, home }
 import ./explaining { Explanation }
 import ./focus_map { FocusMap }
+import ./namesakes
 import ./pairing { Pairing }
 import ./recordings { Recordings }
 import ./refining
@@ -60,11 +61,29 @@ pub fn find(design: Design, take recordings: Recordings) -> Match {
   // that an extra stop has a designed label.
   if follow_labels(design, simplest.matched.map.recordings) is some(labeled)
       and (labeled.blame.coincidences > 0 or labeled.blame < simplest.blame) {
-    return labeled.matched
+    simplest = labeled
+  } else if reuses_numbers {
+    simplest.matched.allows_shortcuts = false
   }
 
-  if reuses_numbers { simplest.matched.allows_shortcuts = false }
-  simplest.matched
+  without_namesakes(design, simplest)
+}
+
+// Makes extra stops of those that only have an element's label, if that blames less.
+fn without_namesakes(design: Design, take candidate: Candidate) -> Match {
+  (map, pairing) = (candidate.matched.map, candidate.matched.pairing)
+  strangers = namesakes.find(design, map, pairing)
+  if strangers.is_empty() { return candidate.matched }
+
+  names = List.filled_by(map.place_of.size, at => {
+    is_stranger = strangers.has(map.recordings.sightings[at].stop)
+    if is_stranger { none } else { pairing.elements[map.place_of[at]] }
+  })
+
+  var other = Candidate(design, pair_as(design, map.recordings, names))
+  other.matched.doubt = candidate.matched.doubt
+  other.matched.allows_shortcuts = candidate.matched.allows_shortcuts
+  if other.blame < candidate.blame { other.matched } else { candidate.matched }
 }
 
 // Returns none if no app that follows the design could have made the recordings.
