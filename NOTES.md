@@ -7,14 +7,30 @@
   move, or a film of that name. We report the wrong moves if they happened every time, and are no
   more than the reused numbers and labels that they do away with. A label counts once for each move
   that led to it. The report then has a doubt.
+- **Should a doubt alone fail the run?** It doesn't now. A Back key that's dead in one session and
+  works in the next gets exit code 0 and a doubt, even with labels: `ok 3 "Play", back 3 "Play"` may
+  be a film called "Play" that took the button's number. There isn't even a doubt if it takes an
+  extra stop, or more wrong moves than reused numbers and labels, to explain the recording.
+- **Does a film's title identify its tile?** We take it that it doesn't, since titles change. So
+  `down 2 "Dune", right 3 "Alien", ok 4, back 5 "Dune"` passes, though Back seems to have gone to the
+  wrong tile. Trusting titles would catch that, and give false faults to a row that's reordered.
+- **Are short keys worth a small risk?** We take it that they are. If a faulty app reuses a number or
+  a label and that goes unnoticed, a shortcut may make a move that was never recorded, against rule
+  1. A session's own keys would always be safe, but can run to hundreds.
+- **Does a dialog stay open beneath a screen?** We take it that it closes. So a player that's designed
+  as a `screen`, and returns to the dialog that started it, becomes that dialog's opener, and a
+  correct Back to the tile is a false fault.
 - **How unstable are the numbers?** We take it that a number means nothing outside its session, that
   it holds while the highlight stays on one screen, and that an element may have a new one when its
   screen is next visited, even one that another element had. An app gets false faults if it
   renumbers a screen while it's in use, or gives two elements of it one number at once, since that
-  looks just like a dead key.
+  looks just like a dead key. A Play/Pause button that's designed as two elements is such a case,
+  unless each of its lines has its label.
 - **What does a key do if the design leaves it out?** We take it that the highlight should stay put.
 - **Where does a session begin?** We take it that each begins on the home element, and refuse one
   whose first label says otherwise, unless that label may be another element's with the same number.
+  So `start 1, right 1 "Try Premium"` is refused, though it may be an extra popup whose numbers begin
+  at 1. With home's label on the first line, it's reported as one.
 - **Which is it, if a recording fits both one extra stop and one wrong move?** We take it for the
   wrong move, so long as a key was pressed after it. A real extra stop can then be misreported.
 
@@ -37,10 +53,15 @@
   explain as much, there's a doubt but no fault.
 - A label is compared exactly, and an empty one counts as none. An element with the wrong text is
   reported as an extra stop.
+- A number is compared as it's written, so `07` isn't `7`.
+- Each `screen` or `dialog` line begins a new one, even if its name was used before.
 - A number that's seen with two labels in a session is two elements on the map. Both may be paired
   with one designed element that has no label, as a toggle is.
 - Two numbers that existed at the same time are never paired with the same element. Two that didn't
   may be, even if they acted differently, and are then listed on separate lines.
+- A stop that has an element's label is an extra stop if no designed move led to it, it has a number
+  of its own, and a key went wrong on it that went right on that element. Otherwise that element
+  may be blamed for its keys.
 - A new stop that the design doesn't account for is an extra stop if no key was pressed on it and
   its label isn't in the design.
 - A key that went wrong only some of the time is a wrong move too, but one that always did is
@@ -50,6 +71,7 @@
 - An extra stop is reported once for each designed move that led to it, and the total counts those
   reports. A sighting without a label takes the first one that the same move led to. One that no
   designed move led to is reported once.
-- A key in a dialog counts as tested once it was pressed there from any opener.
+- A key in a dialog counts as tested once it was pressed there from any opener, even an extra stop.
 - A fault whose sequence has a key that also led elsewhere says how to replay its whole session.
+  Extra stops with different labels count as different places.
 - A recording with a key that isn't among the design's keys is refused.

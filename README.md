@@ -32,7 +32,8 @@ The report ends with a **Doubt**, which is `doubt` in the JSON, in two cases:
 - No explanation was found that fits every line. Names may then be wrong, and one bug may show as
   many faults.
 - The recordings fit both a wrong move and a correct app that reuses a number or a label. It's listed
-  as a fault if that key always went wrong. A few more presses after it usually settle which it is.
+  as a fault if that key always went wrong. Otherwise the exit code is 0, so read the doubt. A few
+  more presses after it usually settle which it is.
 
 ## The design
 
@@ -50,7 +51,8 @@ The report ends with a **Doubt**, which is `doubt` in the JSON, in two cases:
 - An indented line is an element: a unique name, its label if that's fixed, and where each key
   leads. A key that's left out should leave the highlight where it is. The first element is home.
 - A `dialog` is anything that opens on top of a screen or of another dialog. Design it once, however
-  many tiles open it. In a dialog, `opener` is the element that it was opened from.
+  many tiles open it. In a dialog, `opener` is the element that it was opened from. Going to a
+  `screen` closes every dialog, so a player that returns to an open dialog has to be a `dialog` too.
 
 ## The recordings
 
@@ -78,7 +80,8 @@ In both files, `#` starts a comment, and a label may contain `\"` and `\\`.
 4. **Survey.** If several remain, it weighs all of the recordings at once, and keeps the wrong moves
    and extra stops that account for the most (src/surveying.stet). It may also suppose that the app
    reuses numbers, or that a film is called what a button is. If that alone accounts for
-   everything, the design is believed (src/matching.stet).
+   everything, the design is believed. If every line has a label that names it, and numbers are
+   reused, the labels are believed (src/matching.stet).
 5. **Report.** Each press is compared with the design (src/findings.stet), and each fault gets the
    shortest recorded route, avoiding keys that didn't always do the same (src/routes.stet). If a
    faulty app seems to reuse numbers, a shortcut can't be trusted, so the route is a session's own
@@ -100,7 +103,8 @@ that renumbers its screens. A film's title isn't used to recognize its tile on a
 - Each key that's listed as untested was never pressed on that element, and each that was never
   pressed is listed. A fault always blames a key that was pressed.
 - A wrong move is always a recorded press that goes against the design, and every such press has its
-  line in some fault's `seen`.
+  line in some fault's `seen`. The text prints only the first of those lines. Keys on an extra stop
+  aren't judged, and the way back from a dialog that one opened only has to move.
 
 **Proved** of what's printed (src/main.stet, src/report_text.stet):
 - The command prints that report, as text or JSON, and exits with 0 exactly when it has no faults.
@@ -108,11 +112,13 @@ that renumbers its screens. A film's title isn't used to recognize its tile on a
 - The text has each fault's keys, each row of the table of untested moves, and any doubt.
 
 The proofs stop at the map. That a place on it is really one element, and has the right name, is
-only tested. So are the rest of each entry, the table's layout, that the text has no other keys,
-that `--json` chooses the JSON, and that a design's names are unique.
+only tested. So are the rest of each entry (such as where the key should have gone, and the warning
+that its keys don't always do the same), the table's layout, that the text has no other keys, that
+`--json` chooses the JSON, and that a design's names are unique.
 
-**Checked on every run,** by a check that's proved: two recorded elements are one on the map only if
-each key that was pressed on both led to the same place.
+**Checked on every run,** by a check that's proved: two numbers, or one number in two sessions, are
+one place on the map only if each key that was pressed on both led to the same place. That two places
+aren't given one name, and that two elements with one number are told apart, is only tested.
 
 **Only tested:** reading the files, finding the map and the pairing, that sequences are short, and
 when there's a doubt. On simulated apps, the tests require that:
@@ -120,10 +126,17 @@ when there's a doubt. On simulated apps, the tests require that:
   designs that are wired at random, numbers that are reused, and films that have a button's label.
   With those last two, one or two short recordings in 100 are just what a faulty app would leave,
   and each gets that fault with a doubt;
-- when every label is unique and recorded, exactly the bugs that were met are reported;
+- when every label is unique and recorded, exactly the bugs that were met are reported, however the
+  elements are numbered;
+- an app that keeps its numbers gets a fault or a doubt for one wrong move, if following the design
+  would give one number to two elements. And two sessions that each show a fault don't pass together;
+- an extra stop with an element's label doesn't get its name, if a key did something else on each
+  and the app keeps its numbers;
+- keys that showed different labels in two sessions come with a way to replay the session;
 - a fault's keys repeat it on the faulty app, and each of them makes a move that was really recorded.
   This isn't assured if a key only sometimes goes wrong, or if a faulty app reuses a number or a
-  label and that goes unnoticed, as happened in 1 of 800 apps whose films had a button's label.
+  label and that goes unnoticed. That happened in 1 of 800 apps whose films had a button's label,
+  and in 1 or 2 in 100 small faulty apps that reuse numbers and are wired at random.
   `seen` then says where to find the original keys;
 - one wrong move gives at most one fault, and the design with that move gives every element the name
   that's reported;
@@ -145,10 +158,11 @@ element and key. Every other entry under Wrong moves and Extra stops is a false 
 second one for the same bug.
 
 Half a million presses on 5,000 elements take under a second, or half a minute if they show
-thousands of faults. A session that rebuilds one unlabeled screen 10,000 times takes 7 seconds, and
-that grows with the square of the count.
+thousands of faults. A session that rebuilds a screen 200,000 times takes two seconds. With two bugs
+on 60 tiles, 90,000 presses take a few seconds, or up to half a minute if numbers start again at each
+visit (slow/long_recordings.sh, which is run by hand).
 
-The searches are cut off after about five seconds' work, counted in steps so that the report
-is the same on any machine. On 60 unlabeled tiles that are renumbered at each visit, six bugs take
-about a second, 14 are usually explained, and 30 aren't. On 5,000, three wrong moves may already
-be too many. Without an explanation, the report has the best pairing that was found, and a doubt.
+Each search is cut off after some seconds' work, counted in steps so that the report is the same on
+any machine. On 60 unlabeled tiles that are renumbered at each visit, six bugs take about a second,
+14 are usually explained, and 30 aren't. On 5,000, three wrong moves may already be too many. Without
+an explanation, the report has the best pairing that was found, and a doubt.
