@@ -643,3 +643,32 @@ test "a stop that has a button's label, but acts differently, isn't that button"
       """)
   })
 }
+
+test "recordings that each begin with a byte-order mark can be joined" with scenarios {
+  recording = "\u{feff}start 1 'Featured', down 2, \u{feff}# tuesday, start 7, right 8 'Search', \u{feff}start 4, up 4"
+  with_tool(() => {
+    expect run_on_films(recording) == CommandResult {
+      stdout: """
+        Elements
+          featured  "Featured"  #1 at r.rec:1, #7 at r.rec:4, #4 at r.rec:6
+          search    "Search"    #8 at r.rec:5
+          new1      -           #2 at r.rec:2
+
+        Untested moves
+          featured  left ok back                at the start
+          search    up down left right ok back  after: right
+          new1      up down left right ok back  after: down
+          new2      up down left right ok back  never reached
+          new3      up down left right ok back  never reached
+          top1      up down left right ok back  never reached
+          top2      up down left right ok back  never reached
+          top3      up down left right ok back  never reached
+          play      up down left right ok back  never reached
+          cancel    up down left right ok back  never reached
+
+        0 wrong moves, 0 extra stops, 57 of 60 moves untested
+
+        """,
+    }
+  })
+}
