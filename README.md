@@ -66,7 +66,8 @@ the number of the element that then had the highlight, and its label if that was
 may differ between sessions, and whenever a screen or dialog is entered again. One number may belong
 to several elements, so long as they aren't on one screen during one visit.
 
-In both files, `#` starts a comment, and a label may contain `\"` and `\\`.
+In both files, `#` starts a comment, and a label may contain `\"` and `\\`. A byte-order mark at
+the start of any line is ignored, so files can be joined by `cat`.
 
 ## How it works
 

@@ -17,6 +17,9 @@ pub fn Line.mistake(self, message: Str) -> Mistake {
   Mistake { file: @file, line: @number, message }
 }
 
+// Files that were joined by `cat` may have one of these at the start of any line.
+const byte_order_mark = "\u{feff}"
+
 const blank = ascii_set(" \t")
 const word_end = ascii_set(" \t\"#")
 const label_special = ascii_set("\"\\")
@@ -25,6 +28,7 @@ pub fn for_each<E>(file: Str, text: Str, handle: fn(Line) fails E) {
   for index, source in text.lines() {
     var line = Line { file, number: index + 1, is_indented: false, tokens: [] }
     var scanner = scan.new(source)
+    while scanner.eat(byte_order_mark) {}
     line.is_indented = not scanner.eat_while(blank).is_empty()
     while not scanner.is_at_end() and not scanner.eat("#") {
       token: Token = if scanner.eat("\"") {
