@@ -399,10 +399,10 @@ test "a real extra stop is still one, in an app that renumbers its screen" with 
     """)
 }
 
-fn run_on_films(recording: Str) -> CommandResult {
+fn run_on_films(recording: Str, options: Str = "") -> CommandResult {
   write_file("films.map", samples.films)
   write_file("r.rec", recording.replace(", ", "\n").replace("'", "\""))
-  run_command("films.map r.rec")
+  run_command("films.map r.rec {options}")
 }
 
 test "a dialog may have the same numbers as the screen beneath it" with scenarios {
@@ -670,5 +670,14 @@ test "recordings that each begin with a byte-order mark can be joined" with scen
 
         """,
     }
+  })
+}
+
+test "a Back key that's dead in one session exits with 3, as text or JSON" with scenarios {
+  opened = "start 1 'Featured', down 2 'Dune', ok 3 'Play'"
+  with_tool(() => {
+    result = run_on_films("{opened}, back 2 'Dune', {opened}, back 3 'Play'", each("", "--json"))
+    expect result.stdout.contains("r.rec:8 fits either a wrong move")
+    expect result.exit_code == 3
   })
 }
