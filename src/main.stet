@@ -21,12 +21,14 @@ type Files = List<cli.File> where it.size > 0
 
 Options is cli.Cli { design as "DESIGN", recordings as "RECORDING" }
 
-// The report is all that's printed, and the exit code says whether it has faults.
+// The report is all that's printed, and the exit code says whether it has faults or a doubt.
 fn run(options: Options) -> u8 {
   claim if succeeds {
     any report.make(_, _) returned found {
       io.printed() == render(found, options.json).bytes
-        and (result == 0) == (found.wrong_moves.is_empty() and found.extra_stops.is_empty())
+        and (result == 1) == (found.wrong_moves.size + found.extra_stops.size > 0)
+        and (result == 0) == (result != 1 and found.doubt is none)
+        and result is 0 | 1 | 3
     }
   }
 
