@@ -7,10 +7,6 @@
   move, or a film of that name. We report the wrong moves if they happened every time, and are no
   more than the reused numbers and labels that they do away with. A label counts once for each move
   that led to it. The report then has a doubt.
-- **Should a doubt alone fail the run?** It doesn't now. A Back key that's dead in one session and
-  works in the next gets exit code 0 and a doubt, even with labels: `ok 3 "Play", back 3 "Play"` may
-  be a film called "Play" that took the button's number. There isn't even a doubt if it takes an
-  extra stop, or more wrong moves than reused numbers and labels, to explain the recording.
 - **Does a film's title identify its tile?** We take it that it doesn't, since titles change. So
   `down 2 "Dune", right 3 "Alien", ok 4, back 5 "Dune"` passes, though Back seems to have gone to the
   wrong tile. Trusting titles would catch that, and give false faults to a row that's reordered.
@@ -45,12 +41,14 @@
    labels were recorded.
 6. A wrong move doesn't turn the correct presses after it into faults, where they show which element
    it landed on. That move is reported, what follows is named, and those presses count as tested.
+7. The exit code is 0 only if the report has no fault and no doubt.
 
 ## Other rules
 - An element without a designed label may show any text. A label that the design gives is still
   taken for the element that has it, unless a film of that name explains the recordings better.
 - If the design fits only with a reused number or label, and a key that sometimes went wrong would
-  explain as much, there's a doubt but no fault.
+  explain as much, there's a doubt but no fault. There isn't even a doubt if it takes an extra stop,
+  or more wrong moves than reused numbers and labels, to explain the recording.
 - A label is compared exactly, and an empty one counts as none. An element with the wrong text is
   reported as an extra stop.
 - A number is compared as it's written, so `07` isn't `7`.

@@ -25,15 +25,16 @@ That prints [examples/report.txt](examples/report.txt), which ends:
 
     2 wrong moves, 1 extra stop, 45 of 60 moves untested
 
-`--json` prints the same report as JSON. The exit code is 0 if there are no faults, 1 if there are,
-and 2 if the input can't be used. An untested move isn't a fault.
+`--json` prints the same report as JSON. The exit code is 1 if there are faults, 3 if there's a
+doubt but no fault, 0 if there's neither, and 2 if the input can't be used. An untested move isn't a
+fault.
 
 The report ends with a **Doubt**, which is `doubt` in the JSON, in two cases:
 - No explanation was found that fits every line. Names may then be wrong, and one bug may show as
   many faults.
 - The recordings fit both a wrong move and a correct app that reuses a number or a label. It's listed
-  as a fault if that key always went wrong. Otherwise the exit code is 0, so read the doubt. A few
-  more presses after it usually settle which it is.
+  as a fault if that key always went wrong. Otherwise there's the doubt alone. A few more presses
+  after it usually settle which it is.
 
 ## The design
 
@@ -108,7 +109,8 @@ that renumbers its screens. A film's title isn't used to recognize its tile on a
   aren't judged, and the way back from a dialog that one opened only has to move.
 
 **Proved** of what's printed (src/main.stet, src/report_text.stet):
-- The command prints that report, as text or JSON, and exits with 0 exactly when it has no faults.
+- The command prints that report, as text or JSON, and exits with 1 if it has a fault, 3 if it has
+  only a doubt, and 0 if it has neither.
 - The JSON reads back as the same report.
 - The text has each fault's keys, each row of the table of untested moves, and any doubt.
 

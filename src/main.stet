@@ -40,7 +40,7 @@ fn run(options: Options) -> u8 {
 
   found = report.make(designed, matching.find(designed, recordings))
   io.write_stdout(render(found, options.json))
-  if found.has_faults() { 1 } else { 0 }
+  if found.has_faults() { 1 } else if found.doubt is not none { 3 } else { 0 }
 }
 
 fn render(found: Report, as_json: Bool) -> Text {

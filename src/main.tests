@@ -452,7 +452,7 @@ test "later presses settle that doubt, either way" with scenarios {
 test "if the same key also went right, only the doubt is reported" with scenarios {
   with_tool(() => {
     result = run_on_films("start 1, down 2, right 3, ok 4, back 3, ok 4, back 2")
-    expect result.exit_code == 0 and result.stdout.contains("Doubt\n  r.rec:7 fits either")
+    expect result.exit_code == 3 and result.stdout.contains("Doubt\n  r.rec:7 fits either")
   })
 }
 

@@ -99,17 +99,25 @@ def run(seed, design, recording):
     return subprocess.run([os.environ["PROGRAM"], *files, "--json"], capture_output=True, text=True)
 
 
+def report_of(seed, done):
+    """Returns the report, which has to agree with the exit code."""
+    assert done.stdout, f"seed {seed}: {done.stderr}"
+    report = json.loads(done.stdout)
+    has_faults = report["wrong_moves"] or report["extra_stops"]
+    assert done.returncode == (1 if has_faults else 3 if "doubt" in report else 0), f"seed {seed}"
+    return report
+
+
 def judge(seed):
     app = App(seed)
     recording, truth = app.record()
     done = run(seed, app.design(), recording)
     if app.slip_chance:
         is_refused = done.returncode == 2 and "a session has to start on" in done.stderr
-        assert done.returncode in [0, 1] or is_refused, f"seed {seed}: {done.stderr}"
+        assert is_refused or report_of(seed, done)
         return "faulty"
 
-    assert done.returncode in [0, 1], f"seed {seed}: {done.stderr}"
-    report = json.loads(done.stdout)
+    report = report_of(seed, done)
     if done.returncode == 1:
         assert "fits either" in report.get("doubt", ""), f"seed {seed}: a correct app got a fault"
         return "ambiguous"
@@ -143,8 +151,8 @@ def judge_one_wrong_move(seed):
         return "unseen"
 
     done = run(seed, designed.design(), recording)
-    assert done.returncode in [0, 1], f"seed {seed}: {done.stderr}"
-    assert done.returncode == 1 or "doubt" in json.loads(done.stdout), f"seed {seed} passed"
+    report = report_of(seed, done)
+    assert done.returncode == 1 or "doubt" in report, f"seed {seed} passed"
     return "noticed"
 
 

@@ -137,7 +137,7 @@ def score(seed, sessions=10, presses=300, **setup):
     done = subprocess.run(command, stdout=subprocess.PIPE, timeout=TIME_LIMIT)
     report = json.loads(done.stdout)
     faults = report["wrong_moves"] + report["extra_stops"]
-    assert done.returncode == (1 if faults else 0)
+    assert done.returncode == (1 if faults else 3 if "doubt" in report else 0)
 
     made = {(before, key, after) for (_, before), (key, after) in zip(truth, truth[1:])}
     for fault in faults:
