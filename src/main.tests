@@ -681,3 +681,35 @@ test "a Back key that's dead in one session exits with 3, as text or JSON" with 
     expect result.exit_code == 3
   })
 }
+
+test "a session isn't refused for a popup that has home's number" with scenarios {
+  expect_faults_on_films(
+    "start 1, right 1 'Try Premium', right 2 'Search'",
+    """
+      Elements
+        featured  -              #1 at r.rec:1
+        search    "Search"       #2 at r.rec:3
+        (extra)   "Try Premium"  #1 at r.rec:2
+
+      Untested moves
+        featured  up down left ok back        at the start
+        search    up down left right ok back  after: right right
+        new1      up down left right ok back  never reached
+        new2      up down left right ok back  never reached
+        new3      up down left right ok back  never reached
+        top1      up down left right ok back  never reached
+        top2      up down left right ok back  never reached
+        top3      up down left right ok back  never reached
+        play      up down left right ok back  never reached
+        cancel    up down left right ok back  never reached
+
+      Extra stops
+        right on featured should go to search, but stopped on #1 "Try Premium"
+          keys: right
+          seen: r.rec:2
+
+      0 wrong moves, 1 extra stop, 59 of 60 moves untested
+
+      """,
+  )
+}
