@@ -48,14 +48,8 @@ test "whatever was recorded, labels and numbers are never contradicted" (
   design = designs.parse("d", if has_dialogs { cinema } else { shelf })
   var text = "start 1"
   for (action, number, shown) in steps {
-    // Number 1 is kept for home, since a session that starts anywhere else is refused.
-    text.add(
-      if action is :start or number == 1 {
-        ", {action.name} 1"
-      } else {
-        ", {action.name} {number}{shown.suffix}"
-      }
-    )
+    // A session is refused if its `start` line has a label that isn't home's.
+    text.add(", {action.name} {number}{if action is :start { "" } else { shown.suffix }}")
   }
 
   found = find(design, record(design, text))

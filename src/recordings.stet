@@ -154,6 +154,9 @@ fn Recordings.add_stop(edit self, number: Str, edit known: KnownNumbers) -> Stop
 
 // Any label that the first number has is home's, for as long as the keys stay on home's screen.
 fn Recordings.check_start(self, design: Design, session: Session) {
+  // A session is refused for where it began only if its `start` line has a label.
+  claim if fails { @sightings.get(session.start)?.is_labeled == true }
+
   var element = home
   for at in session.start..@sightings.size {
     if at > session.start {

@@ -296,6 +296,39 @@ test "so it has however the elements are numbered, and each fault's keys repeat 
   }
 }
 
+// Returns each fault's move, and the lines that showed it.
+fn faults_in(report: Report) -> List<(Text?, Text, Text?, List<Text>)> {
+  (report.wrong_moves + report.extra_stops).map(
+    fault => (fault.from.name, fault.key, fault.to.name, fault.seen.sorted())
+  )
+}
+
+test "a session whose first number later has another label gets its faults, with home's or without" {
+  set_time_limit(120s)
+  var tried = 0
+  for seed in 0..1500 {
+    var rng = random.new(seed)
+    var designed = television.generate(edit rng, false)
+    designed.numbering = :as_seen
+    for edit page in designed.pages { page.is_rebuilt = true }
+    var built = copy designed, tape = Tape {}
+    built.add_popup(edit rng)
+    built.add_bug(edit rng, designed, true)
+    tape.record(edit rng, built, rng.between(1, 12), 0.6)
+
+    (presses, home_line) = (tape.text.lines()[1..], "0 \"{designed.widgets[0].text}\"")
+    if not presses.any(line => line.contains(" 0 \"") and not line.ends_with(home_line)) {
+      continue
+    }
+
+    tried += 1
+    expect faults_in(report_on(designed, "start 0\n{presses.join("\n")}"))
+      == faults_in(report_on(designed, "start {home_line}\n{presses.join("\n")}"))
+  }
+
+  expect tried >= 500
+}
+
 // Says whether some key was pressed on both widgets, and led to different ones.
 fn Tape.tells_apart(self, first: Size, second: Size) -> Bool {
   var outcomes = Map<(Size, Button), Size>()

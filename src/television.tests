@@ -126,6 +126,23 @@ pub fn App.add_bug(edit self, edit rng: Rng, designed: App, may_add_widget: Bool
   }
 }
 
+// Makes one key on home open a popup that has a page to itself, which the same key leaves.
+pub fn App.add_popup(edit self, edit rng: Rng) {
+  button = Button.all[rng.below(Button.all.size)]
+  @pages.push(Page { is_dialog: true, is_rebuilt: true })
+  var popup = Widget {
+    name: "extra",
+    text: "Offer",
+    is_text_designed: false,
+    screen: @pages.size - 1,
+  }
+
+  popup.wires[button] = if @wire(0, button) is :to(next) { :to(next) } else { :opener }
+  popup.wires[:back] = :opener
+  @widgets[0].wires[button] = :to(@widgets.size)
+  @widgets.push(popup)
+}
+
 // Makes every key that should close a dialog lead to one widget, whichever opened it.
 pub fn App.forget_openers(edit self, landing: Size) {
   for edit widget in @widgets {

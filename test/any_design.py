@@ -3,8 +3,8 @@
 
 They have what the other simulated apps lack: dialogs that open each other, screens that are entered
 from a dialog, and texts that change. An app that follows its design has to pass, with the right
-names. One that sometimes jumps anywhere only has to get a report or a refusal. One that has a wrong
-move mustn't pass without a word, if its numbers show that it left the design.
+names. One that sometimes jumps anywhere only has to get a report. One that has a wrong move
+mustn't pass without a word, if its numbers show that it left the design.
 """
 import json
 import os
@@ -113,8 +113,7 @@ def judge(seed):
     recording, truth = app.record()
     done = run(seed, app.design(), recording)
     if app.slip_chance:
-        is_refused = done.returncode == 2 and "a session has to start on" in done.stderr
-        assert is_refused or report_of(seed, done)
+        report_of(seed, done)
         return "faulty"
 
     report = report_of(seed, done)
