@@ -23,10 +23,6 @@
   looks just like a dead key. A Play/Pause button that's designed as two elements is such a case,
   unless each of its lines has its label.
 - **What does a key do if the design leaves it out?** We take it that the highlight should stay put.
-- **Where does a session begin?** We take it that each begins on the home element, and refuse one
-  whose first label says otherwise, unless that label may be another element's with the same number.
-  So `start 1, right 1 "Try Premium"` is refused, though it may be an extra popup whose numbers begin
-  at 1. With home's label on the first line, it's reported as one.
 - **Which is it, if a recording fits both one extra stop and one wrong move?** We take it for the
   wrong move, so long as a key was pressed after it. A real extra stop can then be misreported.
 
@@ -42,6 +38,7 @@
 6. A wrong move doesn't turn the correct presses after it into faults, where they show which element
    it landed on. That move is reported, what follows is named, and those presses count as tested.
 7. The exit code is 0 only if the report has no fault and no doubt.
+8. A session is refused for where it began only if its `start` line has a label.
 
 ## Other rules
 - An element without a designed label may show any text. A label that the design gives is still
@@ -72,4 +69,7 @@
 - A key in a dialog counts as tested once it was pressed there from any opener, even an extra stop.
 - A fault whose sequence has a key that also led elsewhere says how to replay its whole session.
   Extra stops with different labels count as different places.
+- If a `start` line has no label, and its number later has one that home can't, the recordings get
+  the faults that they would with home's label on each `start` line. Where that changes what's found,
+  home is listed with that label.
 - A recording with a key that isn't among the design's keys is refused.

@@ -65,7 +65,9 @@ The report ends with a **Doubt**, which is `doubt` in the JSON, in two cases:
 `start` begins a session on the home element, and a file may have several. Each other line is a key,
 the number of the element that then had the highlight, and its label if that was captured. Numbers
 may differ between sessions, and whenever a screen or dialog is entered again. One number may belong
-to several elements, so long as they aren't on one screen during one visit.
+to several elements, so long as they aren't on one screen during one visit. Only a labeled
+`start` line is checked: it's refused if home can't have that label. Without a label, a session that
+began somewhere else shows as faults, or not at all.
 
 In both files, `#` starts a comment, and a label may contain `\"` and `\\`. A byte-order mark at
 the start of any line is ignored, so files can be joined by `cat`.

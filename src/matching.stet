@@ -5,6 +5,7 @@ import ./blame { Blame }
 import ./coincidences
 import ./design { Design, ElementId, home }
 import ./explaining { Explanation }
+import ./findings
 import ./focus_map { FocusMap }
 import ./namesakes
 import ./pairing { Pairing }
@@ -25,6 +26,9 @@ pub data Match {
   allows_shortcuts: Bool = true,
 }
 
+// Returns the element of each sighting.
+fn Match.names(self) -> List<ElementId?> { @map.place_of.map(place => @pairing.elements[place]) }
+
 // A reason not to trust the pairing, which the report has to give.
 pub type Doubt =
   | ambiguous(sighting: Size)  // This may be a wrong move or a coincidence.
@@ -40,7 +44,25 @@ fn Candidate.new(design: Design, take matched: Match) -> Candidate {
   Candidate { blame: blame.of(design, matched.map, matched.pairing), matched }
 }
 
+// If home's number goes to another element, it takes home's label to tell which lines are whose. So
+// that's supposed on each `start` line, if it changes what's found.
 pub fn find(design: Design, take recordings: Recordings) -> Match {
+  if not recordings.obscures_home(design) { return find_as_recorded(design, recordings) }
+  label = design.elements[home].label else return find_as_recorded(design, recordings)
+  labeled = recordings.with_start_label(label)
+  matched = find_as_recorded(design, recordings)
+  faults = findings.problems(design, matched.map, matched.pairing).size
+  if faults == 0 and tracing.all_habits.any(habits => walk(design, labeled, habits) is not none) {
+    return matched
+  }
+
+  other = find_as_recorded(design, labeled)
+  is_alike = other.names() == matched.names()
+    and findings.problems(design, other.map, other.pairing).size == faults
+  if is_alike { matched } else { other }
+}
+
+fn find_as_recorded(design: Design, take recordings: Recordings) -> Match {
   // Looking for faults in such numbers could take minutes, and find none that could be believed.
   reuses_numbers = coincidences.is_reuse_evident(recordings)
   if reuses_numbers and follow_design(design, recordings) is some(correct) { return correct }

@@ -152,38 +152,45 @@ fn Recordings.add_stop(edit self, number: Str, edit known: KnownNumbers) -> Stop
   stop
 }
 
-// Any label that the first number has is home's, for as long as the keys stay on home's screen.
+// A later line says nothing about the start, since its number may have gone to another element.
 fn Recordings.check_start(self, design: Design, session: Session) {
   // A session is refused for where it began only if its `start` line has a label.
   claim if fails { @sightings.get(session.start)?.is_labeled == true }
 
-  var element = home
-  for at in session.start..@sightings.size {
-    if at > session.start {
-      key = @sightings[at].key else return
-      element = design.destination(element, key, none) else return
-      if design.elements[element].screen != design.elements[home].screen { return }
-    }
-
-    if @stop_at(at).number != @stop_at(session.start).number { continue }
-    label = @label_at(at) else continue
-    if design.can_show(home, label, may_borrow: true) { return }
-    if at > session.start and could_be_elsewhere(design, label) { return }
-    fail Mistake {
-      file: session.file,
-      line: @sightings[session.start].line,
-      message: "a session has to start on `{design.elements[home].name}`, not on {lines.quote(label)}",
-    }
+  label = @label_at(session.start) else return
+  if design.can_show(home, label, may_borrow: true) { return }
+  fail Mistake {
+    file: session.file,
+    line: @sightings[session.start].line,
+    message: "a session has to start on `{design.elements[home].name}`, not on {lines.quote(label)}",
   }
 }
 
-// A wrong move may have led to another screen, where the number is another element's.
-fn could_be_elsewhere(design: Design, label: Str) -> Bool {
-  for id: ElementId, element in design.elements {
-    if element.screen != design.elements[home].screen and design.can_show(id, label) { return true }
+// Says whether a session starts without a label, on a number that later has one that home can't.
+pub fn Recordings.obscures_home(self, design: Design) -> Bool {
+  @stops.any(stop => {
+    start = @sessions[stop.session].start
+    not @sightings[start].is_labeled
+      and stop.number == @stop_at(start).number
+      and not design.can_show(home, stop.label)
+  })
+}
+
+// Returns the recordings as they would be with this label on each `start` line.
+pub fn Recordings.with_start_label(self, start_label: Str) -> Recordings {
+  var labeled = Recordings(), known = KnownNumbers {}
+  for at, sighting in @sightings {
+    if sighting.key is none {
+      labeled.sessions.push(@sessions[@stop_at(at).session])
+      known = KnownNumbers {}
+    }
+
+    label: Str? = if sighting.key is none { start_label } else { @label_at(at) }
+    stop = labeled.stop_for(@stop_at(at).number, label, edit known)
+    labeled.sightings.push(Sighting { ..sighting, stop, is_labeled: label is not none })
   }
 
-  false
+  labeled
 }
 
 // Returns the same lines, sorted into stops afresh now that it's known what each is a sighting of.

@@ -38,8 +38,8 @@ expect mistake_in("start 1\nrigth 2") == "r:2: `rigth` isn't one of the design's
 expect mistake_in("start 1\nup Play") == "r:2: expected a number, but found `Play`"
 expect mistake_in("start") == "r:1: expected a key, a number and perhaps a label in quotes"
 
-expect mistake_in("start 1\nup 1 \"Shop\"")
-  == "r:1: a session has to start on `home`, not on \"Shop\""
+expect mistake_in("start 1 \"Shop\"") == "r:1: a session has to start on `home`, not on \"Shop\""
+expect mistake_in("start 1\nup 1 \"Shop\"") == "accepted"
 
 test "a session doesn't carry on into the next file" {
   var recordings = read("start 1")
