@@ -163,11 +163,13 @@ test "input that can't be used exits with 2" with scenarios {
 }
 
 // In `recording`, a comma ends a line, and labels are in single quotes.
-fn expect_faults_on_films(recording: Str, stdout: Text) {
+fn expect_on_films(recording: Str, exit_code: u8, stdout: Text) {
   with_tool(() => {
-    expect run_on_films(recording) == CommandResult { exit_code: 1, stdout }
+    expect run_on_films(recording) == CommandResult { exit_code, stdout }
   })
 }
+
+fn expect_faults_on_films(recording: Str, stdout: Text) { expect_on_films(recording, 1, stdout) }
 
 test "a wrong move is one fault, though its screen is then renumbered" with scenarios {
   recording =
@@ -712,4 +714,164 @@ test "a session isn't refused for a popup that has home's number" with scenarios
 
       """,
   )
+}
+
+test "a way back that lands on another tile's title is a wrong move, with a doubt" with scenarios {
+  recording = "start 1 'Featured', down 2 'Dune', right 3 'Alien', ok 4 'Play', back 5 'Dune'"
+  expect_on_films(recording, 1, """
+    Elements
+      featured        "Featured"  #1 at r.rec:1
+      new1            "Dune"      #2 at r.rec:2
+      new1            "Dune"      #5 at r.rec:5
+      new2            "Alien"     #3 at r.rec:3
+      play from new2  "Play"      #4 at r.rec:4
+
+    Untested moves
+      featured  up left right ok back       at the start
+      search    up down left right ok back  never reached
+      new1      up down left ok back        after: down
+      new2      up down left right back     after: down right
+      new3      up down left right ok back  never reached
+      top1      up down left right ok back  never reached
+      top2      up down left right ok back  never reached
+      top3      up down left right ok back  never reached
+      play      up down left right ok       after: down right ok
+      cancel    up down left right ok back  never reached
+
+    Wrong moves
+      back on play should go to new2, but went to new1
+        keys: down right ok back
+        seen: r.rec:5
+
+    Doubt
+      r.rec:5 fits either a wrong move, or a correct app that reuses a number or a label; record more presses after it to tell which
+
+    1 wrong move, 0 extra stops, 56 of 60 moves untested
+
+    """)
+}
+
+test "a later press settles that, and isn't blamed itself" with scenarios {
+  recording =
+    "start 1 'Featured', down 2 'Dune', right 3 'Alien', ok 4 'Play', back 5 'Dune', left 5 'Dune'"
+  expect_on_films(recording, 1, """
+    Elements
+      featured        "Featured"  #1 at r.rec:1
+      new1            "Dune"      #2 at r.rec:2
+      new1            "Dune"      #5 at r.rec:5
+      new2            "Alien"     #3 at r.rec:3
+      play from new2  "Play"      #4 at r.rec:4
+
+    Untested moves
+      featured  up left right ok back       at the start
+      search    up down left right ok back  never reached
+      new1      up down ok back             after: down
+      new2      up down left right back     after: down right
+      new3      up down left right ok back  never reached
+      top1      up down left right ok back  never reached
+      top2      up down left right ok back  never reached
+      top3      up down left right ok back  never reached
+      play      up down left right ok       after: down right ok
+      cancel    up down left right ok back  never reached
+
+    Wrong moves
+      back on play should go to new2, but went to new1
+        keys: down right ok back
+        seen: r.rec:5
+
+    1 wrong move, 0 extra stops, 55 of 60 moves untested
+
+    """)
+}
+
+test "if the same way back also showed the right title, there's only the doubt" with scenarios {
+  recording = "start 1 'Featured', down 2 'Dune', right 3 'Alien', ok 4 'Play', back 5 'Alien', start 1 'Featured', down 2 'Dune', right 3 'Alien', ok 4 'Play', back 5 'Dune'"
+  expect_on_films(recording, 3, """
+    Elements
+      featured        "Featured"  #1 at r.rec:1
+      featured        "Featured"  #1 at r.rec:6
+      new1            "Dune"      #2 at r.rec:2
+      new1            "Dune"      #2 at r.rec:7
+      new2            "Alien"     #3 at r.rec:3
+      new2            "Alien"     #5 at r.rec:5
+      new2            "Alien"     #3 at r.rec:8
+      new2            "Dune"      #5 at r.rec:10
+      play from new2  "Play"      #4 at r.rec:4
+      play from new2  "Play"      #4 at r.rec:9
+
+    Untested moves
+      featured  up left right ok back       at the start
+      search    up down left right ok back  never reached
+      new1      up down left ok back        after: down
+      new2      up down left right back     after: down right
+      new3      up down left right ok back  never reached
+      top1      up down left right ok back  never reached
+      top2      up down left right ok back  never reached
+      top3      up down left right ok back  never reached
+      play      up down left right ok       after: down right ok
+      cancel    up down left right ok back  never reached
+
+    Doubt
+      r.rec:10 fits either a wrong move, or a correct app that reuses a number or a label; record more presses after it to tell which
+
+    0 wrong moves, 0 extra stops, 56 of 60 moves untested
+
+    """)
+}
+
+test "if later presses show that it was the opener, the row was reordered" with scenarios {
+  recording = "start 1 'Featured', down 2 'Dune', right 3 'Alien', ok 4 'Play', back 5 'Dune', left 6 'Alien', left 6 'Alien'"
+  expect_on_films(recording, 0, """
+    Elements
+      featured        "Featured"  #1 at r.rec:1
+      new1            "Dune"      #2 at r.rec:2
+      new1            "Alien"     #6 at r.rec:6
+      new2            "Alien"     #3 at r.rec:3
+      new2            "Dune"      #5 at r.rec:5
+      play from new2  "Play"      #4 at r.rec:4
+
+    Untested moves
+      featured  up left right ok back       at the start
+      search    up down left right ok back  never reached
+      new1      up down ok back             after: down
+      new2      up down right back          after: down right
+      new3      up down left right ok back  never reached
+      top1      up down left right ok back  never reached
+      top2      up down left right ok back  never reached
+      top3      up down left right ok back  never reached
+      play      up down left right ok       after: down right ok
+      cancel    up down left right ok back  never reached
+
+    0 wrong moves, 0 extra stops, 54 of 60 moves untested
+
+    """)
+}
+
+test "a film may be in two rows, and a tile may get a new title" with scenarios {
+  recording = "start 1 'Featured', down 2 'Dune', down 3 'Dune', ok 4 'Play', back 5 'Dune', ok 6 'Play', back 7 'Heat'"
+  expect_on_films(recording, 0, """
+    Elements
+      featured        "Featured"  #1 at r.rec:1
+      new1            "Dune"      #2 at r.rec:2
+      top1            "Dune"      #3 at r.rec:3
+      top1            "Dune"      #5 at r.rec:5
+      top1            "Heat"      #7 at r.rec:7
+      play from top1  "Play"      #4 at r.rec:4
+      play from top1  "Play"      #6 at r.rec:6
+
+    Untested moves
+      featured  up left right ok back       at the start
+      search    up down left right ok back  never reached
+      new1      up left right ok back       after: down
+      new2      up down left right ok back  never reached
+      new3      up down left right ok back  never reached
+      top1      up down left right back     after: down down
+      top2      up down left right ok back  never reached
+      top3      up down left right ok back  never reached
+      play      up down left right ok       after: down down ok
+      cancel    up down left right ok back  never reached
+
+    0 wrong moves, 0 extra stops, 56 of 60 moves untested
+
+    """)
 }
