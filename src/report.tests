@@ -17,12 +17,14 @@ data Setup {
   rebuilds_screens: Bool = false,
   numbering: Numbering = :unique,
   borrowed_texts: Int = 0,
+  repeats_films: Bool = false,
 }
 
 fn test_drive(seed: Int, setup: Setup) -> Trip {
   var rng = random.new(seed)
   var designed = television.generate(edit rng, setup.has_unique_texts)
   designed.numbering = setup.numbering
+  if setup.repeats_films { designed.repeat_films(edit rng) }
   for _ in 0..setup.borrowed_texts { designed.borrow_text(edit rng) }
   for edit page in designed.pages {
     if (if page.is_dialog { setup.rebuilds_dialogs } else { setup.rebuilds_screens }) {
@@ -83,6 +85,12 @@ test "an app that follows its design has no faults, and each element gets its na
   rebuilds_screens: Bool,
 ) {
   trip = test_drive(seed, Setup { bugs: 0, labels, rebuilds_screens })
+  trip.expect_the_truth()
+  expect trip.report.doubt is none
+}
+
+test "nor has it a fault or a doubt if one film is in several rows" (seed: Int, labels: Labels) {
+  trip = test_drive(seed, Setup { bugs: 0, labels, rebuilds_screens: true, repeats_films: true })
   trip.expect_the_truth()
   expect trip.report.doubt is none
 }
@@ -459,6 +467,50 @@ test "a fault that one session shows isn't hidden by another that shows a fault 
       expect together.has_faults() or together.doubt is not none
     }
   }
+}
+
+// Returns a session that ends as a dialog goes back to the wrong film, once both have been seen.
+fn trip_to_wrong_film(seed: Int, numbering: Numbering) -> Trip? {
+  var rng = random.new(seed)
+  var designed = television.generate(edit rng, false)
+  designed.numbering = numbering
+  for edit page in designed.pages { page.is_rebuilt = true }
+  landing = try designed.widgets.find_where(widget => not widget.is_text_designed)
+  var built = copy designed, tape = Tape {}, intended = Highlight {}
+  built.forget_openers(landing)
+  tape.record(edit rng, built, 30, 1.0)
+
+  for at, step in tape.steps {
+    intended.press(designed, step.button else continue)
+    if intended == step.highlight { continue }
+    opener = designed.widgets[intended.widget]
+    if opener.is_text_designed
+        or opener.screen != designed.widgets[landing].screen
+        or not tape.steps[..at].any(earlier => earlier.highlight.widget == landing) {
+      return none
+    }
+
+    script = Tape { text: tape.text.lines()[..at + 1].join("\n"), steps: tape.steps[..at + 1] }
+    return Trip { designed, built, tape: script, report: report_on(designed, script.text) }
+  }
+
+  none
+}
+
+test "a way back to the wrong film is that one wrong move, however the elements are numbered" {
+  set_time_limit(120s)
+  numbering = each(Numbering.all)
+  var tried = 0
+  for seed in 0..1000 {
+    trip = trip_to_wrong_film(seed, numbering) else continue
+    tried += 1
+    expect trip.bugs_reported() == trip.bugs_shown() and trip.report.doubt is not none
+    expect trip.report.wrong_moves.map(fault => fault.to.name)
+      == [trip.name_at(trip.tape.steps.size - 1)]
+    expect_faults_to_repeat(trip)
+  }
+
+  expect tried >= 50
 }
 
 // Where labels are missing, several explanations may fit, so this can't be exact. The seeds are

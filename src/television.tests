@@ -108,6 +108,13 @@ pub fn App.borrow_text(edit self, edit rng: Rng) {
   @widgets[tile].text = texts[rng.below(texts.size)]
 }
 
+// Gives each tile whose text isn't designed one of just a few, so that films are in several rows.
+pub fn App.repeat_films(edit self, edit rng: Rng) {
+  for edit widget in @widgets {
+    if not widget.is_text_designed { widget.text = "Film {rng.below(4)}" }
+  }
+}
+
 // Makes one key on one widget stick, skip a widget, jump anywhere or stop on a new widget.
 pub fn App.add_bug(edit self, edit rng: Rng, designed: App, may_add_widget: Bool) {
   from = rng.below(designed.widgets.size)
