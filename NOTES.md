@@ -7,9 +7,6 @@
   move, or a film of that name. We report the wrong moves if they happened every time, and are no
   more than the reused numbers and labels that they do away with. A label counts once for each move
   that led to it. The report then has a doubt.
-- **Does a film's title identify its tile?** We take it that it doesn't, since titles change. So
-  `down 2 "Dune", right 3 "Alien", ok 4, back 5 "Dune"` passes, though Back seems to have gone to the
-  wrong tile. Trusting titles would catch that, and give false faults to a row that's reordered.
 - **Are short keys worth a small risk?** We take it that they are. If a faulty app reuses a number or
   a label and that goes unnoticed, a shortcut may make a move that was never recorded, against rule
   1. A session's own keys would always be safe, but can run to hundreds.
@@ -39,6 +36,8 @@
    it landed on. That move is reported, what follows is named, and those presses count as tested.
 7. The exit code is 0 only if the report has no fault and no doubt.
 8. A session is refused for where it began only if its `start` line has a label.
+9. Titles give no fault or doubt to a correct app whose films keep their places, even with one film
+   in two rows.
 
 ## Other rules
 - An element without a designed label may show any text. A label that the design gives is still
@@ -46,6 +45,11 @@
 - If the design fits only with a reused number or label, and a key that sometimes went wrong would
   explain as much, there's a doubt but no fault. There isn't even a doubt if it takes an extra stop,
   or more wrong moves than reused numbers and labels, to explain the recording.
+- A title that points a way back to another element counts whatever number comes with it, even the
+  opener's own. It may be recorded on another line with the same number. A way back that shows no
+  such title is taken to have gone wrong as the key's others did, if that fits.
+- If the app has another fault, a way back that a number or a title calls wrong is a wrong move with
+  no doubt, even if the key also went right, unless that takes more faults besides.
 - A label is compared exactly, and an empty one counts as none. An element with the wrong text is
   reported as an extra stop.
 - A number is compared as it's written, so `07` isn't `7`.

@@ -72,6 +72,13 @@ began somewhere else shows as faults, or not at all.
 In both files, `#` starts a comment, and a label may contain `\"` and `\\`. A byte-order mark at
 the start of any line is ignored, so files can be joined by `cat`.
 
+A *title* is a label on an element that has none in the design. It counts for one thing, and never
+between sessions. If a move that's designed as `opener` lands on a title that isn't the opener's
+latest, and just one other element of that screen has it as its latest, that's a wrong move to that
+element. It comes with a doubt unless later presses settle it, and there's the doubt alone if the key
+also went right from that opener. If later presses show that the highlight was on the opener, the row
+was reordered, and nothing is reported.
+
 ## How it works
 
 1. **Map.** Sessions are joined at home, and onward wherever the same key was pressed on the same
@@ -86,7 +93,9 @@ the start of any line is ignored, so files can be joined by `cat`.
    reuses numbers, or that a film is called what a button is. If that alone accounts for
    everything, the design is believed. If every line has a label that names it, and numbers are
    reused, the labels are believed (src/matching.stet).
-5. **Report.** Each press is compared with the design (src/findings.stet), and each fault gets the
+5. **Check titles.** If a way back has landed on another element's title, it supposes that it went
+   there (src/guessing.stet), and keeps that if it leaves no more to explain (src/returning.stet).
+6. **Report.** Each press is compared with the design (src/findings.stet), and each fault gets the
    shortest recorded route, avoiding keys that didn't always do the same (src/routes.stet). If a
    faulty app seems to reuse numbers, a shortcut can't be trusted, so the route is a session's own
    keys, from its start or the last line with home's label, unless those are more than 1,000.
@@ -96,7 +105,7 @@ element, or on nothing. Where a wrong move could equally well have landed on sev
 report names any one of them, the same on every run, and doesn't say that others fit. An extra stop
 that acts just as a designed element would is taken for a wrong move to that element. Recording more
 labels, or going back over the same ground, settles these. Labels also shorten the keys for an app
-that renumbers its screens. A film's title isn't used to recognize its tile on a later visit.
+that renumbers its screens.
 
 ## What's proved and what's tested
 
@@ -135,6 +144,9 @@ when there's a doubt. On simulated apps, the tests require that:
   elements are numbered;
 - an app that keeps its numbers gets a fault or a doubt for one wrong move, if following the design
   would give one number to two elements. And two sessions that each show a fault don't pass together;
+- a session that ends as a dialog goes back to a film that was seen earlier, from another film of
+  that screen, gets just that wrong move and a doubt, if every line has its label. Titles change
+  nothing for a correct app whose films keep their places, even in several rows;
 - an extra stop with an element's label doesn't get its name, if a key did something else on each
   and the app keeps its numbers;
 - keys that showed different labels in two sessions come with a way to replay the session;

@@ -7,7 +7,7 @@ import ./pairing { Pairing }
 import ./tracing { Cause, Deviations, Trace }
 
 // An app that has this many coincidences is in the habit, so more of them are no surprise.
-const max_coincidences = 2
+pub const max_coincidences = 2
 
 pub data Blame {
   weight: Int,  // The faults and the coincidences together.

@@ -85,7 +85,12 @@ pub fn Explanation.beats(self, earlier: Explanation?) -> Bool {
 }
 
 // `faults` is how many another explanation has, since there's no use in one that has more.
-pub fn explain(design: Design, recordings: Recordings, faults: Int) -> Explanation? {
+pub fn explain(
+  design: Design,
+  recordings: Recordings,
+  faults: Int,
+  habits: Habits = Habits {},
+) -> Explanation? {
   var search = Search {
     design,
     recordings,
@@ -94,12 +99,12 @@ pub fn explain(design: Design, recordings: Recordings, faults: Int) -> Explanati
   }
 
   for pass in [Pass.narrow, :narrow_with_lapses, :wide, :wide_with_lapses] {
-    search.run(pass, Theory {})
+    search.run(pass, Theory { habits })
   }
 
   best = try search.best
   search.retrace(best)
-  Explanation { spots: search.trace.spots(), cost: best.cost }
+  Explanation { spots: search.trace.spots(), cost: best.cost, habits }
 }
 
 fn Search.run(edit self, pass: Pass, start: Theory) {

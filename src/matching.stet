@@ -1,11 +1,14 @@
 // Builds the recorded map and pairs it with the design. Each job needs the other's answer, since
 // it takes a pairing to see where a screen was rebuilt or a dialog opened. So both are done twice.
 // If that finds faults, simpler explanations are then looked for in the recordings themselves.
+part returning
+
 import ./blame { Blame }
 import ./coincidences
 import ./design { Design, ElementId, home }
 import ./explaining { Explanation }
 import ./findings
+import ./guessing
 import ./focus_map { FocusMap }
 import ./namesakes
 import ./pairing { Pairing }
@@ -13,7 +16,8 @@ import ./recordings { Recordings }
 import ./refining
 import ./spreading
 import ./steadiness
-import ./tracing { Habits, Spot, Trace }
+import ./titles { WayBack }
+import ./tracing { Cause, Deviations, Habits, Spot, Trace }
 import ./visits
 
 pub data Match {
@@ -44,9 +48,24 @@ fn Candidate.new(design: Design, take matched: Match) -> Candidate {
   Candidate { blame: blame.of(design, matched.map, matched.pairing), matched }
 }
 
+fn Candidate.explained(
+  design: Design,
+  recordings: Recordings,
+  explanation: Explanation,
+) -> Candidate {
+  if not explanation.habits.reuses_numbers {
+    return Candidate(design, pair_as(design, recordings, explanation.elements()))
+  }
+
+  Candidate(design, Match {
+    ..adopt(design, recordings, explanation.spots),
+    allows_shortcuts: false,
+  })
+}
+
 // If home's number goes to another element, it takes home's label to tell which lines are whose. So
 // that's supposed on each `start` line, if it changes what's found.
-pub fn find(design: Design, take recordings: Recordings) -> Match {
+pub fn find(design: Design, recordings: Recordings) -> Match {
   if not recordings.obscures_home(design) { return find_as_recorded(design, recordings) }
   label = design.elements[home].label else return find_as_recorded(design, recordings)
   labeled = recordings.with_start_label(label)
@@ -62,7 +81,11 @@ pub fn find(design: Design, take recordings: Recordings) -> Match {
   if is_alike { matched } else { other }
 }
 
-fn find_as_recorded(design: Design, take recordings: Recordings) -> Match {
+fn find_as_recorded(design: Design, recordings: Recordings) -> Match {
+  heed_titles(design, recordings, find_by_numbers(design, recordings))
+}
+
+fn find_by_numbers(design: Design, take recordings: Recordings) -> Match {
   // Looking for faults in such numbers could take minutes, and find none that could be believed.
   reuses_numbers = coincidences.is_reuse_evident(recordings)
   if reuses_numbers and follow_design(design, recordings) is some(correct) { return correct }
@@ -164,10 +187,14 @@ fn settle(design: Design, take as_designed: Match, take rival: Candidate) -> Mat
   needed = coincidences.find(design, as_designed.map, as_designed.pairing)
   remaining = coincidences.find(design, faulty.map, faulty.pairing)
   if blamed.faults + remaining.size > needed.size { return as_designed }
+  in_doubt(design, as_designed, faulty, needed[0])
+}
 
+// Chooses between two matches that the recordings can't tell apart from this sighting on.
+fn in_doubt(design: Design, take milder: Match, take faulty: Match, sighting: Size) -> Match {
   is_steady = steadiness.find(design, faulty.map, faulty.pairing).is_all_steady()
-  var chosen = if is_steady { faulty } else { as_designed }
-  chosen.doubt = :ambiguous(needed[0])
+  var chosen = if is_steady { faulty } else { milder }
+  chosen.doubt = :ambiguous(sighting)
   chosen.allows_shortcuts = false
   chosen
 }
@@ -210,15 +237,7 @@ fn Candidate.doubt_unless(edit self, is_explained: Bool) {
 // Takes the explanation's names if they blame less. If they don't, but it's complete, it still
 // shows that the faults aren't too many.
 fn Candidate.consider(edit self, design: Design, recordings: Recordings, explanation: Explanation) {
-  other = Candidate(
-    design,
-    if explanation.habits.reuses_numbers {
-      adopt(design, recordings, explanation.spots)
-    } else {
-      pair_as(design, recordings, explanation.elements())
-    },
-  )
-
+  other = Candidate.explained(design, recordings, explanation)
   is_better = other.blame < @blame
   if is_better { self = other }
   if is_better or explanation.is_complete { @doubt_unless(explanation.is_complete) }

@@ -2,6 +2,7 @@
 // long as the recorded numbers and labels allow that.
 import ./design { Design, ElementId, KeyId, home }
 import ./recordings { Recordings, StopId }
+import ./titles { Titles }
 import ./visits { Trail }
 
 // Where the highlight can be. An extra stop may be renumbered, so it's known by one of its stops.
@@ -24,6 +25,9 @@ pub data Habits {
 
   // An element that has no label in the design may show one that another has.
   borrows_labels: Bool = false,
+
+  // Films may change places, so a title doesn't say where a way back landed.
+  reorders_rows: Bool = true,
 }
 
 // Those that leave the most evidence come first.
@@ -51,6 +55,7 @@ pub type Trace {
   pub readonly trail: Trail = Trail(),
   steps: List<Step> = [],
   last_seen: SideTable<ElementId, Size?>,
+  titles: Titles,                // None are noted if rows may be reordered.
   pub readonly effort: Int = 0,  // How many sightings it has tried, counting those that it forgot.
 }
 
@@ -60,6 +65,7 @@ pub fn Trace.new(design: Design, recordings: Recordings, habits: Habits = Habits
     recordings,
     habits,
     last_seen: SideTable<ElementId, Size?>.filled(design.elements, none),
+    titles: Titles(design, recordings),
   }
 }
 
@@ -80,19 +86,28 @@ pub fn Trace.cause_of(self, sighting: Size) -> Cause? {
 // an extra stop that `deviations` doesn't have.
 pub fn Trace.follow(edit self, deviations: Deviations) {
   while not @is_complete() {
-    next: Spot = if @cause_of(@reach()) is some(cause) {
-      deviations.get(Cause { ..cause, only_at: @reach() })
-        else deviations.get(cause)
-        else @designed_outcome(@reach())
-        else return
-    } else {
-      :designed(home)
-    }
-
+    next = @next_spot(deviations) else return
     @effort += 1
     if not @fits(next) { return }
     @push(next)
   }
+}
+
+// Returns where the next key leads, or none if it's on an extra stop and `deviations` doesn't say.
+pub fn Trace.next_spot(self, deviations: Deviations) -> Spot? {
+  cause = @cause_of(@reach()) else return :designed(home)
+  deviations.get(Cause { ..cause, only_at: @reach() })
+    else deviations.get(cause)
+    else @designed_outcome(@reach())
+}
+
+// Takes the next sighting for this spot, whatever its title says. Returns false if its number or a
+// designed label rules that out.
+pub fn Trace.try_step(edit self, spot: Spot) -> Bool {
+  @effort += 1
+  if not @fits_but_for_title(spot) { return false }
+  @push(spot)
+  true
 }
 
 // Begins a stretch, in which the next sighting is of this spot whether it fits or not, and follows
@@ -116,6 +131,21 @@ pub fn Trace.designed_outcome(self, press: Size) -> Spot? {
     :element(to) => :designed(to)
     :opener => @steps[@trail.opener_at(press - 1) else panic("only a dialog has an opener")].spot
   }
+}
+
+// Returns the next key and the element that it should lead to, if it's designed as `opener`.
+pub fn Trace.way_back(self) -> (Cause, ElementId)? {
+  cause = try @cause_of(@reach())
+  from = try cause.from.element()
+  if @design.elements[from].targets[cause.key] != :opener { return none }
+  (cause, try (try @designed_outcome(@reach())).element())
+}
+
+// Returns what the next sighting is by its title, if it's the end of a way back.
+pub fn Trace.landing_by_title(self) -> ElementId? {
+  if @habits.reorders_rows or @label() is none { return none }
+  (_, opener) = try @way_back()
+  @titles.landing(@reach(), opener)
 }
 
 // An extra stop often just gets in the way of a move. Given that the highlight is on one, this
@@ -151,6 +181,11 @@ pub fn Trace.can_show(self, element: ElementId) -> Bool {
 
 // Says whether the next sighting could be of this spot.
 pub fn Trace.fits(self, spot: Spot) -> Bool {
+  if @landing_by_title() is some(element) and spot != :designed(element) { return false }
+  @fits_but_for_title(spot)
+}
+
+fn Trace.fits_but_for_title(self, spot: Spot) -> Bool {
   match spot {
     :designed(element) if @habits.reuses_numbers => @fits_in_visit(element)
     :designed(element) => @fits_element(element)
@@ -218,6 +253,10 @@ fn Trace.push(edit self, spot: Spot, is_resumed: Bool = false) {
   first = @recordings.stop_at(at).first_sighting
   was_outside = not @habits.reuses_numbers and first < at and @trail.opener_at(first) is none
   @trail.push(@design, @recordings.sightings[at].key, spot.element(), was_outside)
+  if not @habits.reorders_rows and @label() is not none and spot is :designed(id) {
+    @titles.note(at, id)
+  }
+
   @steps.push(Step {
     spot: if is_resumed { spot } else { @known_spot() else spot },
     stretch_start: if is_resumed { at } else { @stretch_start() },
@@ -239,4 +278,5 @@ pub fn Trace.rewind(edit self, reach: Size) {
 
   @steps.truncate(reach)
   @trail.truncate(reach)
+  @titles.rewind(reach)
 }

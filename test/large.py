@@ -109,3 +109,13 @@ expect_wrong_move("one skipped tile", record(moves, 200, 1000), "t2_4")
 moves["t2_2"]["right"] = "t90_47"
 recording = record(moves, 100, 500, renumbers=True, label_chance=0)
 expect_wrong_move("one jump, with no labels and new numbers at each visit", recording, "t90_47")
+
+# Each tile now shows a film's title, and the dialog goes back to the tile on its opener's left.
+with open("large.map", "w") as file:
+    file.write(design.replace(' "Tile"', ""))
+script = 'start 0\ndown 1 "0"' + "".join(f'\nright {at + 1} "{at}"' for at in range(1, COLUMNS))
+lines = script.splitlines()
+scripts = ["\n".join(lines[: at + 2]) + f'\nok 98\nback 99 "{at - 1}"' for at in range(1, COLUMNS)]
+report = run("ways back that only titles show to be wrong", "\n".join(scripts * 350), 1)
+found = [(fault["expected"], fault["to"]["name"]) for fault in report["wrong_moves"]]
+assert found == [(f"t0_{at}", f"t0_{at - 1}") for at in range(1, COLUMNS)], found
