@@ -1,37 +1,23 @@
 # Notes
 
 ## Open questions about the spec
-- **Which is it, if a recording fits both a correct app and a faulty one?** Rules 4 and 5 can't both
-  be kept then. `start 1, down 2, right 3, ok 4, back 2` is a dialog that returned to the wrong tile,
-  or a screen that came back with its numbers moved round. A last line `down 3 "Search"` is a wrong
-  move, or a film of that name. We report the wrong moves if they happened every time, and are no
-  more than the reused numbers and labels that they do away with. A label counts once for each move
-  that led to it. The report then has a doubt.
-- **Are short keys worth a small risk?** We take it that they are. If a faulty app reuses a number or
-  a label and that goes unnoticed, a shortcut may make a move that was never recorded, against rule
-  1. A session's own keys would always be safe, but can run to hundreds.
-- **Does a dialog stay open beneath a screen?** We take it that it closes. So a player that's designed
-  as a `screen`, and returns to the dialog that started it, becomes that dialog's opener, and a
-  correct Back to the tile is a false fault.
-- **How unstable are the numbers?** We take it that a number means nothing outside its session, that
-  it holds while the highlight stays on one screen, and that an element may have a new one when its
-  screen is next visited, even one that another element had. An app gets false faults if it
-  renumbers a screen while it's in use, or gives two elements of it one number at once, since that
-  looks just like a dead key. A Play/Pause button that's designed as two elements is such a case,
-  unless each of its lines has its label.
-- **What does a key do if the design leaves it out?** We take it that the highlight should stay put.
-- **Which is it, if a recording fits both one extra stop and one wrong move?** We take it for the
-  wrong move, so long as a key was pressed after it. A real extra stop can then be misreported.
+- **Should a doubt name the line of the wrong move?** It names the first line with a reused number,
+  label or title, as it always has. So `ok 1 "Play", back 5 "Dune"` names the `ok` line if home was
+  number 1 too, though it's the presses after `back` that would settle it.
 
 ## Rules that must always hold
 1. Every key sequence starts at home and uses only moves that were actually recorded. A fault's
-   sequence ends with the move that shows the fault.
+   sequence ends with the move that shows the fault. The exception is a recording that fits both a
+   correct app and a faulty one: short keys stay, so if a faulty app reuses a number or a label and
+   that goes unnoticed, a shortcut may make a move that was never recorded.
 2. A key that was never tried is called untested, and never broken. A key that was tried is never
    called untested.
 3. Two elements stay distinct when their recorded behavior differs, even if they have the same label.
-4. No recorded move that goes against the design is left out of the report.
+4. No recorded move that goes against the design is left out of the report. The exception is a
+   recording that fits both a correct app and a faulty one, where the correct one is believed.
 5. An app that follows its design gets no faults, however its elements are numbered and however few
-   labels were recorded.
+   labels were recorded. The exception is a recording that fits both a correct app and a faulty one,
+   where the faulty one is believed. Its wrong moves then come with a doubt.
 6. A wrong move doesn't turn the correct presses after it into faults, where they show which element
    it landed on. That move is reported, what follows is named, and those presses count as tested.
 7. The exit code is 0 only if the report has no fault and no doubt.
@@ -40,11 +26,21 @@
    in two rows.
 
 ## Other rules
+- If a recording fits both a correct app and a faulty one, the faulty one is believed if it has only
+  wrong moves, they happened every time, and they're no more than the reused numbers, labels and
+  titles that they do away with. A label counts once for each move that led to it. If they didn't
+  happen every time, there's a doubt but no fault. There isn't even a doubt if it takes an extra
+  stop, or more wrong moves than that.
+- If a recording fits both one extra stop and one wrong move, it's the wrong move, so long as a key
+  was pressed after it. A real extra stop can then be misreported.
+- A number means nothing outside its session. It holds while the highlight stays on one screen, and
+  an element may have a new one at the next visit, even one that another element had. An app gets
+  false faults if it renumbers a screen that's in use, or gives two elements of it one number at once.
+- A screen closes every dialog. So a player that's designed as a `screen`, and returns to the dialog
+  that started it, becomes that dialog's opener, and a correct Back to the tile is a false fault.
+- A key that the design leaves out should leave the highlight where it is.
 - An element without a designed label may show any text. A label that the design gives is still
   taken for the element that has it, unless a film of that name explains the recordings better.
-- If the design fits only with a reused number or label, and a key that sometimes went wrong would
-  explain as much, there's a doubt but no fault. There isn't even a doubt if it takes an extra stop,
-  or more wrong moves than reused numbers and labels, to explain the recording.
 - A title that points a way back to another element counts whatever number comes with it, even the
   opener's own. It may be recorded on another line with the same number. A way back that shows no
   such title is taken to have gone wrong as the key's others did, if that fits.
@@ -75,5 +71,6 @@
   Extra stops with different labels count as different places.
 - If a `start` line has no label, and its number later has one that home can't, the recordings get
   the faults that they would with home's label on each `start` line. Where that changes what's found,
-  home is listed with that label.
+  home is listed with that label. No other recording is matched twice like this, so leaving the label
+  out can still change which of several explanations is reported.
 - A recording with a key that isn't among the design's keys is refused.

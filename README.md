@@ -32,9 +32,10 @@ fault.
 The report ends with a **Doubt**, which is `doubt` in the JSON, in two cases:
 - No explanation was found that fits every line. Names may then be wrong, and one bug may show as
   many faults.
-- The recordings fit both a wrong move and a correct app that reuses a number or a label. It's listed
-  as a fault if that key always went wrong. Otherwise there's the doubt alone. A few more presses
-  after it usually settle which it is.
+- The recordings fit both a wrong move and a correct app that reuses a number or a label, or reorders
+  a row. It's listed as a fault if that key always went wrong. Otherwise there's the doubt alone. So
+  a reordered row, or a correct app that reuses numbers, may get a doubt. A few more presses after it
+  usually settle which it is.
 
 ## The design
 
@@ -51,6 +52,7 @@ The report ends with a **Doubt**, which is `doubt` in the JSON, in two cases:
 - `keys` lists the remote's keys. Without that line, they're these six.
 - An indented line is an element: a unique name, its label if that's fixed, and where each key
   leads. A key that's left out should leave the highlight where it is. The first element is home.
+- A button whose text changes, such as Play/Pause, is designed as one element with no label.
 - A `dialog` is anything that opens on top of a screen or of another dialog. Design it once, however
   many tiles open it. In a dialog, `opener` is the element that it was opened from. Going to a
   `screen` closes every dialog, so a player that returns to an open dialog has to be a `dialog` too.
@@ -125,6 +127,9 @@ that renumbers its screens.
 - The JSON reads back as the same report.
 - The text has each fault's keys, each row of the table of untested moves, and any doubt.
 
+**Proved** of the check on a session's start (src/recordings.stet): it refuses only a `start` line
+that has a label.
+
 The proofs stop at the map. That a place on it is really one element, and has the right name, is
 only tested. So are the rest of each entry (such as where the key should have gone, and the warning
 that its keys don't always do the same), the table's layout, that the text has no other keys, that
@@ -149,6 +154,8 @@ when there's a doubt. On simulated apps, the tests require that:
   nothing for a correct app whose films keep their places, even in several rows;
 - an extra stop with an element's label doesn't get its name, if a key did something else on each
   and the app keeps its numbers;
+- a session whose first number later has another label gets the same faults whether or not its
+  `start` line has home's;
 - keys that showed different labels in two sessions come with a way to replay the session;
 - a fault's keys repeat it on the faulty app, and each of them makes a move that was really recorded.
   This isn't assured if a key only sometimes goes wrong, or if a faulty app reuses a number or a
@@ -174,10 +181,12 @@ A bug is a key on an element that went wrong in a recording, and it's found if a
 element and key. Every other entry under Wrong moves and Extra stops is a false alarm, including a
 second one for the same bug.
 
-Half a million presses on 5,000 elements take under a second, or half a minute if they show
-thousands of faults. A session that rebuilds a screen 200,000 times takes two seconds. With two bugs
-on 60 tiles, 90,000 presses take a few seconds, or up to half a minute if numbers start again at each
-visit (slow/long_recordings.sh, which is run by hand).
+Half a million presses on 5,000 elements take a second or two, or half a minute if they show
+thousands of faults. If every line has a title and numbers start again at each visit, they can take
+a minute. A session that rebuilds a screen 200,000 times takes two seconds. If titles call ways back
+wrong, half a million presses take up to ten seconds. With two bugs on 60 tiles, 90,000 presses take
+a few seconds, or up to half a minute if numbers start again at each visit (slow/long_recordings.sh,
+which is run by hand).
 
 Each search is cut off after some seconds' work, counted in steps so that the report is the same on
 any machine. On 60 unlabeled tiles that are renumbered at each visit, six bugs take about a second,
