@@ -35,7 +35,7 @@
   was pressed after it. A real extra stop can then be misreported.
 - A number means nothing outside its session. It holds while the highlight stays on one screen, and
   an element may have a new one at the next visit, even one that another element had. An app gets
-  false faults if it renumbers a screen that's in use, or gives two elements of it one number at once.
+  false faults if it renumbers a screen that's in use, or gives two of its elements one number.
 - A screen closes every dialog. So a player that's designed as a `screen`, and returns to the dialog
   that started it, becomes that dialog's opener, and a correct Back to the tile is a false fault.
 - A key that the design leaves out should leave the highlight where it is.

@@ -1,6 +1,7 @@
 // Builds the recorded map and pairs it with the design. Each job needs the other's answer, since
 // it takes a pairing to see where a screen was rebuilt or a dialog opened. So both are done twice.
 // If that finds faults, simpler explanations are then looked for in the recordings themselves.
+// Titles are looked at last (returning.stet).
 part returning
 
 import ./blame { Blame }
@@ -8,8 +9,8 @@ import ./coincidences
 import ./design { Design, ElementId, home }
 import ./explaining { Explanation }
 import ./findings
-import ./guessing
 import ./focus_map { FocusMap }
+import ./guessing
 import ./namesakes
 import ./pairing { Pairing }
 import ./recordings { Recordings }
