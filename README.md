@@ -188,6 +188,9 @@ wrong, half a million presses take up to ten seconds. With two bugs on 60 tiles,
 a few seconds, or up to half a minute if numbers start again at each visit (slow/long_recordings.sh,
 which is run by hand).
 
+A faulty app's recordings are matched twice, and take twice as long, if a `start` line has no label
+and its number later has another element's. Labeling the `start` lines avoids that.
+
 Each search is cut off after some seconds' work, counted in steps so that the report is the same on
 any machine. On 60 unlabeled tiles that are renumbered at each visit, six bugs take about a second,
 14 are usually explained, and 30 aren't. On 5,000, three wrong moves may already be too many. Without
