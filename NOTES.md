@@ -1,9 +1,7 @@
 # Notes
 
 ## Open questions about the spec
-- **Should a doubt name the line of the wrong move?** It names the first line with a reused number,
-  label or title, as it always has. So `ok 1 "Play", back 5 "Dune"` names the `ok` line if home was
-  number 1 too, though it's the presses after `back` that would settle it.
+None.
 
 ## Rules that must always hold
 1. Every key sequence starts at home and uses only moves that were actually recorded. A fault's
@@ -24,6 +22,11 @@
 8. A session is refused for where it began only if its `start` line has a label.
 9. Titles give no fault or doubt to a correct app whose films keep their places, even with one film
    in two rows.
+10. An app that remembers as designed gets no faults, with only rule 5's exception.
+11. Every key sequence sets up the memory that it relies on, by recorded moves alone, with only rule
+    1's exception. It starts with nothing remembered, and uses a move to a group only where the design
+    then expects the same member as at a recorded press of that move.
+12. A group whose memory was never tried is called untested, and one whose memory was tried never is.
 
 ## Other rules
 - If a recording fits both a correct app and a faulty one, the faulty one is believed if it has only
@@ -31,6 +34,11 @@
   titles that they do away with. A label counts once for each move that led to it. If they didn't
   happen every time, there's a doubt but no fault. There isn't even a doubt if it takes an extra
   stop, or more wrong moves than that.
+- A doubt between a wrong move and a correct app names the first press that would be a wrong move.
+- A move to a group should go to the member that last had the highlight in that session, however it
+  got there, or else to the first. A dialog's groups forget when it closes.
+- Presses that expected different members aren't a difference in behavior.
+- Titles count for a move to a group as for a way back, with the expected member as the opener.
 - If a recording fits both one extra stop and one wrong move, it's the wrong move, so long as a key
   was pressed after it. A real extra stop can then be misreported.
 - A number means nothing outside its session. It holds while the highlight stays on one screen, and
