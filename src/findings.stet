@@ -115,6 +115,14 @@ pub fn problems(design: Design, map: FocusMap, pairing: Pairing) -> List<Problem
   presses_by_problem(design, map, pairing).keys()
 }
 
+pub fn first_wrong_move(design: Design, map: FocusMap, pairing: Pairing) -> Size? {
+  for problem, presses in presses_by_problem(design, map, pairing) {
+    if problem is :wrong_move(_, _) { return presses[0] }
+  }
+
+  none
+}
+
 fn presses_by_problem(design: Design, map: FocusMap, pairing: Pairing) -> Map<Problem, List<Size>> {
   claim every problem, presses in result {
     every press in presses { shows(design, map, pairing, press, problem) }

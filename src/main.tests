@@ -875,3 +875,35 @@ test "a film may be in two rows, and a tile may get a new title" with scenarios 
 
     """)
 }
+
+test "a doubt alone names the press that would be a wrong move" with scenarios {
+  recording = "start 1 'Featured', down 2 'Dune', right 3 'Alien', ok 1 'Play', back 3 'Alien', left 2 'Dune', down 4 'Heat', right 5 'Rocky', up 3 'Alien', ok 1 'Play', back 2 'Dune'"
+  expect_on_films(recording, 3, """
+    Elements
+      featured        "Featured"  #1 at r.rec:1
+      new1            "Dune"      #2 at r.rec:2
+      new2            "Alien"     #3 at r.rec:3
+      new2            "Dune"      #2 at r.rec:11
+      top1            "Heat"      #4 at r.rec:7
+      top2            "Rocky"     #5 at r.rec:8
+      play from new2  "Play"      #1 at r.rec:4
+
+    Untested moves
+      featured  up left right ok back       at the start
+      search    up down left right ok back  never reached
+      new1      up left ok back             after: down
+      new2      up down right back          after: down right
+      new3      up down left right ok back  never reached
+      top1      up down left ok back        after: down right ok back left down
+      top2      down left right ok back     after: down right ok back left down right
+      top3      up down left right ok back  never reached
+      play      up down left right ok       after: down right ok
+      cancel    up down left right ok back  never reached
+
+    Doubt
+      r.rec:11 fits either a wrong move, or a correct app that reuses a number or a label; record more presses after it to tell which
+
+    0 wrong moves, 0 extra stops, 52 of 60 moves untested
+
+    """)
+}

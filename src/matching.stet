@@ -34,10 +34,15 @@ pub data Match {
 // Returns the element of each sighting.
 fn Match.names(self) -> List<ElementId?> { @map.place_of.map(place => @pairing.elements[place]) }
 
+// Returns the first press that's a wrong move.
+fn Match.first_wrong_move(self, design: Design) -> Size? {
+  findings.first_wrong_move(design, @map, @pairing)
+}
+
 // A reason not to trust the pairing, which the report has to give.
 pub type Doubt =
-  | ambiguous(sighting: Size)  // This may be a wrong move or a coincidence.
-  | unexplained                // No app was found that could have made the recordings.
+  | ambiguous(press: Size)  // This is the first that may be a wrong move, or else a coincidence.
+  | unexplained             // No app was found that could have made the recordings.
 
 // A survey seldom improves on an explanation that has no more faults than this.
 const faults_without_survey = 2
@@ -188,14 +193,15 @@ fn settle(design: Design, take as_designed: Match, take rival: Candidate) -> Mat
   needed = coincidences.find(design, as_designed.map, as_designed.pairing)
   remaining = coincidences.find(design, faulty.map, faulty.pairing)
   if blamed.faults + remaining.size > needed.size { return as_designed }
-  in_doubt(design, as_designed, faulty, needed[0])
+  in_doubt(design, as_designed, faulty)
 }
 
-// Chooses between two matches that the recordings can't tell apart from this sighting on.
-fn in_doubt(design: Design, take milder: Match, take faulty: Match, sighting: Size) -> Match {
+// Chooses between two matches that the recordings can't tell apart.
+fn in_doubt(design: Design, take milder: Match, take faulty: Match) -> Match {
+  first = faulty.first_wrong_move(design) else panic("it takes a wrong move to doubt the design")
   is_steady = steadiness.find(design, faulty.map, faulty.pairing).is_all_steady()
   var chosen = if is_steady { faulty } else { milder }
-  chosen.doubt = :ambiguous(sighting)
+  chosen.doubt = :ambiguous(min(first, chosen.first_wrong_move(design) else first))
   chosen.allows_shortcuts = false
   chosen
 }

@@ -11,12 +11,8 @@ fn heed_titles(design: Design, recordings: Recordings, take matched: Match) -> M
 
   var rival = rival_by_titles(design, recordings, matched, as_designed is none) else return matched
   if not matched.allows_shortcuts { rival.matched.allows_shortcuts = false }
-  correct = as_designed else return without_namesakes(design, rival)
-
-  wrong = rival.matched.suspect_ways_back(design).filter(way => way.reached != way.opener)
-  needed = coincidences.find(design, correct.map, correct.pairing) + wrong.map(way => way.press)
-  first = needed.min() else panic("it takes a coincidence or a title to doubt the design")
-  in_doubt(design, matched, rival.matched, first)
+  if as_designed is none { return without_namesakes(design, rival) }
+  in_doubt(design, matched, rival.matched)
 }
 
 fn Match.suspect_ways_back(self, design: Design) -> List<WayBack> {

@@ -90,3 +90,7 @@ test "titles change nothing for a correct app whose films keep their places" {
     expect heed_titles(design, recordings, matched) == matched
   }
 }
+
+test "a doubt names the first press that would be a wrong move, not an earlier reused number" {
+  expect verdict("~, ok 1 'Play', back 5 'Dune'") == "back to new1 r:5, doubt r:5"
+}
