@@ -45,6 +45,7 @@ test "whatever was recorded, labels and numbers are never contradicted" (
   steps: List<(Action, Number, Shown)>,
   has_dialogs: Bool,
 ) {
+  set_time_limit(120s)
   design = designs.parse("d", if has_dialogs { cinema } else { shelf })
   var text = "start 1"
   for (action, number, shown) in steps {
