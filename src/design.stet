@@ -4,6 +4,7 @@ import ./lines { Line, Mistake, Token }
 pub type KeyId = index of Design.keys
 pub type ScreenId = index of Design.screens
 pub type ElementId = index of Design.elements
+pub type GroupId = index of Design.groups
 
 pub type Target =
   | stays
@@ -18,12 +19,17 @@ pub data Element {
   label: Text?,  // An element without one may show any text, as a film's tile does.
   screen: ScreenId,
   targets: SideTable<KeyId, Target>,
+  groups: List<GroupId> = [],  // Those that it's a member of.
 }
+
+// Elements of one screen that remember which of them last had the highlight.
+pub data Group { name: Text, screen: ScreenId, members: List<ElementId> }
 
 pub type Design {
   pub readonly keys: List<Text>,
   pub readonly screens: List<Screen> = [],
   pub readonly elements: List<Element> = [],
+  pub readonly groups: List<Group> = [],
   by_label: Map<Text, List<ElementId>> = Map(),
 }
 
@@ -68,12 +74,14 @@ pub fn Design.can_show(self, element: ElementId, label: Str?, may_borrow: Bool =
 
 pub fn parse(file: Str, text: Str) -> Design {
   var design = Design { keys: usual_keys }
-  var ids = Map<Text, ElementId>(), element_lines = List<Line>()
+  var ids = Map<Text, ElementId>(), element_lines = List<Line>(), group_lines = List<Line>()
   var is_first_line = true
   lines.for_each(file, text, line => {
     if line.is_indented {
       design.add_element(line, edit ids)
       element_lines.push(line)
+    } else if line.tokens[0] is :word("group") {
+      group_lines.push(line)
     } else {
       design.read_heading(line, is_first_line)
     }
@@ -89,7 +97,9 @@ pub fn parse(file: Str, text: Str) -> Design {
     fail element_lines[0].mistake("the first element is home, so it can't be in a dialog")
   }
 
-  // Moves are read last, since one may lead to an element that's further down.
+  // Groups and moves are read last, since one may name an element that's further down.
+  var group_ids = Map<Text, GroupId>()
+  for line in group_lines { design.add_group(line, ids, edit group_ids) }
   for index, line in element_lines { design.read_moves(ElementId(index), line, ids) }
 
   design
@@ -107,7 +117,7 @@ fn Design.read_heading(edit self, line: Line, is_first_line: Bool) {
     [:word("screen"), :word(name)] => @screens.push(Screen { name, is_dialog: false })
     [:word("dialog"), :word(name)] => @screens.push(Screen { name, is_dialog: true })
     else => fail line.mistake(
-      "expected `keys KEY...`, `screen NAME`, `dialog NAME` or an indented element"
+      "expected `keys KEY...`, `screen NAME`, `dialog NAME`, `group NAME MEMBER...` or an indented element"
     )
   }
 }
@@ -160,6 +170,45 @@ fn Design.add_element(edit self, line: Line, edit ids: Map<Text, ElementId>) {
     screen: ScreenId(@screens.size - 1),
     targets: SideTable<KeyId, Target>.filled(@keys, :stays),
   })
+}
+
+fn Design.add_group(
+  edit self,
+  line: Line,
+  ids: Map<Text, ElementId>,
+  edit group_ids: Map<Text, GroupId>,
+) {
+  if line.tokens.size < 3 {
+    fail line.mistake("a group needs a name and at least one member")
+  }
+
+  name = read_name(line, line.tokens[1])
+  if name == "opener" {
+    fail line.mistake("`opener` is reserved, so it can't name a group")
+  }
+
+  if ids.has(name) {
+    fail line.mistake("there's already an element named `{name}`")
+  }
+
+  if group_ids.has(name) { fail line.mistake("there's already a group named `{name}`") }
+
+  var members = Set<ElementId>()
+  for token in line.tokens[2..] {
+    member = read_name(line, token)
+    id = ids.get(member) else fail line.mistake("there's no element named `{member}`")
+    if not members.add(id) { fail line.mistake("the member `{member}` is listed twice") }
+  }
+
+  screen = @elements[members.keys()[0]].screen
+  if members.any(member => @elements[member].screen != screen) {
+    fail line.mistake("a group's members have to be on one screen or dialog")
+  }
+
+  group = GroupId(@groups.size)
+  group_ids[name] = group
+  for member in members { @elements[member].groups.push(group) }
+  @groups.push(Group { name, screen, members: members.keys() })
 }
 
 fn Design.read_moves(edit self, from: ElementId, line: Line, ids: Map<Text, ElementId>) {

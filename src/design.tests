@@ -22,6 +22,13 @@ test "a designed label belongs to the elements that have it" {
   expect design.can_show(tile, "Dune") and not design.can_show(tile, "Search")
 }
 
+test "a group may stand anywhere, doesn't end its screen, and may share members" {
+  design = parse("d", "group early b a\nscreen s\n a\ngroup late b\n b\n group")
+  expect design.groups.map(group => group.members) == [[ElementId(1), home], [ElementId(1)]]
+  expect design.elements.map(element => element.groups.size) == [1, 2, 0]
+  expect design.screens.size == 1
+}
+
 fn mistake_in(text: Str) -> Text {
   _ = parse("d", text) catch mistake { return mistake.describe() }
   "accepted"
@@ -30,7 +37,7 @@ fn mistake_in(text: Str) -> Text {
 expect mistake_in("") == "d: the design has no elements"
 
 expect mistake_in("a right=b")
-  == "d:1: expected `keys KEY...`, `screen NAME`, `dialog NAME` or an indented element"
+  == "d:1: expected `keys KEY...`, `screen NAME`, `dialog NAME`, `group NAME MEMBER...` or an indented element"
 
 expect mistake_in(" a") == "d:1: an element needs a `screen` line above it"
 expect mistake_in("screen s\nkeys up") == "d:2: `keys` has to be the design's first line"
@@ -49,3 +56,22 @@ expect mistake_in("screen s\n a up=a \"A\"")
 expect mistake_in("screen s\n a back=opener") == "d:2: only a dialog has an `opener`"
 expect mistake_in("screen s\n opener") == "d:2: `opener` is reserved, so it can't name an element"
 expect mistake_in("dialog s\n a") == "d:2: the first element is home, so it can't be in a dialog"
+
+test "a group is refused with its own line" {
+  (line, message) = each(
+    ("group", "a group needs a name and at least one member"),
+    ("group g", "a group needs a name and at least one member"),
+    ("group g a x", "there's no element named `x`"),
+    ("group g old", "there's no element named `old`"),
+    ("group g a b a", "the member `a` is listed twice"),
+    ("group g a c", "a group's members have to be on one screen or dialog"),
+    ("group opener a", "`opener` is reserved, so it can't name a group"),
+    ("group c a", "there's already an element named `c`"),
+    ("group old b", "there's already a group named `old`"),
+    ("group g=a b", "expected a name, without quotes or `=`"),
+    ("group g \"a\"", "expected a name, without quotes or `=`"),
+  )
+  expect mistake_in("screen s\n a\n b\ngroup old a\n{line}\nscreen s\n c") == "d:5: {message}"
+}
+
+expect mistake_in("group g a\nkeys up") == "d:2: `keys` has to be the design's first line"
