@@ -13,6 +13,10 @@ const move_to_extra = 5
 const unexplained_move = 2
 const rival = 15
 
+// What a group remembers comes from earlier names, so the wrong member may only mean that those
+// are wrong.
+const other_member = 2
+
 pub type Costs {
   design: read Design,
   map: read FocusMap,
@@ -70,16 +74,19 @@ fn Costs.of_move(self, id: MoveId, element_of: fn(PlaceId) -> ElementId?) -> Int
   }
 
   opener = if @map.places[move.from].opener is some(place) { element_of(place) } else { none }
-  expected = @design.destination(from, move.key, opener) else return unexplained_move
+  expected = @design.destination(from, move.key, opener, move.recall) else return unexplained_move
   to = element_of(move.to) else return move_to_extra
-  if to == expected { 0 } else { wrong_move }
+  if to == expected { return 0 }
+  is_member = @design.elements[from].targets[move.key] is :group(group)
+    and @design.elements[to].groups.has(group)
+  if is_member { other_member } else { wrong_move }
 }
 
 // An extra stop often just gets in the way of a move, which pressing the key again completes. Given
 // a move from an extra stop, this returns where the moves that it interrupted were going.
 fn Costs.interrupted(self, move: Move, element_of: fn(PlaceId) -> ElementId?) -> List<ElementId> {
   leading_to(@map, move)
-    .filter_map(from => @design.destination(try element_of(from), move.key, none))
+    .filter_map(from => @design.destination(try element_of(from), move.key, none, move.recall))
 }
 
 // Returns the places from which the key of this move led to its start.
@@ -141,7 +148,7 @@ fn Costs.suggestions(self, pairing: Pairing, place: PlaceId, move: Move) -> List
   from = pairing.elements[move.from]
   if move.to == place {
     if from is none { return @interrupted(move, each => pairing.elements[each]) }
-    return [pairing.expected(@design, @map, move.from, move.key) else return []]
+    return [pairing.expected(@design, @map, move.press) else return []]
   }
 
   to = pairing.elements[move.to] else return []

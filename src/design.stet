@@ -9,7 +9,8 @@ pub type GroupId = index of Design.groups
 pub type Target =
   | stays
   | element(ElementId)
-  | opener  // Back to the element that the dialog was opened from.
+  | opener          // Back to the element that the dialog was opened from.
+  | group(GroupId)  // To the member that last had the highlight, or else the first.
 
 // A dialog opens on top of whatever had the highlight, so it can be designed once for many tiles.
 pub data Screen { name: Text, is_dialog: Bool }
@@ -24,6 +25,9 @@ pub data Element {
 
 // Elements of one screen that remember which of them last had the highlight.
 pub data Group { name: Text, screen: ScreenId, members: List<ElementId> }
+
+// The member that a move to a group should go to, at one press.
+pub data Recall { group: GroupId, member: ElementId }
 
 pub type Design {
   pub readonly keys: List<Text>,
@@ -47,11 +51,20 @@ pub fn Design.is_in_dialog(self, element: ElementId) -> Bool {
 }
 
 // Returns where a key should take the highlight, or none if that's an opener that isn't known.
-pub fn Design.destination(self, from: ElementId, key: KeyId, opener: ElementId?) -> ElementId? {
+// `recall` only counts if it's of the group that the key leads to.
+pub fn Design.destination(
+  self,
+  from: ElementId,
+  key: KeyId,
+  opener: ElementId?,
+  recall: Recall?,
+) -> ElementId? {
   match @elements[from].targets[key] {
     :stays => from
     :element(to) => to
     :opener => opener
+    :group(group) if recall is some(known) and known.group == group => known.member
+    :group(group) => @groups[group].members[0]
   }
 }
 
@@ -100,7 +113,7 @@ pub fn parse(file: Str, text: Str) -> Design {
   // Groups and moves are read last, since one may name an element that's further down.
   var group_ids = Map<Text, GroupId>()
   for line in group_lines { design.add_group(line, ids, edit group_ids) }
-  for index, line in element_lines { design.read_moves(ElementId(index), line, ids) }
+  for index, line in element_lines { design.read_moves(ElementId(index), line, ids, group_ids) }
 
   design
 }
@@ -211,7 +224,13 @@ fn Design.add_group(
   @groups.push(Group { name, screen, members: members.keys() })
 }
 
-fn Design.read_moves(edit self, from: ElementId, line: Line, ids: Map<Text, ElementId>) {
+fn Design.read_moves(
+  edit self,
+  from: ElementId,
+  line: Line,
+  ids: Map<Text, ElementId>,
+  group_ids: Map<Text, GroupId>,
+) {
   first_move = if line.tokens is [_, :label(_), ..] { 2 } else { 1 }
   var given = Set<KeyId>()
   for token in line.tokens[first_move..] {
@@ -224,6 +243,8 @@ fn Design.read_moves(edit self, from: ElementId, line: Line, ids: Map<Text, Elem
     if to_name == "opener" {
       if not @is_in_dialog(from) { fail line.mistake("only a dialog has an `opener`") }
       @elements[from].targets[key] = :opener
+    } else if group_ids.get(to_name) is some(group) {
+      @elements[from].targets[key] = :group(group)
     } else {
       to = ids.get(to_name) else fail line.mistake("there's no element named `{to_name}`")
       if to != from { @elements[from].targets[key] = :element(to) }

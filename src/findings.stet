@@ -1,5 +1,5 @@
 // Compares each recorded press with the design, once the places have been paired.
-import ./design { Design, ElementId, KeyId }
+import ./design { Design, ElementId, GroupId, KeyId }
 import ./focus_map { FocusMap, PlaceId }
 import ./pairing { Pairing }
 import ./routes { Route, Routes }
@@ -35,6 +35,12 @@ pub spec fn tries(map: FocusMap, pairing: Pairing, press: Int, trial: Trial) -> 
     and element_at(map, pairing, press - 1) == trial.from
 }
 
+// The member that the map has the group remember at this press, which is otherwise its first.
+spec fn member_for(design: Design, map: FocusMap, press: Int, group: GroupId) -> ElementId? {
+  if map.recalls.get(press) is some(some(recall)) and recall.group == group { return recall.member }
+  (try design.groups.get(Int(group))).members.first()
+}
+
 // Whether the press was made on an element of the design, and didn't do what the design says.
 pub spec fn goes_against(design: Design, map: FocusMap, pairing: Pairing, press: Int) -> Bool {
   if not map.is_press(press) { return false }
@@ -46,6 +52,7 @@ pub spec fn goes_against(design: Design, map: FocusMap, pairing: Pairing, press:
   match target {
     :stays => reached != from
     :element(to) => reached != to
+    :group(group) => reached != member_for(design, map, press, group)
     :opener => {
       place = map.places.get(Int(map.place_of[press - 1])) else return false
 
@@ -137,18 +144,16 @@ fn presses_by_problem(design: Design, map: FocusMap, pairing: Pairing) -> Map<Pr
   // An extra stop that a designed move led to is reported under that move.
   var explained = Set<PlaceId>(), labels = Map<Trial, Text>()
   for move in map.moves {
-    if pairing.expected(design, map, move.from, move.key) is not none { explained.add(move.to) }
-    if problem_of(design, map, pairing, move.from, move.key, move.to)
-        is some(:extra_stop(trial, some(label))) {
+    if pairing.expected(design, map, move.press) is not none { explained.add(move.to) }
+    if problem_of(design, map, pairing, move.press) is some(:extra_stop(trial, some(label))) {
       _ = labels.get_or_insert(trial, label)
     }
   }
 
   var groups = Map<Problem, List<Size>>()
   for press, sighting in map.recordings.sightings {
-    key = sighting.key else continue
-    (from, to) = (map.place_of[press - 1], map.place_of[press])
-    var problem = problem_of(design, map, pairing, from, key, to) else continue
+    if sighting.key is none { continue }
+    var problem = problem_of(design, map, pairing, press) else continue
     if problem is :further_stop(place) and explained.has(place) { continue }
 
     // A stop whose label wasn't captured is taken for the one that the same move led to elsewhere.
@@ -162,18 +167,12 @@ fn presses_by_problem(design: Design, map: FocusMap, pairing: Pairing) -> Map<Pr
   groups
 }
 
-fn problem_of(
-  design: Design,
-  map: FocusMap,
-  pairing: Pairing,
-  from: PlaceId,
-  key: KeyId,
-  to: PlaceId,
-) -> Problem? {
+fn problem_of(design: Design, map: FocusMap, pairing: Pairing, press: Size) -> Problem? {
+  (from, to) = (map.place_of[press - 1], map.place_of[press])
   reached = pairing.elements[to]
   if pairing.elements[from] is some(start) {
-    trial = Trial { from: start, key }
-    if pairing.expected(design, map, from, key) is some(expected) {
+    trial = Trial { from: start, key: map.recordings.key_of(press) }
+    if pairing.expected(design, map, press) is some(expected) {
       end = reached else return :extra_stop(trial, label: map.places[to].label)
       return if end == expected { none } else { :wrong_move(trial, to: end) }
     }

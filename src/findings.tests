@@ -7,7 +7,7 @@ import ./spreading
 fn faults_in(design_text: Str, text: Str) -> List<Text> {
   design = designs.parse("d", design_text)
   map = focus_map.build(design, record(design, text))
-  faults(design, spreading.spread(design, map), routes.find(map, (_, _) => true)).map(fault => {
+  faults(design, spreading.spread(design, map), routes.find(map, _ => true)).map(fault => {
     what = match fault.problem {
       :wrong_move(trial, to) => "{design.elements[trial.from].name} to {design.elements[to].name}"
       :extra_stop(trial, _) => "{design.elements[trial.from].name} to extra"

@@ -1,6 +1,6 @@
 // The focus map that the recordings show: the places where the highlight stopped, and the moves
 // between them.
-import ./design { Design, ElementId, KeyId }
+import ./design { Design, ElementId, KeyId, Recall }
 import ./distinctness
 import ./joining
 import ./presence { Presence, Span }
@@ -22,7 +22,7 @@ pub data Place {
 }
 
 // `press` is the first sighting that made this move.
-pub data Move { from: PlaceId, key: KeyId, to: PlaceId, press: Size }
+pub data Move { from: PlaceId, key: KeyId, recall: Recall?, to: PlaceId, press: Size }
 
 pub type FocusMap {
   pub readonly recordings: Recordings,
@@ -30,9 +30,12 @@ pub type FocusMap {
   pub readonly moves: List<Move> = [],
   pub readonly starts: Set<PlaceId> = Set(),  // The places where sessions began.
   pub readonly place_of: List<PlaceId> = [],  // One for each sighting.
+
+  // What each press relied on, by the names that the map was built with.
+  pub readonly recalls: List<Recall?>,
 }
   claim @place_of.size == @recordings.sightings.size
-  claim distinctness.acts_alike(@recordings.sightings, @place_of)
+  claim distinctness.acts_alike(@recordings.sightings, @recalls, @place_of)
   claim every start in @starts { @is_start(start) }
   claim every move in @moves {
     @is_press(move.press)
@@ -59,20 +62,22 @@ pub fn build(
   is_certain: Bool = false,
 ) -> FocusMap {
   (places, place_of) = separate_places(recordings, visits.find(design, recordings, believed))
-  separate = FocusMap(recordings, places, place_of)
+  recalls = visits.recalls(design, recordings, believed)
+  separate = FocusMap(recordings, recalls, places, place_of)
   separate.joined(joining.find_leaders(design, separate, if is_certain { believed } else { [] }))
 }
 
 fn FocusMap.new(
   take recordings: Recordings,
+  take recalls: List<Recall?>,
   take places: List<Place>,
   take place_of: List<PlaceId>,
 ) -> FocusMap {
-  if not distinctness.check(recordings.sightings, place_of) {
+  if not distinctness.check(recordings.sightings, recalls, place_of) {
     panic("places that act differently are never joined")
   }
 
-  var map = FocusMap { recordings, places, place_of }
+  var map = FocusMap { recordings, recalls, places, place_of }
   map.add_moves()
   map
 }
@@ -91,7 +96,7 @@ fn FocusMap.joined(take self, leaders: SideTable<PlaceId, PlaceId>) -> FocusMap 
   }
 
   place_of = @place_of.map(id => by_leader[leaders[id]])
-  FocusMap(take @recordings, places, place_of)
+  FocusMap(take @recordings, take @recalls, places, place_of)
 }
 
 fn Place.absorb(edit self, later: Place) {
@@ -135,7 +140,7 @@ fn separate_places(recordings: Recordings, visit_of: [Visit]) -> (List<Place>, L
 }
 
 fn FocusMap.add_moves(edit self) {
-  var known = Set<(PlaceId, KeyId, PlaceId)>()
+  var known = Set<(PlaceId, KeyId, Recall?, PlaceId)>()
   for press, sighting in @recordings.sightings {
     to = @place_of[press]
     key = sighting.key else {
@@ -143,10 +148,10 @@ fn FocusMap.add_moves(edit self) {
       continue
     }
 
-    from = @place_of[press - 1]
-    if not known.add((from, key, to)) { continue }
+    (from, recall) = (@place_of[press - 1], @recalls[press])
+    if not known.add((from, key, recall, to)) { continue }
     @places[from].moves_out.push(MoveId(@moves.size))
     @places[to].moves_in.push(MoveId(@moves.size))
-    @moves.push(Move { from, key, to, press })
+    @moves.push(Move { from, key, recall, to, press })
   }
 }

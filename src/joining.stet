@@ -1,8 +1,9 @@
 // Finds the places that are one element under different numbers. Two places are joined because both
 // are home, because the same key on the same element led to both, or because both show a label that
 // only one element of the design has. Whatever the reason, they're joined only if nothing that was
-// recorded from there onward tells them apart.
-import ./design { Design, ElementId, KeyId, home }
+// recorded from there onward tells them apart. A key is only the same key where it expected the
+// same member of a row that remembers.
+import ./design { Design, ElementId, KeyId, Recall, home }
 import ./focus_map { FocusMap, PlaceId }
 import ./presence { Presence }
 
@@ -20,7 +21,7 @@ type Group {
   is_home: Bool,
   can_be_home: Bool,  // Whether its label allows that.
   presence: Presence,
-  outcomes: Map<KeyId, List<PlaceId>> = Map(),
+  outcomes: Map<(KeyId, Recall?), List<PlaceId>> = Map(),
 }
 
 type Groups { of: SideTable<PlaceId, Group> }
@@ -53,7 +54,7 @@ fn Groups.new(design: Design, map: FocusMap) -> Groups {
   }
 
   for move in map.moves {
-    of[move.from].outcomes.get_or_insert(move.key, []).push(move.to)
+    of[move.from].outcomes.get_or_insert((move.key, move.recall), []).push(move.to)
   }
 
   Groups { of }
@@ -68,7 +69,7 @@ fn Groups.leader(self, place: PlaceId) -> PlaceId {
 // A key that led to a new number the second time has probably opened a screen that was rebuilt.
 fn Groups.join_renumbered(edit self, map: FocusMap) {
   for move in map.moves {
-    first_outcome = @of[@leader(move.from)].outcomes[move.key][0]
+    first_outcome = @of[@leader(move.from)].outcomes[(move.key, move.recall)][0]
     _ = @try_join(first_outcome, move.to)
   }
 }

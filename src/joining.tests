@@ -1,5 +1,5 @@
 import ./design as designs
-import ./samples { cinema, record, shelf }
+import ./samples { cinema, record, rows, shelf }
 
 // Returns the place that each sighting is of.
 fn places_in(design_text: Str, text: Str) -> List<Int> {
@@ -76,4 +76,20 @@ test "a label doesn't join sessions whose homes contradict each other" {
 
 test "a label doesn't join two dialogs, since other tiles may have opened them" {
   expect places_in(cinema, "start 1, ok 2 'Play', up 3, right 4, ok 5 'Play'") == [0, 1, 2, 3, 4]
+}
+
+test "presses that expected different members don't keep two sessions apart" {
+  expect places_in(rows, "start 1, down 2, right 3, up 1, down 3, start 7, down 8, right 9")
+    == [0, 1, 2, 0, 2, 0, 1, 2]
+}
+
+test "but presses that expected the same member do, if they led to different ones" {
+  setup = "start 1, down 2, right 3, up 1"
+  places = places_in(rows, "{setup}, down 3, {setup}, down 2")
+  expect places[0] != places[5]
+}
+
+test "two members aren't one place, just because one key led to both" {
+  places = places_in(rows, "start 1, down 2, ok 3, ok 4, back 5, right 6, ok 7, ok 4, back 8")
+  expect places[4] != places[8]
 }

@@ -214,7 +214,20 @@ fn adopt(design: Design, recordings: Recordings, spots: [Spot]) -> Match {
 fn pair_as(design: Design, take recordings: Recordings, elements: [ElementId?]) -> Match {
   map = focus_map.build(design, recordings, elements, is_certain: true)
   pairing = carry_over(design, map, elements, may_borrow: true)
-  Match { map, pairing: refining.without_rivals(design, map, pairing) }
+  matched = Match { map, pairing: refining.without_rivals(design, map, pairing) }
+  if design.groups.is_empty() { return matched }
+
+  // If a name didn't fit, a group may remember another member than the map says. This ends, since
+  // from now on each place has one name, which it can only lose.
+  (paired, names) = (matched.map.recordings, matched.names())
+  if visits.recalls(design, paired, names) == matched.map.recalls { return matched }
+  adopt(design, paired, spots_of(paired, names))
+}
+
+fn spots_of(recordings: Recordings, names: [ElementId?]) -> List<Spot> {
+  List.filled_by(names.size, at => {
+    Spot.designed(names[at] else return Spot.extra(recordings.sightings[at].stop))
+  })
 }
 
 // Returns the candidate that blames least, out of this one and those that the searches find.
@@ -258,12 +271,16 @@ fn refine_twice(design: Design, take recordings: Recordings) -> Match {
   map = focus_map.build(design, draft.recordings, elements)
   pairing = refining.refine(design, map, carry_over(design, map, elements))
   names = map.place_of.map(place => pairing.elements[place])
-  if keeps_openers(design, map, names) { return Match { map, pairing } }
+  if design.groups.is_empty() and keeps_openers(design, map, names) {
+    return Match { map, pairing }
+  }
+
   pair_as(design, map.recordings, names)
 }
 
 // A map's openers come from the names that it was built with. If those have changed since, a way
-// back could be judged against the wrong element, or not at all.
+// back could be judged against the wrong element, or not at all. The same goes for what its
+// groups remember, so a map that has any is always built again.
 fn keeps_openers(design: Design, map: FocusMap, names: [ElementId?]) -> Bool {
   for at, visit in visits.find(design, map.recordings, names) {
     opener = visit.opener.map(opened_at => map.place_of[opened_at])

@@ -1,6 +1,6 @@
 // Says which element of the design each recorded place is.
 import ./bookings { Bookings }
-import ./design { Design, ElementId, KeyId }
+import ./design { Design, ElementId }
 import ./focus_map { FocusMap, PlaceId }
 import ./recordings { SessionId }
 
@@ -48,14 +48,9 @@ pub fn Pairing.rivals(self, map: FocusMap, place: PlaceId, element: ElementId) -
     .filter(holder => holder != place and presence.coexists_with(map.places[holder].presence))
 }
 
-// Returns the element that the design has this key lead to, if that's known.
-pub fn Pairing.expected(
-  self,
-  design: Design,
-  map: FocusMap,
-  from: PlaceId,
-  key: KeyId,
-) -> ElementId? {
+// Returns the element that the design has this press lead to, if that's known.
+pub fn Pairing.expected(self, design: Design, map: FocusMap, press: Size) -> ElementId? {
+  (from, key) = (map.place_of[press - 1], map.recordings.key_of(press))
   opener = if map.places[from].opener is some(place) { @elements[place] } else { none }
-  design.destination(try @elements[from], key, opener)
+  design.destination(try @elements[from], key, opener, map.recalls[press])
 }

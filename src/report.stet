@@ -104,7 +104,7 @@ pub fn make(design: Design, matched: Match) -> Report {
 
   (map, pairing) = (matched.map, matched.pairing)
   steady = steadiness.find(design, map, pairing)
-  var ways = routes.find(map, (from, key) => steady.is_steady(from, key))
+  var ways = routes.find(map, press => steady.is_steady(map, press))
   if not matched.allows_shortcuts { ways.avoid_shortcuts(design) }
   sources = Sources { design, map, pairing, steadiness: steady, routes: ways }
   (wrong_moves, extra_stops) = sources.faulty_moves()
@@ -211,7 +211,7 @@ fn Sources.faulty_move(self, fault: Fault) -> FaultyMove {
   FaultyMove {
     from: @element_at(fault.example - 1),
     key: @design.keys[key],
-    expected: @name(@pairing.expected(@design, @map, @map.place_of[fault.example - 1], key)),
+    expected: @name(@pairing.expected(@design, @map, fault.example)),
     to,
     keys: @keys(fault.route),
     seen: [@map.recordings.source_of(fault.example)]
@@ -222,10 +222,7 @@ fn Sources.faulty_move(self, fault: Fault) -> FaultyMove {
 
 fn Sources.replay(self, fault: Fault) -> Replay? {
   recordings = @map.recordings
-  is_steady = fault.route.all(
-    press => @steadiness.is_steady(@map.place_of[press - 1], recordings.key_of(press))
-  )
-  if is_steady { return none }
+  if fault.route.all(press => @steadiness.is_steady(@map, press)) { return none }
 
   start = recordings.sessions[recordings.stop_at(fault.example).session].start
   Replay { from: recordings.source_of(start), presses: fault.example - start }

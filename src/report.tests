@@ -18,12 +18,14 @@ data Setup {
   numbering: Numbering = :unique,
   borrowed_texts: Int = 0,
   repeats_films: Bool = false,
+  has_groups: Bool = false,
 }
 
 fn test_drive(seed: Int, setup: Setup) -> Trip {
   var rng = random.new(seed)
   var designed = television.generate(edit rng, setup.has_unique_texts)
   designed.numbering = setup.numbering
+  if setup.has_groups { designed.add_groups() }
   if setup.repeats_films { designed.repeat_films(edit rng) }
   for _ in 0..setup.borrowed_texts { designed.borrow_text(edit rng) }
   for edit page in designed.pages {
@@ -93,6 +95,11 @@ test "nor has it a fault or a doubt if one film is in several rows" (seed: Int, 
   trip = test_drive(seed, Setup { bugs: 0, labels, rebuilds_screens: true, repeats_films: true })
   trip.expect_the_truth()
   expect trip.report.doubt is none
+}
+
+test "nor if its rows remember" (seed: Int, labels: Labels, rebuilds_screens: Bool) {
+  trip = test_drive(seed, Setup { bugs: 0, labels, rebuilds_screens, has_groups: true })
+  expect not trip.report.has_faults() and trip.report.doubt is none
 }
 
 fn Trip.expect_the_truth(self) {
@@ -261,6 +268,7 @@ fn Trip.bugs_shown(self) -> Set<Text> {
       :stays => before.widget
       :to(to) => to
       :opener => before.dialogs[before.dialogs.size - 1].1
+      :group(group) => before.member(@designed, group)
     }
 
     // The design doesn't say where a dialog leads back to if an extra stop opened it.
@@ -279,8 +287,9 @@ fn Trip.bugs_reported(self) -> Set<Text> {
 
 test "when every label is unique and recorded, the report has exactly the bugs that were met" (
   seed: Int,
+  has_groups: Bool,
 ) {
-  trip = test_drive(seed, Setup { bugs: 3, labels: :always, has_unique_texts: true })
+  trip = test_drive(seed, Setup { bugs: 3, labels: :always, has_unique_texts: true, has_groups })
   expect trip.bugs_reported() == trip.bugs_shown()
   trip.expect_exact_untested()
 }

@@ -67,14 +67,11 @@ fn rival_by_titles(
 // Returns what each press did that the design doesn't account for.
 fn Match.deviations(self, design: Design, recordings: Recordings) -> Deviations {
   names = @names()
-  spots = List.filled_by(names.size, at => {
-    Spot.designed(names[at] else return Spot.extra(recordings.sightings[at].stop))
-  })
-
+  spots = spots_of(recordings, names)
   var deviations = Deviations()
   for press, sighting in recordings.sightings {
     key = sighting.key else continue
-    expected = @pairing.expected(design, @map, @map.place_of[press - 1], key)
+    expected = @pairing.expected(design, @map, press)
     if expected is none or expected != names[press] {
       deviations[Cause { from: spots[press - 1], key, only_at: press }] = spots[press]
     }

@@ -1,5 +1,5 @@
 // Short ways to reach each place from home, by recorded moves alone.
-import ./design { Design, KeyId, home }
+import ./design { Design, home }
 import ./focus_map { FocusMap, MoveId, PlaceId }
 
 // The presses to repeat, in order. Each is a position in the recordings' sightings.
@@ -44,7 +44,7 @@ spec fn follows_home(map: FocusMap, sighting: Int, presses: Int) -> Bool {
     and every press in sighting - presses + 1..sighting + 1 { map.is_press(press) }
 }
 
-pub fn find(map: FocusMap, is_steady: fn(PlaceId, KeyId) -> Bool) -> Routes {
+pub fn find(map: FocusMap, is_steady: fn(Size) -> Bool) -> Routes {
   var last_moves = SideTable<PlaceId, MoveId?>.filled(map.places, none)
   var efforts = SideTable<PlaceId, Effort>.filled(map.places, Effort {})
   var queue = Heap.of(map.starts.keys().map(start => (Effort {}, start)), (a, b) => a < b)
@@ -52,7 +52,7 @@ pub fn find(map: FocusMap, is_steady: fn(PlaceId, KeyId) -> Bool) -> Routes {
     if effort > efforts[from] { continue }
     for id in map.places[from].moves_out {
       move = map.moves[id]
-      onward = effort.after_move(is_steady(from, move.key))
+      onward = effort.after_move(is_steady(move.press))
       is_reached = map.starts.has(move.to) or last_moves[move.to] is not none
       if is_reached and onward >= efforts[move.to] { continue }
 

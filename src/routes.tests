@@ -6,7 +6,8 @@ import ./samples { record, shelf }
 fn keys_to_end(text: Str, unsteady_key: Str = "") -> Text {
   design = designs.parse("d", shelf)
   map = focus_map.build(design, record(design, text))
-  route = find(map, (_, key) => design.keys[key] != unsteady_key).to(map.place_of.size - 1)
+  route = find(map, press => design.keys[map.recordings.key_of(press)] != unsteady_key)
+    .to(map.place_of.size - 1)
   route.map(press => design.keys[map.recordings.key_of(press)]).join(" ")
 }
 
@@ -38,7 +39,7 @@ test "a route goes around an unsteady move if it can" {
 fn repeated_keys(text: Str) -> Text {
   design = designs.parse("d", shelf)
   map = focus_map.build(design, record(design, text))
-  var ways = find(map, (_, _) => true)
+  var ways = find(map, _ => true)
   ways.avoid_shortcuts(design)
   ways.to(map.place_of.size - 1).map(press => design.keys[map.recordings.key_of(press)]).join(" ")
 }

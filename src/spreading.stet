@@ -17,7 +17,7 @@ pub fn spread(design: Design, map: FocusMap) -> Pairing {
       move = map.moves[id]
       if pairing.elements[move.to] is not none { continue }
 
-      element = choose(design, map, pairing, move.to, pairing.expected(design, map, from, move.key))
+      element = choose(design, map, pairing, move.to, pairing.expected(design, map, move.press))
       pairing.assign(map, move.to, element)
 
       // A place that was passed while it had no element is visited again once it has one.

@@ -1,6 +1,6 @@
 // Finds the moves that can't be relied on, because the same key on the same element also led
-// somewhere else, as when a row remembers which of its tiles was last highlighted.
-import ./design { Design, ElementId, KeyId }
+// somewhere else, though the design expected the same of it.
+import ./design { Design, ElementId, KeyId, Recall }
 import ./focus_map { FocusMap, Move, PlaceId }
 import ./pairing { Pairing }
 
@@ -11,23 +11,23 @@ type Origin =
 
 type Outcome = designed(ElementId) | extra(label: Text?) | stays_on_extra
 
-pub type Steadiness { unsteady: Set<(PlaceId, KeyId)> }
+pub type Steadiness { unsteady: Set<(PlaceId, KeyId, Recall?)> }
 
 pub fn find(design: Design, map: FocusMap, pairing: Pairing) -> Steadiness {
-  var outcomes = Map<(Origin, KeyId), Set<Outcome>>()
+  var outcomes = Map<(Origin, KeyId, Recall?), Set<Outcome>>()
   origins = map.moves.map(move => origins_of(design, map, pairing, move))
   for at, move in map.moves {
     is_staying = move.from == move.to and pairing.elements[move.to] is none
     outcome: Outcome = if is_staying { :stays_on_extra } else { landing_on(map, pairing, move.to) }
     for origin in origins[at] {
-      outcomes.get_or_insert((origin, move.key), Set()).add(outcome)
+      outcomes.get_or_insert((origin, move.key, move.recall), Set()).add(outcome)
     }
   }
 
-  var unsteady = Set<(PlaceId, KeyId)>()
+  var unsteady = Set<(PlaceId, KeyId, Recall?)>()
   for at, move in map.moves {
-    if origins[at].any(origin => differ(outcomes[(origin, move.key)])) {
-      unsteady.add((move.from, move.key))
+    if origins[at].any(origin => differ(outcomes[(origin, move.key, move.recall)])) {
+      unsteady.add((move.from, move.key, move.recall))
     }
   }
 
@@ -36,7 +36,7 @@ pub fn find(design: Design, map: FocusMap, pairing: Pairing) -> Steadiness {
 
 fn origins_of(design: Design, map: FocusMap, pairing: Pairing, move: Move) -> Set<Origin> {
   if pairing.elements[move.from] is some(from) {
-    expected = pairing.expected(design, map, move.from, move.key)
+    expected = pairing.expected(design, map, move.press)
     return Set.of([Origin.designed(from, expected)])
   }
 
@@ -58,8 +58,8 @@ fn is_one_extra_stop(outcomes: Set<Outcome>) -> Bool {
   outcomes.has(:extra(none)) and outcomes.all(outcome => outcome is :extra(_))
 }
 
-pub fn Steadiness.is_steady(self, from: PlaceId, key: KeyId) -> Bool {
-  not @unsteady.has((from, key))
+pub fn Steadiness.is_steady(self, map: FocusMap, press: Size) -> Bool {
+  not @unsteady.has((map.place_of[press - 1], map.recordings.key_of(press), map.recalls[press]))
 }
 
 pub fn Steadiness.is_all_steady(self) -> Bool { @unsteady.is_empty() }

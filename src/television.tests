@@ -11,7 +11,7 @@ pub table Button {
   back
 }
 
-pub type Wire = stays | to(Size) | opener
+pub type Wire = stays | to(Size) | opener | group(Size)
 
 pub data Widget {
   name: Text,
@@ -31,7 +31,12 @@ pub table Numbering {
   pooled       // Each build of a page takes its numbers at random from a pool that all share.
 }
 
-pub data App { pages: List<Page> = [], widgets: List<Widget> = [], numbering: Numbering = :unique }
+pub data App {
+  pages: List<Page> = [],
+  widgets: List<Widget> = [],
+  groups: List<List<Size>> = [],
+  numbering: Numbering = :unique,
+}
 
 // Makes an app with a menu, a grid of tiles under each of its entries, and two dialogs.
 pub fn generate(edit rng: Rng, has_unique_texts: Bool) -> App {
@@ -94,6 +99,28 @@ fn App.add_row(
   }
 
   List.filled_by(width, column => first + column)
+}
+
+// Makes each row remember, so that a key that entered it goes to its group. Each page of tiles is
+// a group too, which `ok` on its menu entry leads to, and paying goes back to the details' row.
+pub fn App.add_groups(edit self) {
+  all = List.filled_by(@widgets.size, at => Size(at))
+  rows = all.group_by(at => "{@widgets[at].name.cut_last('_').0}").values()
+  row_of = all.map(at => rows.find_where(row => row.has(at)) else panic("it's in a row"))
+  @groups = rows
+  for at, edit widget in @widgets {
+    for button in Button.all {
+      if widget.wires.get(button) is some(:to(to)) and row_of[to] != row_of[at] {
+        widget.wires[button] = :group(row_of[to])
+      }
+    }
+  }
+
+  @widgets[rows[2][0]].wires[:ok] = :group(1)
+  for entry in rows[0] {
+    @widgets[entry].wires[:ok] = :group(@groups.size)
+    @groups.push(all.filter(at => @widgets[at].screen == 3 + entry))
+  }
 }
 
 pub fn App.wire(self, widget: Size, button: Button) -> Wire {
@@ -193,17 +220,31 @@ pub fn App.design_text(self) -> Text {
         :stays => {}
         :to(to) => text.add(" {button.name}={@widgets[to].name}")
         :opener => text.add(" {button.name}=opener")
+        :group(group) => text.add(" {button.name}=group{group}")
       }
     }
 
     text.add("\n")
   }
 
+  for group, members in @groups {
+    text.add("group group{group} {members.map(member => @widgets[member].name).join(" ")}\n")
+  }
+
   text
 }
 
-// Where the highlight is, and which widget opened each dialog that's open.
-pub data Highlight { widget: Size = 0, dialogs: List<(Size, Size)> = [] }
+// Where the highlight is, which widget opened each dialog that's open, and which member each group
+// remembers.
+pub data Highlight {
+  widget: Size = 0,
+  dialogs: List<(Size, Size)> = [],
+  remembered: Map<Size, Size> = Map(),
+}
+
+pub fn Highlight.member(self, app: App, group: Size) -> Size {
+  @remembered.get(group) else app.groups[group][0]
+}
 
 pub fn Highlight.press(edit self, app: App, button: Button) {
   from = @widget
@@ -211,6 +252,7 @@ pub fn Highlight.press(edit self, app: App, button: Button) {
     :stays => from
     :to(to) => to
     :opener => @dialogs[@dialogs.size - 1].1
+    :group(group) => @member(app, group)
   }
 
   screen = app.widgets[@widget].screen
@@ -220,6 +262,15 @@ pub fn Highlight.press(edit self, app: App, button: Button) {
     @dialogs.truncate(at + 1)
   } else {
     @dialogs.push((screen, from))
+  }
+
+  for group, members in app.groups {
+    page = app.widgets[members[0]].screen
+    if members.has(@widget) {
+      @remembered[group] = @widget
+    } else if app.pages[page].is_dialog and not @dialogs.any(((open, _)) => open == page) {
+      _ = @remembered.swap_remove(group)
+    }
   }
 }
 

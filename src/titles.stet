@@ -84,7 +84,7 @@ pub fn ways_back(design: Design, map: FocusMap, pairing: Pairing) -> List<WayBac
     if sighting.key is some(key)
         and pairing.elements[map.place_of[press - 1]] is some(from)
         and design.elements[from].targets[key] == :opener
-        and pairing.expected(design, map, map.place_of[press - 1], key) is some(opener)
+        and pairing.expected(design, map, press) is some(opener)
         and titles.landing(press, opener) is some(by_title) {
       found.push(WayBack { press, trial: Trial { from, key }, opener, by_title, reached })
     }

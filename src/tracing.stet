@@ -52,7 +52,7 @@ pub type Trace {
   design: read Design,
   recordings: read Recordings,
   pub readonly habits: Habits,
-  pub readonly trail: Trail = Trail(),
+  pub readonly trail: Trail,
   steps: List<Step> = [],
   last_seen: SideTable<ElementId, Size?>,
   titles: Titles,                // None are noted if rows may be reordered.
@@ -64,6 +64,7 @@ pub fn Trace.new(design: Design, recordings: Recordings, habits: Habits = Habits
     design,
     recordings,
     habits,
+    trail: Trail(design),
     last_seen: SideTable<ElementId, Size?>.filled(design.elements, none),
     titles: Titles(design, recordings),
   }
@@ -129,6 +130,7 @@ pub fn Trace.designed_outcome(self, press: Size) -> Spot? {
   match @design.elements[from].targets[@recordings.key_of(press)] {
     :stays => :designed(from)
     :element(to) => :designed(to)
+    :group(group) => :designed(@trail.history.member(group, press - 1))
     :opener => @steps[@trail.opener_at(press - 1) else panic("only a dialog has an opener")].spot
   }
 }

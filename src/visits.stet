@@ -1,6 +1,7 @@
 // Splits the sessions into visits, each a stretch that's spent on one screen. Numbers hold during
 // a visit, but the screen may have been rebuilt with new ones by the next.
-import ./design { Design, ElementId, KeyId, ScreenId, home }
+import ./design { Design, ElementId, KeyId, Recall, ScreenId, home }
+import ./history { History }
 import ./recordings { Recordings, StopId }
 
 pub data Visit {
@@ -14,10 +15,15 @@ pub data Visit {
 // A dialog that's open, and the sighting that it was opened from.
 data OpenDialog { screen: ScreenId, opener: Size }
 
-// What is believed about each sighting so far: its element, and the topmost dialog that was open.
-pub type Trail { pub readonly elements: List<ElementId?> = [], dialogs: List<OpenDialog?> = [] }
+// What is believed about each sighting so far: its element, the topmost dialog that was open, and
+// what the groups remembered.
+pub type Trail {
+  pub readonly elements: List<ElementId?> = [],
+  dialogs: List<OpenDialog?> = [],
+  pub readonly history: History,
+}
 
-pub fn Trail.new() -> Trail { Trail {} }
+pub fn Trail.new(design: Design) -> Trail { Trail { history: History(design) } }
 
 // Returns the visit that each sighting is part of.
 pub fn find(design: Design, recordings: Recordings, believed: [ElementId?] = []) -> List<Visit> {
@@ -36,12 +42,18 @@ pub fn find(design: Design, recordings: Recordings, believed: [ElementId?] = [])
   visits
 }
 
+// Returns what each press relied on, by the same beliefs or guesses.
+pub fn recalls(design: Design, recordings: Recordings, believed: [ElementId?]) -> List<Recall?> {
+  if design.groups.is_empty() { return List.filled(recordings.sightings.size, none) }
+  follow(design, recordings, believed).history.recalls()
+}
+
 // Takes each sighting's element from `believed`. If that's empty, it guesses them by following the
 // keys through the design, which is exact for an app that follows its design. Where it loses track
 // it makes no guess, which assumes the least.
 fn follow(design: Design, recordings: Recordings, believed: [ElementId?]) -> Trail {
   var known = SideTable<StopId, ElementId?>.filled(recordings.stops, none)
-  var outside_dialogs = Set<StopId>(), trail = Trail()
+  var outside_dialogs = Set<StopId>(), trail = Trail(design)
   for press, sighting in recordings.sightings {
     if sighting.key is none { known[sighting.stop] = home }
     element = if believed.is_empty() {
@@ -68,11 +80,13 @@ pub fn Trail.push(edit self, design: Design, key: KeyId?, element: ElementId?, w
 
   @elements.push(element)
   @dialogs.push(dialog)
+  @history.push(key, element)
 }
 
 pub fn Trail.truncate(edit self, size: Size) {
   @elements.truncate(size)
   @dialogs.truncate(size)
+  @history.truncate(size)
 }
 
 // Returns the sighting that opened the dialog that this one is in.
@@ -84,6 +98,7 @@ fn Trail.guess(self, design: Design, recordings: Recordings, press: Size) -> Ele
     expected: ElementId? = match design.elements[from].targets[recordings.key_of(press)] {
       :stays => if recordings.changes_number(press) { none } else { from }
       :element(to) => to
+      :group(group) => @history.member(group, press - 1)
       :opener => if @dialogs[press - 1] is some(dialog) { @elements[dialog.opener] } else { none }
     }
 
