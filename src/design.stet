@@ -68,6 +68,24 @@ pub fn Design.destination(
   }
 }
 
+// Returns the groups whose memory matters: they have several members, and a move names them.
+pub fn Design.groups_in_use(self) -> List<GroupId> {
+  claim every group: GroupId { result.has(group) == @uses_memory_of(group) }
+
+  var named = Set<Target>()
+  for element in @elements { named.extend(element.targets.items) }
+  List
+    .filled_by(@groups.size, index => GroupId(index))
+    .filter(group => @groups[group].members.size >= 2 and named.has(:group(group)))
+}
+
+// Whether the group has a choice of members, and a move names it.
+pub spec fn Design.uses_memory_of(self, group: GroupId) -> Bool {
+  @groups.get(Int(group)) is some(designed)
+    and designed.members.size >= 2
+    and any element in @elements { element.targets.items.has(:group(group)) }
+}
+
 pub fn Design.with_label(self, label: Str) -> [ElementId] { @by_label.get(label) else [] }
 
 pub fn Design.only_with_label(self, label: Str) -> ElementId? {

@@ -231,6 +231,50 @@ fn all_trials(design: Design) -> List<Trial> {
   trials
 }
 
+// Whether this is a press of a move to the group, while it remembered another member than its
+// first.
+pub spec fn tries_memory(
+  design: Design,
+  map: FocusMap,
+  pairing: Pairing,
+  press: Int,
+  group: GroupId,
+) -> Bool {
+  map.is_press(press)
+    and map.recordings.sightings[press].key is some(key)
+    and element_at(map, pairing, press - 1) is some(from)
+    and design.elements.get(Int(from)) is some(element)
+    and element.targets.get(key) == :group(group)
+    and design.groups.get(Int(group)) is some(designed)
+    and member_for(design, map, press, group) != designed.members.first()
+}
+
+pub spec fn is_untried(design: Design, map: FocusMap, pairing: Pairing, group: GroupId) -> Bool {
+  design.uses_memory_of(group) and every press in 0..map.recordings.sightings.size {
+    not tries_memory(design, map, pairing, press, group)
+  }
+}
+
+// Returns the groups that could be forgetting for all that was recorded, in the design's order.
+pub fn untested_memory(design: Design, map: FocusMap, pairing: Pairing) -> List<GroupId> {
+  claim every group: GroupId { result.has(group) == is_untried(design, map, pairing, group) }
+
+  var tried = Set<GroupId>()
+  for press, sighting in map.recordings.sightings {
+    invariant every group: GroupId {
+      tried.has(group)
+        == any earlier in 0..press { tries_memory(design, map, pairing, earlier, group) }
+    }
+
+    key = sighting.key else continue
+    from = pairing.elements[map.place_of[press - 1]] else continue
+    :group(group) = design.elements[from].targets[key] else continue
+    if pairing.expected(design, map, press) != design.groups[group].members[0] { tried.add(group) }
+  }
+
+  design.groups_in_use().filter(group => not tried.has(group))
+}
+
 // A key that's called untested is never also called broken.
 pub proof fn untested_is_never_broken(design: Design, pairing: Pairing, ways: Routes) {
   claim every fault in faults(design, pairing, ways) {

@@ -907,3 +907,44 @@ test "a doubt alone names the press that would be a wrong move" with scenarios {
 
     """)
 }
+
+fn run_on_rows(recording: Str, options: Str = "") -> CommandResult {
+  write_file("rows.map", samples.rows)
+  write_file("r.rec", recording.replace(", ", "\n").replace("'", "\""))
+  run_command("rows.map r.rec {options}")
+}
+
+test "a group that was only entered at its first member is untested, which is no fault"
+    with scenarios {
+  with_tool(() => {
+    result = run_on_rows("start 1, down 2, right 3, up 1, down 3, down 4, up 3, down 4")
+    expect result.exit_code == 0 and result.stdout.ends_with("""
+
+      Untested memory
+        top
+        films
+        buttons
+
+      0 wrong moves, 0 extra stops, 61 of 66 moves untested
+
+      """)
+  })
+}
+
+test "a group of one, or one that no move names, has no memory to test" with scenarios {
+  with_tool(() => {
+    write_file("row.map", "screen s\n a right=one\n b\ngroup one b\ngroup unused a b")
+    expect not run_on("start 1").stdout.contains("Untested memory")
+    expect run_on("start 1", "--json").stdout.contains(`],"untested_memory":[],"designed_moves"`)
+  })
+}
+
+test "a group with members on two screens is refused" with scenarios {
+  with_tool(() => {
+    write_file("row.map", samples.rows.replace("group top top1 top2", "group top top1 top2 pause"))
+    expect run_on("start 1") == CommandResult {
+      exit_code: 2,
+      stderr: "navmatch: row.map:10: a group's members have to be on one screen or dialog\n",
+    }
+  })
+}

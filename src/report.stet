@@ -2,7 +2,7 @@
 part truthfulness
 
 import json { Json }
-import ./design { Design, ElementId, KeyId }
+import ./design { Design, ElementId, GroupId, KeyId }
 import ./findings { Fault, Trial }
 import ./focus_map { FocusMap, PlaceId }
 import ./matching { Doubt, Match }
@@ -15,6 +15,8 @@ pub data Report {
   wrong_moves: List<FaultyMove>,
   extra_stops: List<FaultyMove>,
   untested: List<Untested>,
+  // Names of groups. The JSON leaves this out if the design has none.
+  untested_memory: List<Text>?,
   designed_moves: Int,
   doubt: Text?,  // Why the rest may be wrong. The JSON leaves this out if there's no reason.
 }
@@ -102,6 +104,9 @@ pub fn make(design: Design, matched: Match) -> Report {
     }
   }
 
+  // Likewise, the groups that are listed are just those whose memory was never tried.
+  claim lists_untried_groups(design, matched.map, matched.pairing, result.untested_memory)
+
   (map, pairing) = (matched.map, matched.pairing)
   steady = steadiness.find(design, map, pairing)
   var ways = routes.find(map, press => steady.is_steady(map, press))
@@ -113,6 +118,7 @@ pub fn make(design: Design, matched: Match) -> Report {
     wrong_moves,
     extra_stops,
     untested: sources.untested(),
+    untested_memory: sources.untested_memory(),
     designed_moves: design.elements.size * design.keys.size,
     doubt: matched.doubt.map(doubt => sources.describe(doubt)),
   }
@@ -261,6 +267,13 @@ fn Sources.untested(self) -> List<Untested> {
   }
 
   entries
+}
+
+fn Sources.untested_memory(self) -> List<Text>? {
+  claim lists_untried_groups(@design, @map, @pairing, result)
+
+  if @design.groups.is_empty() { return none }
+  findings.untested_memory(@design, @map, @pairing).map(group => @design.groups[group].name)
 }
 
 fn Sources.keys_among(self, trials: Set<Trial>, from: ElementId) -> List<Text> {

@@ -72,6 +72,27 @@ fn Trip.expect_exact_untested(self) {
     == @designed.widgets
       .flat_map(widget => Button.all.map(button => "{widget.name} {button.name}"))
       .filter(move => not tried.has(move))
+  expect @report.untested_memory
+    == if @designed.groups.is_empty() { none } else { @untried_groups() }
+}
+
+// Returns the groups that a wire leads to, but only ever did while they remembered their first.
+fn Trip.untried_groups(self) -> List<Text> {
+  var untried = List<Text>()
+  for group, members in @designed.groups {
+    is_wired = @designed.widgets.any(widget => widget.wires.values().has(:group(group)))
+    was_tried = List.filled_by(@tape.steps.size, at => at).any(at => {
+      button = @tape.steps[at].button else return false
+      before = @tape.steps[at - 1].highlight
+      before.widget < @designed.widgets.size
+        and @designed.wire(before.widget, button) == :group(group)
+        and before.member(@designed, group) != members[0]
+    })
+
+    if members.size >= 2 and is_wired and not was_tried { untried.push("group{group}") }
+  }
+
+  untried
 }
 
 table Labels | chance: F64 {
@@ -100,6 +121,7 @@ test "nor has it a fault or a doubt if one film is in several rows" (seed: Int, 
 test "nor if its rows remember" (seed: Int, labels: Labels, rebuilds_screens: Bool) {
   trip = test_drive(seed, Setup { bugs: 0, labels, rebuilds_screens, has_groups: true })
   expect not trip.report.has_faults() and trip.report.doubt is none
+  trip.expect_exact_untested()
 }
 
 fn Trip.expect_the_truth(self) {

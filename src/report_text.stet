@@ -15,14 +15,19 @@ pub fn write(report: Report) -> Text {
 fn printable(line: Str) -> Text { "{printf.replace_control_chars(line)}\n" }
 
 fn all_lines(report: Report) -> List<Text> {
-  // Each fault's keys are printed, and each row of untested moves.
+  // Each fault's keys are printed, each row of untested moves, and each untested group.
   claim every fault in report.wrong_moves { result.has(indented(keys_line(fault))) }
   claim every fault in report.extra_stops { result.has(indented(keys_line(fault))) }
   claim every row in table_of(report.untested.map(untested_row)) { result.has(indented(row)) }
+  claim if report.untested_memory is some(names) {
+    every name in names { result.has(indented(name)) }
+  }
+
   claim if report.doubt is some(doubt) { result.has(indented(doubt)) }
 
   var out = section("Elements", table_of(report.elements.map(element_row)))
   out += section("Untested moves", table_of(report.untested.map(untested_row)))
+  if report.untested_memory is some(names) { out += section("Untested memory", names) }
   out += section("Wrong moves", faults_lines(report.wrong_moves))
   out += section("Extra stops", faults_lines(report.extra_stops))
   if report.doubt is some(doubt) { out += section("Doubt", [doubt]) }

@@ -98,3 +98,26 @@ spec fn is_untested_key(
     design.keys.get(Int(key)) == name and not was_tried(map, pairing, Trial { from, key })
   }
 }
+
+// Whether these are the names of just the groups whose memory was never tried. There's a list if
+// and only if the design has a group.
+spec fn lists_untried_groups(
+  design: Design,
+  map: FocusMap,
+  pairing: Pairing,
+  listed: List<Text>?,
+) -> Bool {
+  names = listed else return design.groups.size == 0
+  design.groups.size > 0
+    and (every name in names {
+      any group: GroupId {
+        findings.is_untried(design, map, pairing, group)
+          and design.groups.get(Int(group))?.name == name
+      }
+    })
+    and every group: GroupId {
+      if findings.is_untried(design, map, pairing, group) {
+        design.groups.get(Int(group)) is some(designed) and names.has(designed.name)
+      }
+    }
+}
