@@ -109,8 +109,8 @@ pub fn faults(design: Design, pairing: Pairing, ways: Routes) -> List<Fault> {
       and every done in 0..at { faults[done].presses == groups[done].value }
 
     (problem, presses) = (group.key, group.value)
-    example =
-      presses.min_by(press => ways.effort_to(press - 1)) else panic("a problem comes from a press")
+    example = presses.min_by(press => ways.effort_to(press - 1, map.recalls[press]))
+      else panic("a problem comes from a press")
     faults.push(Fault { problem, presses, example, route: ways.through(example) })
   }
 

@@ -7,7 +7,8 @@ import ./spreading
 fn faults_in(design_text: Str, text: Str) -> List<Text> {
   design = designs.parse("d", design_text)
   map = focus_map.build(design, record(design, text))
-  faults(design, spreading.spread(design, map), routes.find(map, _ => true)).map(fault => {
+  pairing = spreading.spread(design, map)
+  faults(design, pairing, routes.find(design, map, pairing, _ => true)).map(fault => {
     what = match fault.problem {
       :wrong_move(trial, to) => "{design.elements[trial.from].name} to {design.elements[to].name}"
       :extra_stop(trial, _) => "{design.elements[trial.from].name} to extra"

@@ -45,6 +45,27 @@ pub fn History.member(self, group: GroupId, at: Size) -> ElementId {
   @moments[sightings[count - 1]].element else panic("a member is an element")
 }
 
+// Says whether what the group remembers at this sighting owes nothing to those before it.
+pub fn History.settles(self, group: GroupId, at: Size) -> Bool {
+  is_member = @moments[at].element is some(id) and @design.elements[id].groups.has(group)
+  is_member or @remembers_from(group, at) >= at
+}
+
+// Says whether the same dialogs were open at two sightings, and these groups remembered the same.
+pub fn History.is_alike(self, a: Size, b: Size, groups: Set<GroupId>) -> Bool {
+  groups.all(group => @member(group, a) == @member(group, b)) and @dialogs(a) == @dialogs(b)
+}
+
+fn History.dialogs(self, at: Size) -> List<ScreenId> {
+  var dialogs = List<ScreenId>(), layer = @moments[at].top
+  while @beneath(layer) is some(next) {
+    dialogs.push(layer.screen)
+    layer = next
+  }
+
+  dialogs
+}
+
 // Returns the earliest sighting that the group hasn't forgotten by this one.
 fn History.remembers_from(self, group: GroupId, at: Size) -> Size {
   screen = @design.groups[group].screen

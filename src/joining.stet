@@ -38,6 +38,7 @@ pub fn find_leaders(
   groups.join_renumbered(map)
   groups.join_sessions(map)
   groups.join_by_label(design, map)
+  groups.join_remembered(design, map)
   SideTable<PlaceId, PlaceId>.filled_by(groups.of.items, group => groups.leader(group.leader))
 }
 
@@ -91,6 +92,27 @@ fn Groups.join_by_label(edit self, design: Design, map: FocusMap) {
     is_borrowed = @of[id].element is some(known) and known != element
     if is_borrowed or design.is_in_dialog(element) { continue }
     @join_a_version(edit versions.get_or_insert((homes[Int(place.sessions[0])], element), []), id)
+  }
+}
+
+// Rows that remember seldom get the same press twice, so without this their renumbered tiles would
+// seldom be joined, and routes would be nearly as long as their sessions. It takes the elements to
+// be known, and leaves dialogs and other homes out, as labels do.
+fn Groups.join_remembered(edit self, design: Design, map: FocusMap) {
+  homes = map.recordings.sessions.map(session => @leader(map.place_of[session.start]))
+  var versions = Map<(PlaceId, Recall, ElementId), List<PlaceId>>()
+  for move in map.moves {
+    recall = move.recall else continue
+    element = @of[move.to].element else continue
+    if recall.member == design.groups[recall.group].members[0] or design.is_in_dialog(element) {
+      continue
+    }
+
+    session = map.places[move.to].sessions[0]
+    @join_a_version(
+      edit versions.get_or_insert((homes[Int(session)], recall, element), []),
+      move.to,
+    )
   }
 }
 

@@ -1,4 +1,5 @@
 import ./design as designs
+import ./matching
 import ./samples { cinema, record, rows, shelf }
 
 // Returns the place that each sighting is of.
@@ -92,4 +93,11 @@ test "but presses that expected the same member do, if they led to different one
 test "two members aren't one place, just because one key led to both" {
   places = places_in(rows, "start 1, down 2, ok 3, ok 4, back 5, right 6, ok 7, ok 4, back 8")
   expect places[4] != places[8]
+}
+
+test "once elements are known, a renumbered member is joined wherever it was remembered" {
+  design = designs.parse("d", rows)
+  recordings = record(design, "start 1, down 2, right 3, down 4, up 3, ok 5, back 6, up 7, down 6")
+  place_of = matching.find(design, recordings).map.place_of
+  expect place_of[2] == place_of[6]
 }

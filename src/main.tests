@@ -948,3 +948,167 @@ test "a group with members on two screens is refused" with scenarios {
     }
   })
 }
+
+fn expect_on_rows(recording: Str, exit_code: u8, stdout: Text) {
+  with_tool(() => {
+    expect run_on_rows(recording) == CommandResult { exit_code, stdout }
+  })
+}
+
+test "rows that remember get no faults, and their sessions are joined" with scenarios {
+  recording = "start 1 'Featured', down 2 'Dune', right 3 'Alien', down 4 'Heat', up 3, up 1, down 3, right 5 'Jaws', start 7, down 8, right 9, down 10"
+  expect_on_rows(recording, 0, """
+    Elements
+      featured  "Featured"  #1 at r.rec:1, #7 at r.rec:9
+      new1      "Dune"      #2 at r.rec:2, #8 at r.rec:10
+      new2      "Alien"     #3 at r.rec:3, #9 at r.rec:11
+      new3      "Jaws"      #5 at r.rec:8
+      top1      "Heat"      #4 at r.rec:4, #10 at r.rec:12
+
+    Untested moves
+      featured  up left right ok back       at the start
+      search    up down left right ok back  never reached
+      new1      up down left ok back        after: down
+      new2      left ok back                after: down right
+      new3      up down left right ok back  after: down right right
+      top1      down left right ok back     after: down right down
+      top2      up down left right ok back  never reached
+      play      up down left right ok back  never reached
+      like      up down left right ok back  never reached
+      cast      up down left right ok back  never reached
+      pause     up down left right ok back  never reached
+
+    Untested memory
+      top
+      films
+      buttons
+
+    0 wrong moves, 0 extra stops, 60 of 66 moves untested
+
+    """)
+}
+
+test "a row that forgets is a wrong move, with keys that set its memory up and no more"
+    with scenarios {
+  recording = "start 1 'Featured', right 6 'Search', left 1, down 2 'Dune', right 3 'Alien', right 5 'Jaws', left 3, up 1, down 2"
+  expect_on_rows(recording, 1, """
+    Elements
+      featured  "Featured"  #1 at r.rec:1
+      search    "Search"    #6 at r.rec:2
+      new1      "Dune"      #2 at r.rec:4
+      new2      "Alien"     #3 at r.rec:5
+      new3      "Jaws"      #5 at r.rec:6
+
+    Untested moves
+      featured  up left ok back             at the start
+      search    up down right ok back       after: right
+      new1      up down left ok back        after: down
+      new2      down left ok back           after: down right
+      new3      up down right ok back       after: down right right
+      top1      up down left right ok back  never reached
+      top2      up down left right ok back  never reached
+      play      up down left right ok back  never reached
+      like      up down left right ok back  never reached
+      cast      up down left right ok back  never reached
+      pause     up down left right ok back  never reached
+
+    Untested memory
+      top
+      films
+      buttons
+
+    Wrong moves
+      down on featured should go to new2, but went to new1
+        keys: down right up down
+        seen: r.rec:9
+
+    1 wrong move, 0 extra stops, 59 of 66 moves untested
+
+    """)
+}
+
+test "a dialog's group forgets when it closes, and a screen's doesn't when it's left"
+    with scenarios {
+  recording = "start 1 'Featured', down 2, down 4, right 6, ok 20 'Play', right 21 'Like', down 22 'Cast', up 21, back 6, ok 20, ok 30 'Pause', back 6, up 2, down 6"
+  expect_on_rows(recording, 0, """
+    Elements
+      featured        "Featured"  #1 at r.rec:1
+      new1            -           #2 at r.rec:2
+      top1            -           #4 at r.rec:3
+      top2            -           #6 at r.rec:4
+      play from top2  "Play"      #20 at r.rec:5
+      like from top2  "Like"      #21 at r.rec:6
+      cast from top2  "Cast"      #22 at r.rec:7
+      pause           "Pause"     #30 at r.rec:11
+
+    Untested moves
+      featured  up left right ok back       at the start
+      search    up down left right ok back  never reached
+      new1      up left right ok back       after: down
+      new2      up down left right ok back  never reached
+      new3      up down left right ok back  never reached
+      top1      up down left ok back        after: down down
+      top2      down left right back        after: down down right
+      play      up down left back           after: down down right ok
+      like      up left right ok            after: down down right ok right
+      cast      down left right ok back     after: down down right ok right down
+      pause     up down left right ok       after: down down right ok ok
+
+    Untested memory
+      new
+
+    0 wrong moves, 0 extra stops, 55 of 66 moves untested
+
+    """)
+}
+
+test "an extra stop on the way to a group names the member that was expected" with scenarios {
+  recording = "start 1 'Featured', down 2 'Dune', right 3 'Alien', up 1, down 57 'Try Premium', down 3, left 2"
+  expect_on_rows(recording, 1, """
+    Elements
+      featured  "Featured"     #1 at r.rec:1
+      new1      "Dune"         #2 at r.rec:2
+      new2      "Alien"        #3 at r.rec:3
+      (extra)   "Try Premium"  #57 at r.rec:5
+
+    Untested moves
+      featured  up left right ok back       at the start
+      search    up down left right ok back  never reached
+      new1      up down left ok back        after: down
+      new2      down right ok back          after: down right
+      new3      up down left right ok back  never reached
+      top1      up down left right ok back  never reached
+      top2      up down left right ok back  never reached
+      play      up down left right ok back  never reached
+      like      up down left right ok back  never reached
+      cast      up down left right ok back  never reached
+      pause     up down left right ok back  never reached
+
+    Untested memory
+      top
+      films
+      buttons
+
+    Extra stops
+      down on featured should go to new2, but stopped on #57 "Try Premium"
+        keys: down right up down
+        seen: r.rec:5
+
+    0 wrong moves, 1 extra stop, 62 of 66 moves untested
+
+    """)
+}
+
+test "a member is remembered though a wrong move led to it" with scenarios {
+  with_tool(() => {
+    expect run_on_rows(
+      "start 1 'Featured', down 2, right 5, right 5, left 3, left 2, right 5, up 1, down 5, ok 20 'Play'",
+      "--json",
+    )
+      == CommandResult {
+        exit_code: 1,
+        stdout: `{"elements":[{"name":"featured","label":"Featured","opened_from":null,"numbers":[{"number":"1","first_seen":"r.rec:1"}]},{"name":"new1","label":null,"opened_from":null,"numbers":[{"number":"2","first_seen":"r.rec:2"}]},{"name":"new2","label":null,"opened_from":null,"numbers":[{"number":"3","first_seen":"r.rec:5"}]},{"name":"new3","label":null,"opened_from":null,"numbers":[{"number":"5","first_seen":"r.rec:3"}]},{"name":"play","label":"Play","opened_from":"new3","numbers":[{"number":"20","first_seen":"r.rec:10"}]}],"wrong_moves":[{"from":{"name":"new1","label":null,"opened_from":null,"numbers":[{"number":"2","first_seen":"r.rec:2"}]},"key":"right","expected":"new2","to":{"name":"new3","label":null,"opened_from":null,"numbers":[{"number":"5","first_seen":"r.rec:3"}]},"keys":["down","right"],"seen":["r.rec:3","r.rec:7"],"replay":null}],"extra_stops":[],"untested":[{"element":"featured","keys":["up","left","right","ok","back"],"reached_by":[]},{"element":"search","keys":["up","down","left","right","ok","back"],"reached_by":null},{"element":"new1","keys":["up","down","left","ok","back"],"reached_by":["down"]},{"element":"new2","keys":["up","down","right","ok","back"],"reached_by":["down","right","left"]},{"element":"new3","keys":["down","back"],"reached_by":["down","right"]},{"element":"top1","keys":["up","down","left","right","ok","back"],"reached_by":null},{"element":"top2","keys":["up","down","left","right","ok","back"],"reached_by":null},{"element":"play","keys":["up","down","left","right","ok","back"],"reached_by":["down","right","ok"]},{"element":"like","keys":["up","down","left","right","ok","back"],"reached_by":null},{"element":"cast","keys":["up","down","left","right","ok","back"],"reached_by":null},{"element":"pause","keys":["up","down","left","right","ok","back"],"reached_by":null}],"untested_memory":["top","films","buttons"],"designed_moves":66}`
+          + "\n",
+      }
+  })
+}

@@ -6,6 +6,7 @@ import ./design { Design, ElementId, GroupId, KeyId }
 import ./findings { Fault, Trial }
 import ./focus_map { FocusMap, PlaceId }
 import ./matching { Doubt, Match }
+import ./memory
 import ./pairing { Pairing }
 import ./routes { Route, Routes }
 import ./steadiness { Steadiness }
@@ -109,8 +110,8 @@ pub fn make(design: Design, matched: Match) -> Report {
 
   (map, pairing) = (matched.map, matched.pairing)
   steady = steadiness.find(design, map, pairing)
-  var ways = routes.find(map, press => steady.is_steady(map, press))
-  if not matched.allows_shortcuts { ways.avoid_shortcuts(design) }
+  var ways = routes.find(design, map, pairing, press => steady.is_steady(map, press))
+  if not matched.allows_shortcuts { ways.avoid_shortcuts() }
   sources = Sources { design, map, pairing, steadiness: steady, routes: ways }
   (wrong_moves, extra_stops) = sources.faulty_moves()
   Report {
@@ -168,7 +169,11 @@ fn Sources.describe(self, doubt: Doubt) -> Text {
 fn Sources.name(self, element: ElementId?) -> Text? { @design.elements[try element].name }
 
 fn Sources.keys(self, route: Route) -> List<Text> {
-  claim spells(@design, @map, result, route)
+  claim spells(@design, @map, result, route) and memory.is_set_up(@design, @map, @pairing, route)
+
+  if not memory.is_set_up(@design, @map, @pairing, route) {
+    panic("a route sets up the memory that it relies on")
+  }
 
   route.map(press => @design.keys[@map.recordings.key_of(press)])
 }

@@ -120,8 +120,8 @@ test "nor has it a fault or a doubt if one film is in several rows" (seed: Int, 
 
 test "nor if its rows remember" (seed: Int, labels: Labels, rebuilds_screens: Bool) {
   trip = test_drive(seed, Setup { bugs: 0, labels, rebuilds_screens, has_groups: true })
-  expect not trip.report.has_faults() and trip.report.doubt is none
-  trip.expect_exact_untested()
+  trip.expect_the_truth()
+  expect trip.report.doubt is none
 }
 
 fn Trip.expect_the_truth(self) {
@@ -133,12 +133,7 @@ fn Trip.expect_the_truth(self) {
   @expect_exact_untested()
   for untested in @report.untested {
     keys = untested.reached_by else continue
-    var highlight = Highlight {}
-    for key in keys {
-      highlight.press(@built, Button.from_name(key) else panic("it's a key"))
-    }
-
-    expect @built.widgets[highlight.widget].name == untested.element
+    expect @built.widgets[@press_recorded(keys).1].name == untested.element
   }
 }
 
@@ -181,25 +176,41 @@ test "nor if a film's title is a designed label" {
   })
 }
 
-fn expect_faults_to_repeat(trip: Trip) {
-  var recorded = Set<(Size, Button, Size)>()
-  for at, step in trip.tape.steps {
+// Returns the member that the design expects, if the key is a move to a group.
+fn Trip.member_expected(self, highlight: Highlight, button: Button) -> Size? {
+  if highlight.widget >= @designed.widgets.size { return none }
+  :group(group) = @designed.wire(highlight.widget, button) else return none
+  highlight.member(@designed, group)
+}
+
+// Presses the keys on the app, and returns both ends of the last move. Each has to make a move that
+// was really recorded, with the same member expected.
+fn Trip.press_recorded(self, keys: [Text]) -> (Size, Size) {
+  var recorded = Set<(Size, Button, Size?, Size)>()
+  for at, step in @tape.steps {
     button = step.button else continue
-    recorded.add((trip.tape.steps[at - 1].highlight.widget, button, step.highlight.widget))
+    before = @tape.steps[at - 1].highlight
+    recorded.add((before.widget, button, @member_expected(before, button), step.highlight.widget))
   }
 
-  for fault in trip.report.wrong_moves + trip.report.extra_stops {
-    var highlight = Highlight {}, from = 0
-    for key in fault.keys {
-      from = highlight.widget
-      button = Button.from_name(key) else panic("it's a key")
-      highlight.press(trip.built, button)
-      expect recorded.has((from, button, highlight.widget))
-    }
+  var highlight = Highlight {}, from = 0
+  for key in keys {
+    from = highlight.widget
+    button = Button.from_name(key) else panic("it's a key")
+    member = @member_expected(highlight, button)
+    highlight.press(@built, button)
+    expect recorded.has((from, button, member, highlight.widget))
+  }
 
+  (from, highlight.widget)
+}
+
+fn expect_faults_to_repeat(trip: Trip) {
+  for fault in trip.report.wrong_moves + trip.report.extra_stops {
+    (from, to) = trip.press_recorded(fault.keys)
     step = step_of(fault.seen[0])
     expect from == trip.tape.steps[step - 1].highlight.widget
-    expect highlight.widget == trip.tape.steps[step].highlight.widget
+    expect to == trip.tape.steps[step].highlight.widget
   }
 }
 
@@ -216,11 +227,15 @@ test "a fault's keys, pressed on the faulty app, repeat the move that was record
   }))
 }
 
-test "so do its keys through a dialog that's shared" (seed: Int) {
+test "so do its keys through a dialog that's shared, or rows that remember" (
+  seed: Int,
+  has_groups: Bool,
+) {
   expect_faults_to_repeat(test_drive(seed, Setup {
     bugs: 4,
     labels: :always,
     has_unique_texts: true,
+    has_groups,
   }))
 }
 

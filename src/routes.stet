@@ -1,6 +1,12 @@
-// Short ways to reach each place from home, by recorded moves alone.
-import ./design { Design, home }
+// Short ways to reach each place from home, by recorded moves alone. A move to a group is only made
+// while that remembers the member that it did when the move was recorded.
+part detours
+
+import ./design { Design, ElementId, GroupId, Recall, home }
 import ./focus_map { FocusMap, MoveId, PlaceId }
+import ./history { History }
+import ./memory { Memory }
+import ./pairing { Pairing }
 
 // The presses to repeat, in order. Each is a position in the recordings' sightings.
 pub type Route = List<Size>
@@ -22,20 +28,32 @@ pub data Effort { unsteady_moves: Int = 0, keys: Int = 0 }
 
 pub Effort is Ordered
 
+// The last move of a route, and the step before it. The first step of a route has no move.
+data Step { place: PlaceId, effort: Effort = Effort {}, last_move: (MoveId, Size)? = none }
+
+// A place, and perhaps a member that has to be remembered there.
+type Goal = (PlaceId, Recall?)
+
 pub type Routes {
+  design: read Design,
   pub readonly map: read FocusMap,
-  last_moves: SideTable<PlaceId, MoveId?>,
-  efforts: SideTable<PlaceId, Effort>,
+  pairing: read Pairing,
+  steps: List<Step>,
+  best_steps: Map<Goal, Size>,
 
   // If shortcuts aren't allowed, how many presses each sighting is from one that's surely of home.
   presses_from_home: List<Size> = [],
 }
-  claim every place, last_move in @last_moves.items {
-    if last_move is some(id) {
-      Int(id) < @map.moves.size and Int(@map.moves[id].to) == place
-    }
-  }
+  claim every step in @steps { is_recorded(@map, @steps, step) }
+  claim every goal, at in @best_steps { @steps.get(at)?.place == goal.0 }
   claim every at, presses in @presses_from_home { follows_home(@map, at, presses) }
+
+spec fn is_recorded(map: FocusMap, steps: [Step], step: Step) -> Bool {
+  (id, previous) = step.last_move else return map.is_start(step.place)
+  Int(id) < map.moves.size
+    and map.moves[id].to == step.place
+    and steps.get(previous)?.place == map.moves[id].from
+}
 
 // Whether this many presses led to the sighting from a place where a session began.
 spec fn follows_home(map: FocusMap, sighting: Int, presses: Int) -> Bool {
@@ -44,25 +62,82 @@ spec fn follows_home(map: FocusMap, sighting: Int, presses: Int) -> Bool {
     and every press in sighting - presses + 1..sighting + 1 { map.is_press(press) }
 }
 
-pub fn find(map: FocusMap, is_steady: fn(Size) -> Bool) -> Routes {
-  var last_moves = SideTable<PlaceId, MoveId?>.filled(map.places, none)
-  var efforts = SideTable<PlaceId, Effort>.filled(map.places, Effort {})
-  var queue = Heap.of(map.starts.keys().map(start => (Effort {}, start)), (a, b) => a < b)
-  while queue.pop((a, b) => a < b) is some((effort, from)) {
-    if effort > efforts[from] { continue }
-    for id in map.places[from].moves_out {
-      move = map.moves[id]
-      onward = effort.after_move(is_steady(move.press))
-      is_reached = map.starts.has(move.to) or last_moves[move.to] is not none
-      if is_reached and onward >= efforts[move.to] { continue }
+// There are too many combinations of members to try them all, so a route is only extended if it's
+// the best to a place with some one member remembered. After this many such goals, that's only a
+// member of a group that the place itself leads to. After the second number, it's no member at all.
+const goals_for_any_group = 500_000
+const goals_for_own_groups = 2_000_000
 
-      last_moves[move.to] = id
-      efforts[move.to] = onward
-      queue.push((onward, move.to), (a, b) => a < b)
+data Pending { effort: Effort, place: PlaceId, step: Size, memory: Memory }
+
+fn is_before(a: Pending, b: Pending) -> Bool {
+  (a.effort, a.place, a.step) < (b.effort, b.place, b.step)
+}
+
+pub fn find(
+  design: Design,
+  map: FocusMap,
+  pairing: Pairing,
+  is_steady: fn(Size) -> Bool,
+) -> Routes {
+  var routes = Routes { design, map, pairing, steps: [], best_steps: Map() }
+  var queue = Heap<Pending>()
+  in_use = design.groups_in_use()
+  for start in map.starts {
+    routes.offer(Step { place: start }, Memory(design), in_use, edit queue)
+  }
+
+  while queue.pop(is_before) is some(from) {
+    for id in map.places[from.place].moves_out {
+      move = map.moves[id]
+      if not from.memory.allows(design, move.recall) { continue }
+      var memory = copy from.memory
+      memory.press(design, move.key, pairing.elements[move.to])
+      effort = from.effort.after_move(is_steady(move.press))
+      step = Step { place: move.to, effort, last_move: (id, from.step) }
+      routes.offer(step, memory, in_use, edit queue)
     }
   }
 
-  Routes { map, last_moves, efforts }
+  routes
+}
+
+// Keeps the step, and queues it, if it's the best way to some goal.
+fn Routes.offer(
+  edit self,
+  step: Step,
+  take memory: Memory,
+  in_use: [GroupId],
+  edit queue: Heap<Pending>,
+) {
+  proved require is_recorded(@map, @steps, step)
+  claim identical(@map, old @map)
+  claim @steps == old @steps or @steps == old @steps + [step]
+
+  var goals: List<Goal> = [(step.place, none)]
+  for group in @groups_to_watch(step.place, in_use) {
+    goals.push((step.place, memory.recall(@design, group)))
+  }
+
+  goals.retain(
+    goal => not (@best_steps.get(goal) is some(best) and @steps[best].effort <= step.effort)
+  )
+  if goals.is_empty() { return }
+  at = @steps.size
+  @steps.push(step)
+  for goal in goals { @best_steps[goal] = at }
+  queue.push(Pending { effort: step.effort, place: step.place, step: at, memory }, is_before)
+}
+
+fn Routes.groups_to_watch(self, place: PlaceId, in_use: [GroupId]) -> List<GroupId> {
+  if @best_steps.size < goals_for_any_group { return in_use }
+  if @best_steps.size >= goals_for_own_groups { return [] }
+  element = @pairing.elements[place] else return in_use
+  @design.elements[element].targets.items.filter_map(target => if target is :group(group) {
+    group
+  } else {
+    none
+  })
 }
 
 pub fn Effort.after_move(self, is_steady: Bool) -> Effort {
@@ -73,19 +148,31 @@ pub fn Effort.after_move(self, is_steady: Bool) -> Effort {
 const max_repeated_keys = 1000
 
 // From now on a route repeats a session, from its start or the last time that it showed home's
-// label.
-pub fn Routes.avoid_shortcuts(edit self, design: Design) {
+// label, unless a press since then, or the next, relies on a member that was highlighted before.
+pub fn Routes.avoid_shortcuts(edit self) {
   claim identical(@map, old @map)
 
-  var counts = List<Size>()
-  for at, sighting in @map.recordings.sightings {
-    shows_home = @map.recordings.label_at(at) is some(label)
-      and design.only_with_label(label) == home
-      and @map.starts.has(@map.place_of[at])
-    counts.push(if sighting.key is none or shows_home { 0 } else { counts[at - 1] + 1 })
+  var counts = List<Size>(), homes = List<Size>(), last_seen = Map<ElementId, Size>()
+  for at, place in @map.place_of {
+    if @map.recordings.sightings[at].key is none { homes.clear() }
+    if @is_surely_home(at) { homes.push(at) }
+    if @pairing.elements[place] is some(element) { last_seen[element] = at }
+    if @map.recalls.get(at + 1) is some(some(recall))
+        and recall.member != @design.groups[recall.group].members[0] {
+      while homes[homes.size - 1] > last_seen[recall.member] { _ = homes.pop() }
+    }
+
+    counts.push(at - homes[homes.size - 1])
   }
 
   @presses_from_home = counts
+}
+
+fn Routes.is_surely_home(self, sighting: Size) -> Bool {
+  if @map.recordings.sightings[sighting].key is none { return true }
+  @map.recordings.label_at(sighting) is some(label)
+    and @design.only_with_label(label) == home
+    and @map.starts.has(@map.place_of[sighting])
 }
 
 // Returns how many presses to repeat just as they were recorded, or none to take the shortest way.
@@ -94,42 +181,70 @@ fn Routes.presses_to_repeat(self, sighting: Size) -> Size? {
   if presses <= max_repeated_keys { presses } else { none }
 }
 
-pub fn Routes.effort_to(self, sighting: Size) -> Effort {
-  if @presses_from_home.is_empty() { return @efforts[@map.place_of[sighting]] }
-  Effort { keys: @presses_from_home[sighting] }
+// `relied_on` is what has to be remembered on arrival, as it was at this sighting.
+pub fn Routes.effort_to(self, sighting: Size, relied_on: Recall? = none) -> Effort {
+  if not @presses_from_home.is_empty() { return Effort { keys: @presses_from_home[sighting] } }
+  if @best_steps.get((@map.place_of[sighting], relied_on)) is some(at) { return @steps[at].effort }
+  start = @map.recordings.sessions[@map.recordings.stop_at(sighting).session].start
+  Effort { unsteady_moves: Int.max_value(), keys: sighting - start }
 }
 
 // Returns a route to the place of this sighting.
-pub fn Routes.to(self, sighting: Size) -> Route {
+pub fn Routes.to(self, sighting: Size, relied_on: Recall? = none) -> Route {
   claim leads_to(@map, result, @map.place_of[sighting])
 
-  presses = @presses_to_repeat(sighting) else return @shortest_to(@map.place_of[sighting])
-  List.filled_by(presses, step => sighting - presses + 1 + step)
+  goal = @map.place_of[sighting]
+  repeated = @presses_to_repeat(sighting)
+  route: Route = if repeated is some(presses) {
+    List.filled_by(presses, step => sighting - presses + 1 + step)
+  } else if @best_steps.get((goal, relied_on)) is some(step) {
+    @steps_to(step)
+  } else {
+    @session_up_to(sighting)
+  }
+
+  if @design.groups.is_empty() or route.is_empty() { return route }
+  @without_detours(route, relied_on, only_from_home: repeated is not none)
 }
 
-fn Routes.shortest_to(self, goal: PlaceId) -> Route {
-  claim leads_to(@map, result, goal)
+fn Routes.steps_to(self, last: Size) -> Route {
+  claim leads_to(@map, result, @steps[last].place)
 
-  // The route is found from its end, so `place` is where the part that's known begins.
-  var route = Route(), place = goal
-  while not @map.starts.has(place) {
-    invariant every press in route { @map.is_press(press) }
-    invariant every step in 1..route.size {
-      @map.place_of[route[step]] == @map.place_of[route[step - 1] - 1]
-    }
+  // The route is found from its end, so `at` is the step where the part that's known begins.
+  var route = Route(), at = last
+  while @steps[at].last_move is some((id, previous)) {
+    invariant leads_back(@map, route, @steps[last].place, @steps[at].place)
 
-    invariant if route.is_empty() {
-      place == goal
-    } else {
-      @map.place_of[route[0]] == goal and @map.place_of[route[route.size - 1] - 1] == place
-    }
-
-    id = @last_moves[place] else panic("a session reached every place from its start")
     route.push(@map.moves[id].press)
-    place = @map.moves[id].from
+    at = previous
   }
 
   route.reversed()
+}
+
+// Whether these presses, taken last to first, lead from `from` to `goal`.
+spec fn leads_back(map: FocusMap, presses: [Size], goal: PlaceId, from: PlaceId) -> Bool {
+  if presses.size == 0 { return from == goal }
+  (every press in presses { map.is_press(press) })
+    and map.place_of[presses[0]] == goal
+    and (every step in 1..presses.size {
+      map.place_of[presses[step]] == map.place_of[presses[step - 1] - 1]
+    })
+    and map.place_of[presses[presses.size - 1] - 1] == from
+}
+
+// A session's own presses always set up what it relied on, even where the search found no way to.
+fn Routes.session_up_to(self, sighting: Size) -> Route {
+  claim leads_to(@map, result, @map.place_of[sighting])
+
+  var start = sighting
+  while @map.recordings.sightings[start].key is not none {
+    invariant start <= sighting and every press in start + 1..sighting + 1 { @map.is_press(press) }
+
+    start -= 1
+  }
+
+  List.filled_by(sighting - start, step => start + 1 + step)
 }
 
 // Returns a route that ends with this press.
@@ -137,5 +252,5 @@ pub fn Routes.through(self, press: Size) -> Route {
   proved require @map.is_press(press)
   claim leads_to(@map, result, @map.place_of[press]) and result.last() == press
 
-  @to(press - 1) + [press]
+  @to(press - 1, @map.recalls[press]) + [press]
 }

@@ -1,13 +1,20 @@
 import ./design as designs
 import ./focus_map
-import ./samples { record, shelf }
+import ./matching
+import ./samples { record, rows, shelf }
+import ./spreading
 
 // Returns the keys that lead to where the recording ends.
 fn keys_to_end(text: Str, unsteady_key: Str = "") -> Text {
   design = designs.parse("d", shelf)
   map = focus_map.build(design, record(design, text))
-  route = find(map, press => design.keys[map.recordings.key_of(press)] != unsteady_key)
-    .to(map.place_of.size - 1)
+  pairing = spreading.spread(design, map)
+  route = find(
+    design,
+    map,
+    pairing,
+    press => design.keys[map.recordings.key_of(press)] != unsteady_key,
+  ).to(map.place_of.size - 1)
   route.map(press => design.keys[map.recordings.key_of(press)]).join(" ")
 }
 
@@ -39,8 +46,9 @@ test "a route goes around an unsteady move if it can" {
 fn repeated_keys(text: Str) -> Text {
   design = designs.parse("d", shelf)
   map = focus_map.build(design, record(design, text))
-  var ways = find(map, _ => true)
-  ways.avoid_shortcuts(design)
+  pairing = spreading.spread(design, map)
+  var ways = find(design, map, pairing, _ => true)
+  ways.avoid_shortcuts()
   ways.to(map.place_of.size - 1).map(press => design.keys[map.recordings.key_of(press)]).join(" ")
 }
 
@@ -52,4 +60,55 @@ test "without shortcuts, a route repeats its session from where that last showed
 test "but not for more keys than anyone could press" {
   expect repeated_keys("start 1{", down 2".repeat(1000)}").words().count() == 1000
   expect repeated_keys("start 1{", down 2".repeat(1001)}") == "down"
+}
+
+table Way {
+  search
+  session  // As if the search had found nothing.
+  no_shortcut
+}
+
+// Returns the keys that repeat the recording's last press, on rows that remember.
+fn keys_on_rows(text: Str, way: Way) -> Text {
+  design = designs.parse("d", rows)
+  matched = matching.find(design, record(design, text))
+  var ways = find(design, matched.map, matched.pairing, _ => true)
+  if way is :session { ways.best_steps.clear() }
+  if way is :no_shortcut { ways.avoid_shortcuts() }
+  route = ways.through(matched.map.place_of.size - 1)
+  expect memory.is_set_up(design, matched.map, matched.pairing, route)
+  route.map(press => design.keys[matched.map.recordings.key_of(press)]).join(" ")
+}
+
+test "a route sets up the member that its moves rely on, and leaves out other detours" {
+  recording = "start 1, right 6, left 1, down 2, right 3, right 5, left 3, up 1, up 1, down 3"
+  expect keys_on_rows(recording, each(Way.search, :session)) == "down right up down"
+}
+
+test "a route doesn't enter a row at its first member, if that was never recorded from there" {
+  recording = "start 1, down 2, right 3, up 1, right 6, down 3, right 5, down 4, right 7, up 5"
+  expect keys_on_rows(recording, each(Way.search, :session)) == "down right right down right up"
+  expect keys_on_rows("start 1, down 2, right 3, up 1, right 6, down 3", each(Way.all))
+    == "down right up right down"
+}
+
+test "a detour in a dialog is left out if that closes before its memory is needed" {
+  opened = "start 1, down 2, ok 20, right 21, left 20"
+  expect keys_on_rows(
+    "{opened}, right 21, back 2, ok 20, down 22, up 20",
+    each(Way.search, :session),
+  ) == "down ok down up"
+}
+
+test "a key that completes a move to a group from an extra stop relies on the same member" {
+  advert = "down 9 'Advert'"
+  expect keys_on_rows("start 1, {advert}, down 2, right 3, up 1, {advert}, down 3", each(Way.all))
+    == "down down right up down down"
+}
+
+test "without shortcuts, a route goes back past home's label only for what it has to set up" {
+  (set_up, idle) = ("down 2, right 3, up 1 'Featured'", "right 6, left 1 'Featured'")
+  expect keys_on_rows("start 1, {idle}, {set_up}, {idle}, down 3", :no_shortcut)
+    == "down right up down"
+  expect keys_on_rows("start 1, {set_up}, right 6", :no_shortcut) == "right"
 }

@@ -28,6 +28,7 @@ spec fn tells(
   fault: Fault,
 ) -> Bool {
   spells(design, map, entry.keys, fault.route)
+    and memory.is_set_up(design, map, pairing, fault.route)
     and is_key_of(design, map, fault.example, entry.key)
     and is_named(design, findings.element_at(map, pairing, fault.example - 1), entry.from.name)
     and is_named(design, findings.element_at(map, pairing, fault.example), entry.to.name)
@@ -57,9 +58,11 @@ spec fn reaches(
   element: ElementId,
 ) -> Bool {
   any route: Route {
-    spells(design, map, keys, route) and any at, place in map.place_of {
-      findings.element_at(map, pairing, at) == element and routes.leads_to(map, route, place)
-    }
+    spells(design, map, keys, route)
+      and memory.is_set_up(design, map, pairing, route)
+      and any at, place in map.place_of {
+        findings.element_at(map, pairing, at) == element and routes.leads_to(map, route, place)
+      }
   }
 }
 

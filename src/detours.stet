@@ -1,0 +1,72 @@
+// Leaves out the parts of a route that come back to where they began, and set up nothing.
+part of routes
+
+// A route's places, from home onward, and what was remembered at each.
+type Walk {
+  places: List<PlaceId> = [],
+  history: History,
+  junctions: Map<PlaceId, List<Size>> = Map(),  // Where on the walk a detour may begin or end.
+}
+
+// `relied_on` has to be remembered at the end.
+fn Routes.without_detours(self, route: Route, relied_on: Recall?, only_from_home: Bool) -> Route {
+  spec goal = @map.place_of[route[route.size - 1]]
+  proved require route.size > 0 and leads_to(@map, route, @map.place_of[route[route.size - 1]])
+  claim leads_to(@map, result, @map.place_of[route[route.size - 1]])
+
+  // Leaving out one detour can leave nothing for an earlier one to set up, or for a later one to
+  // undo.
+  var shortest = copy route
+  while not shortest.is_empty() {
+    invariant leads_to(@map, shortest, goal)
+
+    shorter = @skip_detours(shortest, relied_on, only_from_home)
+    if shorter.size == shortest.size { break }
+    shortest = shorter
+  }
+
+  shortest
+}
+
+// Goes through the route from its end, keeping track of the groups that the rest of it relies on.
+fn Routes.skip_detours(self, route: Route, relied_on: Recall?, only_from_home: Bool) -> Route {
+  proved require route.size > 0 and leads_to(@map, route, @map.place_of[route[route.size - 1]])
+  claim leads_to(@map, result, @map.place_of[route[route.size - 1]])
+
+  walk = @walk(route, only_from_home)
+  var kept = Route(), at = route.size, needed = Set<GroupId>()
+  if relied_on is some(recall) { needed.add(recall.group) }
+  loop {
+    at = walk.earliest_like(at, needed)
+    if at == 0 { return kept.reversed() }
+
+    press = route[at - 1]
+    kept.push(press)
+    needed.retain(group => not walk.history.settles(group, at))
+    if @map.recalls[press] is some(recall) { needed.add(recall.group) }
+    at -= 1
+  }
+}
+
+fn Routes.walk(self, route: Route, only_from_home: Bool) -> Walk {
+  var walk = Walk { history: History(@design) }
+  for at, sighting in [route[0] - 1] + route {
+    place = @map.place_of[sighting]
+    walk.places.push(place)
+    key = if at == 0 { none } else { @map.recordings.sightings[sighting].key }
+    walk.history.push(key, @pairing.elements[place])
+    if not only_from_home or @is_surely_home(sighting) {
+      walk.junctions.get_or_insert(place, []).push(at)
+    }
+  }
+
+  walk
+}
+
+// Returns the first point of the walk from which it could go on as it does from this one.
+fn Walk.earliest_like(self, at: Size, needed: Set<GroupId>) -> Size {
+  junctions = @junctions.get(@places[at]) else return at
+  count = junctions.partition_point(each => each < at)
+  if junctions.get(count) != at { return at }
+  junctions[..count].first_where(earlier => @history.is_alike(earlier, at, needed)) else at
+}
