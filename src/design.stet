@@ -12,6 +12,9 @@ pub type Target =
   | opener          // Back to the element that the dialog was opened from.
   | group(GroupId)  // To the member that last had the highlight, or else the first.
 
+// A way back is a move that returns to where the highlight was, in an opener or in a group.
+pub fn Target.is_way_back(self) -> Bool { self is :opener | :group(_) }
+
 // A dialog opens on top of whatever had the highlight, so it can be designed once for many tiles.
 pub data Screen { name: Text, is_dialog: Bool }
 

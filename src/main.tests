@@ -1112,3 +1112,47 @@ test "a member is remembered though a wrong move led to it" with scenarios {
       }
   })
 }
+
+test "a move to a group that lands on another member's title is a wrong move, with a doubt"
+    with scenarios {
+  recording = "start 1 'Featured', down 2 'Dune', down 4 'Heat', right 6 'Rocky', ok 20 'Play', ok 30 'Pause', back 41 'Dune'"
+  expect_on_rows(recording, 1, """
+    Elements
+      featured        "Featured"  #1 at r.rec:1
+      new1            "Dune"      #2 at r.rec:2
+      new1            "Dune"      #41 at r.rec:7
+      top1            "Heat"      #4 at r.rec:3
+      top2            "Rocky"     #6 at r.rec:4
+      play from top2  "Play"      #20 at r.rec:5
+      pause           "Pause"     #30 at r.rec:6
+
+    Untested moves
+      featured  up left right ok back       at the start
+      search    up down left right ok back  never reached
+      new1      up left right ok back       after: down
+      new2      up down left right ok back  never reached
+      new3      up down left right ok back  never reached
+      top1      up down left ok back        after: down down
+      top2      up down left right back     after: down down right
+      play      up down left right back     after: down down right ok
+      like      up down left right ok back  never reached
+      cast      up down left right ok back  never reached
+      pause     up down left right ok       after: down down right ok ok
+
+    Untested memory
+      new
+      top
+      buttons
+
+    Wrong moves
+      back on pause should go to top2, but went to new1
+        keys: down down right ok ok back
+        seen: r.rec:7
+
+    Doubt
+      r.rec:7 fits either a wrong move, or a correct app that reuses a number or a label; record more presses after it to tell which
+
+    1 wrong move, 0 extra stops, 60 of 66 moves untested
+
+    """)
+}

@@ -112,8 +112,19 @@ test "an app that follows its design has no faults, and each element gets its na
   expect trip.report.doubt is none
 }
 
-test "nor has it a fault or a doubt if one film is in several rows" (seed: Int, labels: Labels) {
-  trip = test_drive(seed, Setup { bugs: 0, labels, rebuilds_screens: true, repeats_films: true })
+test "nor has it a fault or a doubt if one film is in several rows" (
+  seed: Int,
+  labels: Labels,
+  has_groups: Bool,
+) {
+  trip = test_drive(seed, Setup {
+    bugs: 0,
+    labels,
+    rebuilds_screens: true,
+    repeats_films: true,
+    has_groups,
+  })
+
   trip.expect_the_truth()
   expect trip.report.doubt is none
 }

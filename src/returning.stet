@@ -1,4 +1,4 @@
-// Finds the dialogs that went back to the wrong film.
+// Finds the dialogs and the rows that went back to the wrong film.
 //
 // The numbers are matched first, as if any row might have been reordered. Only if a way back then
 // lands on another element's title is a rival looked for, in which it went to that element.

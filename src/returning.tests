@@ -1,13 +1,13 @@
 import random
 import ./design as designs
 import ./report
-import ./samples { films, record }
+import ./samples { films, record, rows }
 import ./television { Numbering, Tape }
 
 // Lists each fault with its lines, and then any doubt's first word. `~` begins a session that goes
 // from Dune, which is new1, to Alien, which is new2.
-fn verdict(text: Str) -> Text {
-  design = designs.parse("d", films)
+fn verdict(text: Str, design_text: Str = films) -> Text {
+  design = designs.parse("d", design_text)
   recordings =
     record(design, text.replace("~", "start 1 'Featured', down 2 'Dune', right 3 'Alien'"))
   found = report.make(design, find(design, recordings))
@@ -75,11 +75,12 @@ test "a title doesn't outweigh later presses that show a wrong move to a third e
 
 test "titles change nothing for a correct app whose films keep their places" {
   set_time_limit(120s)
-  numbering = each(Numbering.all)
+  (numbering, has_groups) = (each(Numbering.all), each(false, true))
   for seed in 0..100 {
     var rng = random.new(seed)
     var app = television.generate(edit rng, false), tape = Tape {}
     app.numbering = numbering
+    if has_groups { app.add_groups() }
     app.repeat_films(edit rng)
     for edit page in app.pages { page.is_rebuilt = true }
     tape.record(edit rng, app, 40, 0.7)
@@ -93,4 +94,21 @@ test "titles change nothing for a correct app whose films keep their places" {
 
 test "a doubt names the first press that would be a wrong move, not an earlier reused number" {
   expect verdict("~, ok 1 'Play', back 5 'Dune'") == "back to new1 r:5, doubt r:5"
+}
+
+const played = "ok 4, ok 5 'Pause'"
+
+test "titles count for a move to a group, with the expected member in the opener's place" {
+  expect verdict("~, {played}, back 6 'Alien'", rows) == ""
+  expect verdict("~, {played}, back 6 'Dune'", rows) == "back to new1 r:6, doubt r:6"
+  expect verdict("~, {played}, back 6 'Dune', left 6", rows) == "back to new1 r:6"
+  expect verdict("~, {played}, back 6 'Dune', left 7, left 7", rows) == ""
+  expect verdict("start 1, down 2 'Dune', right 3, {played}, back 6 'Dune'", rows) == ""
+}
+
+test "a key only sometimes goes wrong if it also went right for the same member" {
+  wrong = "~, {played}, back 6 'Dune'"
+  expect verdict("{wrong}, ~, {played}, back 6 'Alien'", rows) == "doubt r:6"
+  expect verdict("{wrong}, ~, right 7 'Jaws', {played}, back 6 'Jaws'", rows)
+    == "back to new1 r:6, doubt r:6"
 }

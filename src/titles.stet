@@ -1,5 +1,6 @@
 // A title is a label on an element that has none in the design. It counts for just one thing: which
-// element a move that's designed as `opener` landed on.
+// element a way back landed on. That's a move that's designed as `opener`, or one to a group, whose
+// expected member then stands for the opener.
 import ./design { Design, ElementId, ScreenId }
 import ./findings { Trial }
 import ./focus_map { FocusMap }
@@ -64,7 +65,7 @@ pub fn Titles.landing(self, at: Size, opener: ElementId) -> ElementId? {
   if holders.has(opener) { opener } else if holders.size == 1 { holders.keys()[0] } else { none }
 }
 
-// A press that's designed as `opener`, and whose title points to an element.
+// A press of a way back, whose title points to an element.
 pub data WayBack {
   press: Size,
   trial: Trial,
@@ -83,7 +84,7 @@ pub fn ways_back(design: Design, map: FocusMap, pairing: Pairing) -> List<WayBac
     reached = pairing.elements[map.place_of[press]]
     if sighting.key is some(key)
         and pairing.elements[map.place_of[press - 1]] is some(from)
-        and design.elements[from].targets[key] == :opener
+        and design.elements[from].targets[key].is_way_back()
         and pairing.expected(design, map, press) is some(opener)
         and titles.landing(press, opener) is some(by_title) {
       found.push(WayBack { press, trial: Trial { from, key }, opener, by_title, reached })

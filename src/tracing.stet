@@ -135,11 +135,11 @@ pub fn Trace.designed_outcome(self, press: Size) -> Spot? {
   }
 }
 
-// Returns the next key and the element that it should lead to, if it's designed as `opener`.
+// Returns the next key and the element that it should lead to, if it's a way back.
 pub fn Trace.way_back(self) -> (Cause, ElementId)? {
   cause = try @cause_of(@reach())
   from = try cause.from.element()
-  if @design.elements[from].targets[cause.key] != :opener { return none }
+  if not @design.elements[from].targets[cause.key].is_way_back() { return none }
   (cause, try (try @designed_outcome(@reach())).element())
 }
 
