@@ -26,8 +26,17 @@ pub data Element {
   groups: List<GroupId> = [],  // Those that it's a member of.
 }
 
+// How long a group remembers. A design has it for the `session` on a screen, and `while_open` in a
+// dialog. The others are what a faulty app may do.
+pub table Retention {
+  not_at_all
+  visit       // Until the highlight is on another screen or dialog.
+  while_open  // A screen is open until another is shown.
+  session
+}
+
 // Elements of one screen that remember which of them last had the highlight.
-pub data Group { name: Text, screen: ScreenId, members: List<ElementId> }
+pub data Group { name: Text, screen: ScreenId, members: List<ElementId>, retention: Retention }
 
 // The member that a move to a group should go to, at one press.
 pub data Recall { group: GroupId, member: ElementId }
@@ -87,6 +96,12 @@ pub spec fn Design.uses_memory_of(self, group: GroupId) -> Bool {
   @groups.get(Int(group)) is some(designed)
     and designed.members.size >= 2
     and any element in @elements { element.targets.items.has(:group(group)) }
+}
+
+pub fn Design.with_retention(self, groups: [GroupId], retention: Retention) -> Design {
+  var changed = self
+  for group in groups { changed.groups[group].retention = retention }
+  changed
 }
 
 pub fn Design.with_label(self, label: Str) -> [ElementId] { @by_label.get(label) else [] }
@@ -242,7 +257,8 @@ fn Design.add_group(
   group = GroupId(@groups.size)
   group_ids[name] = group
   for member in members { @elements[member].groups.push(group) }
-  @groups.push(Group { name, screen, members: members.keys() })
+  retention: Retention = if @screens[screen].is_dialog { :while_open } else { :session }
+  @groups.push(Group { name, screen, members: members.keys(), retention })
 }
 
 fn Design.read_moves(

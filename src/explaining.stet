@@ -3,9 +3,9 @@
 // Refining judges a name by the moves next to it. But when a screen is renumbered, what shows where
 // a wrong move landed may come many presses later. So this supposes a deviation, and follows the
 // recordings from there to see how far it gets.
-part surveying
+part forgetting, surveying
 
-import ./design { Design, ElementId, KeyId, home }
+import ./design { Design, ElementId, GroupId, KeyId, Retention, home }
 import ./recordings { Recordings }
 import ./tracing { Cause, Deviations, Habits, Spot, Trace }
 

@@ -8,6 +8,7 @@ data Moment {
   element: ElementId?,
   recall: Recall? = none,  // For the press that led here.
   top: Layer,
+  visit_start: Size,
   session_start: Size,
 }
 
@@ -68,9 +69,13 @@ fn History.dialogs(self, at: Size) -> List<ScreenId> {
 
 // Returns the earliest sighting that the group hasn't forgotten by this one.
 fn History.remembers_from(self, group: GroupId, at: Size) -> Size {
-  screen = @design.groups[group].screen
-  if not @design.screens[screen].is_dialog { return @moments[at].session_start }
-  @layer_of(screen, at)?.opened else (at + 1)
+  (designed, moment) = (@design.groups[group], @moments[at])
+  match designed.retention {
+    :session => moment.session_start
+    :while_open => @layer_of(designed.screen, at)?.opened else (at + 1)
+    :visit if moment.top.screen == designed.screen => moment.visit_start
+    :visit | :not_at_all => at + 1
+  }
 }
 
 fn History.layer_of(self, screen: ScreenId, at: Size) -> Layer? {
@@ -87,19 +92,14 @@ fn History.beneath(self, layer: Layer) -> Layer? {
 pub fn History.push(edit self, key: KeyId?, element: ElementId?) {
   if @design.groups.is_empty() { return }
   at = @moments.size
-  @moments.push(
-    if key is some(pressed) {
-      Moment {
-        element,
-        recall: @recall_for(pressed),
-        top: @top_after(pressed, element),
-        session_start: @moments[at - 1].session_start,
-      }
-    } else {
-      top = Layer { screen: @design.elements[home].screen, opened: at }
-      Moment { element, top, session_start: at }
-    }
-  )
+  if key is some(pressed) {
+    (before, top) = (@moments[at - 1], @top_after(pressed, element))
+    visit_start = if top == before.top { before.visit_start } else { at }
+    @moments.push(Moment { ..before, element, recall: @recall_for(pressed), top, visit_start })
+  } else {
+    top = Layer { screen: @design.elements[home].screen, opened: at }
+    @moments.push(Moment { element, top, visit_start: at, session_start: at })
+  }
 
   for group in @design.elements[element else return].groups { @seen[group].push(at) }
 }

@@ -6,8 +6,8 @@ part returning
 
 import ./blame { Blame }
 import ./coincidences
-import ./design { Design, ElementId, home }
-import ./explaining { Explanation }
+import ./design { Design, ElementId, GroupId, home }
+import ./explaining { Explanation, Forgetting }
 import ./findings
 import ./focus_map { FocusMap }
 import ./guessing
@@ -29,6 +29,10 @@ pub data Match {
   // If a faulty app may have reused its numbers, only the names say which lines are of one element.
   // They may be wrong, so a route mustn't take a shortcut through the map.
   allows_shortcuts: Bool = true,
+
+  // These groups remember, but not for as long as they should. So a route that sets one up as it's
+  // designed may not do so on the app.
+  fickle_groups: List<GroupId> = [],
 }
 
 // Returns the element of each sighting.
@@ -77,9 +81,7 @@ pub fn find(design: Design, recordings: Recordings) -> Match {
   labeled = recordings.with_start_label(label)
   matched = find_as_recorded(design, recordings)
   faults = findings.problems(design, matched.map, matched.pairing).size
-  if faults == 0 and tracing.all_habits.any(habits => walk(design, labeled, habits) is not none) {
-    return matched
-  }
+  if faults == 0 and could_follow(design, labeled) { return matched }
 
   other = find_as_recorded(design, labeled)
   is_alike = other.names() == matched.names()
@@ -91,22 +93,31 @@ fn find_as_recorded(design: Design, recordings: Recordings) -> Match {
   heed_titles(design, recordings, find_by_numbers(design, recordings))
 }
 
-fn find_by_numbers(design: Design, take recordings: Recordings) -> Match {
+fn find_by_numbers(design: Design, recordings: Recordings, may_forget: Bool = true) -> Match {
   // Looking for faults in such numbers could take minutes, and find none that could be believed.
   reuses_numbers = coincidences.is_reuse_evident(recordings)
   if reuses_numbers and follow_design(design, recordings) is some(correct) { return correct }
 
+  // The other searches would take long over so many wrong moves, and find nothing as simple.
+  forgetful = if may_forget { blame_memory(design, recordings) } else { none }
+  if forgetful is some(found) and found.shows_forgetting() and found.matched.doubt is none {
+    return found.matched
+  }
+
   refined = Candidate(design, refine_twice(design, recordings))
-  if refined.blame.faults == 0
-      and walk(design, refined.matched.map.recordings, Habits {}) is not none {
+  if refined.blame.faults == 0 and walk(design, recordings, Habits {}) is not none {
     return refined.matched
   }
 
-  if follow_design(design, refined.matched.map.recordings) is some(as_designed) {
-    return settle(design, as_designed, wrong_moves_alone(design, refined) else return as_designed)
+  if follow_design(design, recordings) is some(as_designed) {
+    return settle(
+      design,
+      as_designed,
+      wrong_moves_alone(design, recordings, refined) else return as_designed,
+    )
   }
 
-  var simplest = simplify(design, refined)
+  var simplest = simplify(design, recordings, refined, forgetful)
 
   // Where labels name every line, numbers that are reused can only mislead. Others may still show
   // that an extra stop has a designed label.
@@ -146,6 +157,10 @@ fn follow_design(design: Design, recordings: Recordings) -> Match? {
   none
 }
 
+fn could_follow(design: Design, recordings: Recordings) -> Bool {
+  tracing.all_habits.any(habits => walk(design, recordings, habits) is not none)
+}
+
 // Returns where the design has each key lead, unless the numbers and labels rule that out.
 fn walk(design: Design, recordings: Recordings, habits: Habits) -> List<Spot>? {
   var trace = Trace(design, recordings, habits)
@@ -173,8 +188,11 @@ fn follow_labels(design: Design, recordings: Recordings) -> Candidate? {
 }
 
 // Returns the candidate that blames least, of those that have wrong moves and no extra stops.
-fn wrong_moves_alone(design: Design, take refined: Candidate) -> Candidate? {
-  recordings = refined.matched.map.recordings
+fn wrong_moves_alone(
+  design: Design,
+  recordings: Recordings,
+  take refined: Candidate,
+) -> Candidate? {
   explained = explaining.explain(design, recordings, refined.blame.weight)
     .map(found => Candidate(design, pair_as(design, recordings, found.elements())))
 
@@ -231,13 +249,18 @@ fn spots_of(recordings: Recordings, names: [ElementId?]) -> List<Spot> {
 }
 
 // Returns the candidate that blames least, out of this one and those that the searches find.
-fn simplify(design: Design, take refined: Candidate) -> Candidate {
+fn simplify(
+  design: Design,
+  recordings: Recordings,
+  take refined: Candidate,
+  take forgetful: Candidate?,
+) -> Candidate {
   // Nothing is simpler than one wrong move that accounts for everything.
   if refined.blame <= (Blame { weight: 1, faults: 1 }) { return refined }
 
-  recordings = refined.matched.map.recordings
   var best = refined
   best.doubt_unless(best.blame.extra_stops == 0 and not best.blame.is_doubtful)
+  if take forgetful is some(other) and other.blame < best.blame { best = other }
   explanation = explaining.explain(design, recordings, best.blame.weight)
   if explanation is some(found) { best.consider(design, recordings, found) }
 
@@ -248,6 +271,30 @@ fn simplify(design: Design, take refined: Candidate) -> Candidate {
   }
 
   best
+}
+
+// Matches the recordings with an app in which some groups forget. Each such group weighs as one
+// fault, however many keys lead to it.
+fn blame_memory(design: Design, recordings: Recordings) -> Candidate? {
+  if design.groups.is_empty() or could_follow(design, recordings) { return none }
+  Forgetting { app, groups, .. } = try explaining.find_forgetting(design, recordings)
+  by_numbers = find_by_numbers(app, recordings, may_forget: false)
+  rest = Candidate(app, heed_titles(app, recordings, by_numbers))
+
+  var found = Candidate(design, pair_as(design, rest.matched.map.recordings, rest.matched.names()))
+  found.blame.weight = min(found.blame.weight, groups.size + rest.blame.weight)
+  found.matched.allows_shortcuts = rest.matched.allows_shortcuts
+  found.doubt_unless(rest.matched.doubt != :unexplained)
+  if found.shows_forgetting() {
+    found.matched.fickle_groups = groups.filter(id => app.groups[id].retention != :not_at_all)
+  }
+
+  found
+}
+
+// Says whether forgetting accounts for so many wrong moves that it can't be chance.
+fn Candidate.shows_forgetting(self) -> Bool {
+  @blame.faults + @blame.coincidences > @blame.weight + faults_without_survey
 }
 
 fn Candidate.doubt_unless(edit self, is_explained: Bool) {

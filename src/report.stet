@@ -109,7 +109,7 @@ pub fn make(design: Design, matched: Match) -> Report {
   claim lists_untried_groups(design, matched.map, matched.pairing, result.untested_memory)
 
   (map, pairing) = (matched.map, matched.pairing)
-  steady = steadiness.find(design, map, pairing)
+  steady = steadiness.find(design, map, pairing, matched.fickle_groups)
   var ways = routes.find(design, map, pairing, press => steady.is_steady(map, press))
   if not matched.allows_shortcuts { ways.avoid_shortcuts() }
   sources = Sources { design, map, pairing, steadiness: steady, routes: ways }

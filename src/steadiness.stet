@@ -1,6 +1,6 @@
 // Finds the moves that can't be relied on, because the same key on the same element also led
 // somewhere else, though the design expected the same of it.
-import ./design { Design, ElementId, KeyId, Recall }
+import ./design { Design, ElementId, GroupId, KeyId, Recall }
 import ./focus_map { FocusMap, Move, PlaceId }
 import ./pairing { Pairing }
 
@@ -13,7 +13,12 @@ type Outcome = designed(ElementId) | extra(label: Text?) | stays_on_extra
 
 pub type Steadiness { unsteady: Set<(PlaceId, KeyId, Recall?)> }
 
-pub fn find(design: Design, map: FocusMap, pairing: Pairing) -> Steadiness {
+pub fn find(
+  design: Design,
+  map: FocusMap,
+  pairing: Pairing,
+  fickle_groups: [GroupId] = [],
+) -> Steadiness {
   var outcomes = Map<(Origin, KeyId, Recall?), Set<Outcome>>()
   origins = map.moves.map(move => origins_of(design, map, pairing, move))
   for at, move in map.moves {
@@ -26,7 +31,8 @@ pub fn find(design: Design, map: FocusMap, pairing: Pairing) -> Steadiness {
 
   var unsteady = Set<(PlaceId, KeyId, Recall?)>()
   for at, move in map.moves {
-    if origins[at].any(origin => differ(outcomes[(origin, move.key, move.recall)])) {
+    is_fickle = move.recall is some(recall) and fickle_groups.has(recall.group)
+    if is_fickle or origins[at].any(origin => differ(outcomes[(origin, move.key, move.recall)])) {
       unsteady.add((move.from, move.key, move.recall))
     }
   }
