@@ -22,21 +22,26 @@ pub data Blame {
 pub Blame is Ordered
 
 pub fn of(design: Design, map: FocusMap, pairing: Pairing) -> Blame {
-  var wrong_moves = Deviations(), faults = 0, extra_stops = 0
-  for problem in findings.problems(design, map, pairing) {
-    faults += 1
-    if problem is :wrong_move(trial, to) {
-      wrong_moves[Cause { from: :designed(trial.from), key: trial.key }] = :designed(to)
-    } else {
-      extra_stops += 1
-    }
-  }
-
+  problems = findings.problems(design, map, pairing)
+  (faults, extra_stops) = (problems.size, problems.count(each => each is not :wrong_move(_, _)))
   by_chance = min(coincidences.find(design, map, pairing).size, max_coincidences)
   blame = Blame { weight: faults + by_chance, coincidences: by_chance, faults, extra_stops }
   if faults == 0 or extra_stops > 0 { return blame }
   var trace = Trace(design, map.recordings)
-  trace.follow(wrong_moves)
+  trace.follow(wrong_moves(design, map, pairing))
   names = map.place_of.map(place => pairing.elements[place])
   Blame { ..blame, is_doubtful: trace.trail.elements != names }
+}
+
+// A move to a group is only taken to go wrong for the members that it went wrong for.
+fn wrong_moves(design: Design, map: FocusMap, pairing: Pairing) -> Deviations {
+  var deviations = Deviations()
+  for move in map.moves {
+    some(:wrong_move(trial, to)) =
+      findings.problem_of(design, map, pairing, move.press) else continue
+    cause = Cause { from: :designed(trial.from), key: trial.key, member: move.recall?.member }
+    deviations[cause] = :spot(:designed(to))
+  }
+
+  deviations
 }

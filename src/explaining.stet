@@ -7,7 +7,7 @@ part forgetting, surveying
 
 import ./design { Design, ElementId, GroupId, KeyId, Retention, home }
 import ./recordings { Recordings }
-import ./tracing { Cause, Deviations, Habits, Spot, Trace }
+import ./tracing { Cause, Deviations, Habits, Lead, Spot, Trace }
 
 // An extra stop costs less than a wrong move until a key is pressed on it, and more from then on.
 // Leaving one for some unrelated element is nearly as unlikely as a wrong move.
@@ -18,6 +18,7 @@ const another_way_to_extra = 5
 const likely_key_on_extra = 2
 const other_key_on_extra = 9
 const lapse = 5           // This is added if a key did something at just one press.
+const by_memory = 1       // This is added if what a key does depends on what a group remembers.
 const dearest_fault = 30  // That's about an extra stop on which every key was pressed.
 
 // The search makes several passes. The quick ones come first, so that their answers cut the others
@@ -35,7 +36,10 @@ table Pass           | width: Size | lapses: Size | effort: Int {
 }
 
 // Where a key might have led, and what it costs to believe that.
-data Outcome { spot: Spot, cost: Int }
+// If it led to a group, `spot` is the member that was then remembered.
+data Outcome { spot: Spot, cost: Int, group: GroupId? = none }
+
+fn Outcome.lead(self) -> Lead { :group(@group else return :spot(@spot)) }
 
 data Theory {
   habits: Habits = Habits {},
@@ -49,7 +53,7 @@ data Theory {
 fn Theory.suppose(edit self, cause: Cause, outcome: Outcome) {
   @cost += outcome.cost - (@costs.get(cause) else 0)
   @costs[cause] = outcome.cost
-  @deviations[cause] = outcome.spot
+  @deviations[cause] = outcome.lead()
 }
 
 // The cheapest theory is extended first, and then the one that gets furthest.
@@ -60,6 +64,7 @@ fn is_before(a: Theory, b: Theory) -> Bool {
 type Search {
   design: read Design,
   recordings: read Recordings,
+  groups: List<GroupId>,  // Those that a faulty key may lead to.
   trace: Trace,
   cost_to_beat: Int,
   pass: Pass = :narrow,
@@ -94,6 +99,7 @@ pub fn explain(
   var search = Search {
     design,
     recordings,
+    groups: design.groups_in_use(),
     trace: Trace(design, recordings),
     cost_to_beat: faults * dearest_fault,
   }
@@ -192,6 +198,7 @@ fn Search.suspects(self) -> List<(Cause, Size)> {
   var start = @trace.reach()
   while @trace.cause_of(start) is some(cause) {
     unplaced.add(cause)
+    if @trace.cause_for_member(start) is some(narrow) { unplaced.add(narrow) }
     start -= 1
   }
 
@@ -200,6 +207,10 @@ fn Search.suspects(self) -> List<(Cause, Size)> {
     cause = @trace.cause_of(press) else continue
     if cause.from is :designed(_) and press > max(start, @trace.reach() - @pass.lapses) {
       suspects.push((Cause { ..cause, only_at: press }, press))
+    }
+
+    if @trace.cause_for_member(press) is some(narrow) and unplaced.swap_remove(narrow) {
+      suspects.push((narrow, press))
     }
 
     if unplaced.swap_remove(cause) { suspects.push((cause, press)) }
@@ -216,8 +227,8 @@ fn Search.outcomes(self, theory: Theory, cause: Cause) -> List<Outcome> {
     spots.push(certain)
   } else {
     var extras = Set.of([Spot.extra(stop)])
-    for _, spot in theory.deviations {
-      if spot is :extra(_) { extras.add(spot) }
+    for _, lead in theory.deviations {
+      if lead is :spot(:extra(known)) { extras.add(:extra(known)) }
     }
 
     spots = extras.keys()
@@ -225,7 +236,7 @@ fn Search.outcomes(self, theory: Theory, cause: Cause) -> List<Outcome> {
   }
 
   likely = @likely_spots(theory, cause)
-  spots.filter(spot => @trace.fits(spot)).map(spot => {
+  var outcomes = spots.filter(spot => @trace.fits(spot)).map(spot => {
     cost = match cause.from {
       _ if spot == :extra(stop) and @trace.known_spot() is none => @cost_of_extra()
       :extra(_) => if likely.has(spot) { likely_key_on_extra } else { other_key_on_extra }
@@ -233,8 +244,18 @@ fn Search.outcomes(self, theory: Theory, cause: Cause) -> List<Outcome> {
       :designed(_) => if spot is :designed(_) { wrong_move } else { another_way_to_extra }
     }
 
-    Outcome { spot, cost: cost + if cause.only_at is none { 0 } else { lapse } }
+    if cause.only_at is not none { return Outcome { spot, cost: cost + lapse } }
+    Outcome { spot, cost: cost + if cause.member is none { 0 } else { by_memory } }
   })
+
+  if cause.only_at is not none or cause.member is not none { return outcomes }
+  for group in @groups {
+    spot = @trace.landing(:group(group))
+    cost = outcomes.first_where(each => each.spot == spot)?.cost else continue
+    outcomes.push(Outcome { spot, cost: cost + by_memory, group })
+  }
+
+  outcomes
 }
 
 // A label that only one element has is believed, unless that element already has another number.
@@ -248,9 +269,9 @@ fn Search.named_by_label(self) -> Spot? {
 fn Search.likely_spots(self, theory: Theory, cause: Cause) -> List<Spot> {
   if cause.from is :extra(_) { return [cause.from, @trace.way_out() else cause.from] }
   if cause.only_at is none { return [] }
-  var spots = theory.deviations.filter_map((other, spot) => {
+  var spots = theory.deviations.filter_map((other, lead) => {
     is_same_key = other != cause and other.from == cause.from and other.key == cause.key
-    if is_same_key { spot } else { none }
+    if is_same_key { @trace.landing(lead) } else { none }
   })
 
   if @trace.designed_outcome(@trace.reach()) is some(spot) { spots.push(spot) }

@@ -1,5 +1,5 @@
 import ./design as designs
-import ./samples { cinema, films, record }
+import ./samples { cinema, films, record, rows }
 
 // Lists each sighting's element. `?` is an extra stop.
 fn explained(design_text: Str, text: Str) -> Text? {
@@ -70,4 +70,24 @@ test "a survey finds a wrong move in an app whose film is called what a button i
 test "a survey names what it can, though a snag is left" {
   expect surveyed(samples.shelf, "start 1, up 2 'Advert', up 2, up 1, down 3, right 4, ok 5 'B'")
     == "menu ? ? menu a b page_b (incomplete)"
+}
+
+// Returns the cost of the simplest explanation on rows that remember, in which a lapse would show.
+fn cost_on_rows(text: Str) -> Int? {
+  design = designs.parse("d", rows)
+  explain(design, record(design, text), faults: 2)?.cost
+}
+
+test "a key that goes wrong for just one member is no lapse" {
+  (to_new2, to_new3) = ("right 3, up 1, down 3", "right 4, up 1, down 2, right 3, left 2")
+  expect cost_on_rows("start 1, down 2, {to_new2}, {to_new3}, {to_new2}, {to_new3}")
+    == wrong_move + by_memory
+}
+
+test "nor is one that leads to the wrong group, or on from an extra stop to the right one" {
+  expect cost_on_rows("start 1, up 2, right 3, up 1, up 3, right 4, right 4, up 1, up 4, up 1")
+    == wrong_move + by_memory
+  advert = "down 9 'Advert'"
+  expect cost_on_rows("start 1, {advert}, down 2, right 3, up 1, {advert}, down 3, left 2, up 1")
+    == extra_stop + likely_key_on_extra + by_memory
 }

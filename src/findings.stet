@@ -167,7 +167,7 @@ fn presses_by_problem(design: Design, map: FocusMap, pairing: Pairing) -> Map<Pr
   groups
 }
 
-fn problem_of(design: Design, map: FocusMap, pairing: Pairing, press: Size) -> Problem? {
+pub fn problem_of(design: Design, map: FocusMap, pairing: Pairing, press: Size) -> Problem? {
   (from, to) = (map.place_of[press - 1], map.place_of[press])
   reached = pairing.elements[to]
   if pairing.elements[from] is some(start) {

@@ -1156,3 +1156,34 @@ test "a move to a group that lands on another member's title is a wrong move, wi
 
     """)
 }
+
+test "a key that goes wrong for one member and right for another gets no warning" with scenarios {
+  with_tool(() => {
+    expect run_on_rows(
+      "start 1, down 2, right 3, up 1, down 3, right 4, up 1, down 2, left 2"
+    ).stdout
+      .ends_with("""
+        Wrong moves
+          down on featured should go to new3, but went to new1
+            keys: down right right up down
+            seen: r.rec:8
+
+        1 wrong move, 0 extra stops, 60 of 66 moves untested
+
+        """)
+  })
+}
+
+test "one that does both for the same member gets the warning" with scenarios {
+  with_tool(() => {
+    expect run_on_rows("start 1, down 2, right 3, up 1, down 3, up 1, down 2, left 2").stdout
+      .contains("""
+        Wrong moves
+          down on featured should go to new2, but went to new1
+            keys: down right up down
+            seen: r.rec:7
+            these keys don't always do the same; if need be, repeat 6 keys from r.rec:1
+
+        """)
+  })
+}

@@ -73,7 +73,7 @@ fn Match.deviations(self, design: Design, recordings: Recordings) -> Deviations 
     key = sighting.key else continue
     expected = @pairing.expected(design, @map, press)
     if expected is none or expected != names[press] {
-      deviations[Cause { from: spots[press - 1], key, only_at: press }] = spots[press]
+      deviations[Cause { from: spots[press - 1], key, only_at: press }] = :spot(spots[press])
     }
   }
 

@@ -24,6 +24,9 @@ data Tally { theory: Theory, cost: Int, snags: Int }
 
 data Proposal { cause: Cause, outcome: Outcome, votes: Int = 0, sightings_gained: Int = 0 }
 
+// All extra stops count as one outcome.
+type Proposals = Map<(Cause, ElementId?, GroupId?), Proposal>
+
 // Returns none if the recordings are too much to survey.
 pub fn survey(design: Design, recordings: Recordings) -> Explanation? {
   whole = survey_from(design, recordings, none)
@@ -81,6 +84,7 @@ fn Search.for_survey(design: Design, recordings: Recordings) -> Search {
   Search {
     design,
     recordings,
+    groups: design.groups_in_use(),
     trace: Trace(design, recordings),
     cost_to_beat: any_cost,
     pass: :survey,
@@ -170,10 +174,14 @@ fn Theory.after(self, change: Change) -> Theory {
   }
 
   // The keys of an extra stop go with the last way to it.
-  spots =
-    theory.deviations.filter_map((cause, spot) => if cause.from == spot { none } else { spot })
+  leads = theory.deviations.filter_map((cause, lead) => if lead == :spot(cause.from) {
+    none
+  } else {
+    lead
+  })
+
   for cause in theory.deviations.keys() {
-    if cause.from is :extra(_) and not spots.has(cause.from) { theory.forget(cause) }
+    if cause.from is :extra(_) and not leads.has(:spot(cause.from)) { theory.forget(cause) }
   }
 
   theory
@@ -227,7 +235,7 @@ fn Search.as_insertion(self, proposal: Proposal) -> List<(Cause, Outcome)>? {
 
 // Returns the deviations that would get past a snag, with those that get past the most first.
 fn Search.poll(edit self, theory: Theory) -> List<Proposal> {
-  var proposals = Map<(Cause, ElementId?), Proposal>()
+  var proposals = Proposals()
   @retrace(theory)
   for _ in 0..snags_polled {
     if @trace.is_complete() { break }
@@ -240,7 +248,7 @@ fn Search.poll(edit self, theory: Theory) -> List<Proposal> {
 }
 
 // Votes on the snag that the trace has stopped at, and leaves it there.
-fn Search.vote(edit self, theory: Theory, edit proposals: Map<(Cause, ElementId?), Proposal>) {
+fn Search.vote(edit self, theory: Theory, edit proposals: Proposals) {
   stuck_at = @trace.reach()
   for (cause, first_press) in reverse @recent_suspects() {
     if not @is_worth_trying(theory) { return }
@@ -251,8 +259,10 @@ fn Search.vote(edit self, theory: Theory, edit proposals: Map<(Cause, ElementId?
       @trace.follow(changed.deviations)
       if @open_question(changed) is not none { _ = @answer_questions(changed) }
       if @trace.reach() > stuck_at {
-        edit proposal =
-          proposals.get_or_insert((cause, outcome.spot.element()), Proposal { cause, outcome })
+        edit proposal = proposals.get_or_insert(
+          (cause, outcome.spot.element(), outcome.group),
+          Proposal { cause, outcome },
+        )
         proposal.votes += 1
         proposal.sightings_gained += @trace.reach() - stuck_at
       }
@@ -268,6 +278,10 @@ fn Search.vote(edit self, theory: Theory, edit proposals: Map<(Cause, ElementId?
 fn Search.recent_suspects(self) -> List<(Cause, Size)> {
   var first_presses = Map<Cause, Size>()
   for press in @trace.stretch_start() + 1..=@trace.reach() {
+    if @trace.cause_for_member(press) is some(narrow) {
+      _ = first_presses.get_or_insert(narrow, press)
+    }
+
     _ = first_presses.get_or_insert(@trace.cause_of(press) else continue, press)
   }
 

@@ -1,6 +1,6 @@
 // Follows the recorded keys through an app that differs from the design in a few given ways, for as
 // long as the recorded numbers and labels allow that.
-import ./design { Design, ElementId, KeyId, home }
+import ./design { Design, ElementId, GroupId, KeyId, home }
 import ./recordings { Recordings, StopId }
 import ./titles { Titles }
 import ./visits { Trail }
@@ -12,11 +12,15 @@ pub fn Spot.element(self) -> ElementId? {
   if self is :designed(id) { id } else { none }
 }
 
-// A key on a spot: whenever it's pressed, or just at one press.
-pub data Cause { from: Spot, key: KeyId, only_at: Size? = none }
+// A key on a spot: whenever it's pressed, whenever it should go to one member of a group, or just
+// at one press.
+pub data Cause { from: Spot, key: KeyId, member: ElementId? = none, only_at: Size? = none }
+
+// A faulty key may lead to a group too, and so to whichever member that remembers.
+pub type Lead = spot(Spot) | group(GroupId)
 
 // Where a key leads, if the design says otherwise or says nothing.
-pub type Deviations = Map<Cause, Spot>
+pub type Deviations = Map<Cause, Lead>
 
 // What an app may do that isn't a fault, but makes its recordings say less.
 pub data Habits {
@@ -83,6 +87,15 @@ pub fn Trace.cause_of(self, sighting: Size) -> Cause? {
   Cause { from: @steps[sighting - 1].spot, key }
 }
 
+// Returns the same, but just for the member that's expected. That's none unless it's a move to a
+// group.
+pub fn Trace.cause_for_member(self, sighting: Size) -> Cause? {
+  if @design.groups.is_empty() { return none }
+  cause = try @cause_of(sighting)
+  :group(group) = @design.elements[try cause.from.element()].targets[cause.key] else return none
+  Cause { ..cause, member: @trail.history.member(group, sighting - 1) }
+}
+
 // Goes on to the end of the recordings, or to the first sighting that doesn't fit, or to a key on
 // an extra stop that `deviations` doesn't have.
 pub fn Trace.follow(edit self, deviations: Deviations) {
@@ -97,9 +110,20 @@ pub fn Trace.follow(edit self, deviations: Deviations) {
 // Returns where the next key leads, or none if it's on an extra stop and `deviations` doesn't say.
 pub fn Trace.next_spot(self, deviations: Deviations) -> Spot? {
   cause = @cause_of(@reach()) else return :designed(home)
-  deviations.get(Cause { ..cause, only_at: @reach() })
-    else deviations.get(cause)
-    else @designed_outcome(@reach())
+  if deviations.get(Cause { ..cause, only_at: @reach() }) is some(lead) { return @landing(lead) }
+  if @cause_for_member(@reach()) is some(narrow) and deviations.get(narrow) is some(lead) {
+    return @landing(lead)
+  }
+
+  @landing(deviations.get(cause) else return @designed_outcome(@reach()))
+}
+
+// Returns where the next key would land, if it led there.
+pub fn Trace.landing(self, lead: Lead) -> Spot {
+  match lead {
+    :spot(spot) => spot
+    :group(group) => :designed(@trail.history.member(group, @reach() - 1))
+  }
 }
 
 // Takes the next sighting for this spot, whatever its title says. Returns false if its number or a
