@@ -30,8 +30,9 @@ pub data Element {
 // dialog. The others are what a faulty app may do.
 pub table Retention {
   not_at_all
-  visit       // Until the highlight is on another screen or dialog.
-  while_open  // A screen is open until another is shown.
+  same_position  // Nor does this, but it's entered as far along as the group that was left.
+  visit          // Until the highlight is on another screen or dialog.
+  while_open     // A screen is open until another is shown.
   session
 }
 

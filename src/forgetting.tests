@@ -39,3 +39,7 @@ test "if a dialog does that for several tiles, each fault says how to replay its
   expect found.wrong_moves.map(fault => fault.from.name) == ["new2", "new3", "top1", "top2"]
   expect found.wrong_moves.all(fault => fault.replay is not none) and found.doubt is none
 }
+
+test "a row may be entered straight below the tile that was left" {
+  expect retentions("{on_new2}, down 4, right 4, left 5, left 5") == "top same_position"
+}

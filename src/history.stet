@@ -37,6 +37,7 @@ pub fn History.recall_for(self, key: KeyId) -> Recall? {
 
 // Returns the member that a move to the group should go to, just after this sighting.
 pub fn History.member(self, group: GroupId, at: Size) -> ElementId {
+  if @design.groups[group].retention == :same_position { return @member_in_line(group, at) }
   sightings = @seen[group]
   count = sightings.partition_point(each => each <= at)
   if count == 0 or sightings[count - 1] < @remembers_from(group, at) {
@@ -44,6 +45,15 @@ pub fn History.member(self, group: GroupId, at: Size) -> ElementId {
   }
 
   @moments[sightings[count - 1]].element else panic("a member is an element")
+}
+
+fn History.member_in_line(self, group: GroupId, at: Size) -> ElementId {
+  members = @design.groups[group].members
+  from = @moments[at].element else return members[0]
+  left = @design.elements[from].groups.min_by(id => @design.groups[id].members.size)
+    else return members[0]
+  position = @design.groups[left].members.find(from) else panic("it's a member of its groups")
+  members[min(position, members.size - 1)]
 }
 
 // Says whether what the group remembers at this sighting owes nothing to those before it.
@@ -74,7 +84,7 @@ fn History.remembers_from(self, group: GroupId, at: Size) -> Size {
     :session => moment.session_start
     :while_open => @layer_of(designed.screen, at)?.opened else (at + 1)
     :visit if moment.top.screen == designed.screen => moment.visit_start
-    :visit | :not_at_all => at + 1
+    :visit | :not_at_all | :same_position => at + 1
   }
 }
 

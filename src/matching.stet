@@ -274,7 +274,7 @@ fn simplify(
 }
 
 // Matches the recordings with an app in which some groups forget. Each such group weighs as one
-// fault, however many keys lead to it.
+// fault, however many keys lead to it. Returns none if that's no simpler than its wrong moves.
 fn blame_memory(design: Design, recordings: Recordings) -> Candidate? {
   if design.groups.is_empty() or could_follow(design, recordings) { return none }
   Forgetting { app, groups, .. } = try explaining.find_forgetting(design, recordings)
@@ -282,11 +282,14 @@ fn blame_memory(design: Design, recordings: Recordings) -> Candidate? {
   rest = Candidate(app, heed_titles(app, recordings, by_numbers))
 
   var found = Candidate(design, pair_as(design, rest.matched.map.recordings, rest.matched.names()))
-  found.blame.weight = min(found.blame.weight, groups.size + rest.blame.weight)
+  weight = groups.size + rest.blame.weight
+  if weight >= found.blame.weight { return none }
+  found.blame.weight = weight
   found.matched.allows_shortcuts = rest.matched.allows_shortcuts
   found.doubt_unless(rest.matched.doubt != :unexplained)
   if found.shows_forgetting() {
-    found.matched.fickle_groups = groups.filter(id => app.groups[id].retention != :not_at_all)
+    found.matched.fickle_groups =
+      groups.filter(id => app.groups[id].retention is :visit | :while_open | :session)
   }
 
   found
