@@ -26,12 +26,13 @@ pub fn History.new(design: Design) -> History {
 // Returns what the press that led to each sighting relied on.
 pub fn History.recalls(self) -> List<Recall?> { @moments.map(moment => moment.recall) }
 
-// Returns what the next press relies on, if it's a move to a group. So does a key on an extra stop
-// that got in the way of such a move, since it may complete it.
+// Returns what the next press relies on, if it's a move to a group of several. So does a key on an
+// extra stop that got in the way of such a move, since it may complete it.
 pub fn History.recall_for(self, key: KeyId) -> Recall? {
   latest = try @moments.last()
   from = latest.element else return latest.recall
   :group(group) = @design.elements[from].targets[key] else return none
+  if @design.groups[group].members.size == 1 { return none }
   Recall { group, member: @member(group, @moments.size - 1) }
 }
 

@@ -208,6 +208,7 @@ pub fn Routes.to(self, sighting: Size, relied_on: Recall? = none) -> Route {
 }
 
 fn Routes.steps_to(self, last: Size) -> Route {
+  require last < @steps.size
   claim leads_to(@map, result, @steps[last].place)
 
   // The route is found from its end, so `at` is the step where the part that's known begins.

@@ -69,8 +69,8 @@ table Way {
 }
 
 // Returns the keys that repeat the recording's last press, on rows that remember.
-fn keys_on_rows(text: Str, way: Way) -> Text {
-  design = designs.parse("d", rows)
+fn keys_on_rows(text: Str, way: Way, design_text: Str = rows) -> Text {
+  design = designs.parse("d", design_text)
   matched = matching.find(design, record(design, text))
   var ways = find(design, matched.map, matched.pairing, _ => true)
   if way is :session { ways.best_steps.clear() }
@@ -111,4 +111,13 @@ test "without shortcuts, a route goes back past home's label only for what it ha
   expect keys_on_rows("start 1, {idle}, {set_up}, {idle}, down 3", :no_shortcut)
     == "down right up down"
   expect keys_on_rows("start 1, {set_up}, right 6", :no_shortcut) == "right"
+}
+
+test "a group of one needs no setting up, so its move gets the shortest route" {
+  design = "screen s\n a right=b down=c\n b down=c\n c up=a ok=only\n d\ngroup only d"
+  expect keys_on_rows(
+    "start 1, down 3, start 1, right 2, down 3, up 1, down 3, up 1, right 2, down 3, ok 4",
+    :search,
+    design,
+  ) == "down ok"
 }
