@@ -86,10 +86,24 @@ pub fn Design.groups_in_use(self) -> List<GroupId> {
   claim every group: GroupId { result.has(group) == @uses_memory_of(group) }
 
   var named = Set<Target>()
-  for element in @elements { named.extend(element.targets.items) }
-  List
-    .filled_by(@groups.size, index => GroupId(index))
-    .filter(group => @groups[group].members.size >= 2 and named.has(:group(group)))
+  for at, element in @elements {
+    invariant every target: Target {
+      named.has(target) == any earlier in @elements[..at] { earlier.targets.items.has(target) }
+    }
+
+    named.extend(element.targets.items)
+  }
+
+  var in_use = List<GroupId>()
+  for id: GroupId, group in @groups {
+    invariant every other: GroupId {
+      in_use.has(other) == (Int(other) < Int(id) and @uses_memory_of(other))
+    }
+
+    if group.members.size >= 2 and named.has(:group(id)) { in_use.push(id) }
+  }
+
+  in_use
 }
 
 // Whether the group has a choice of members, and a move names it.

@@ -7,6 +7,9 @@ type Walk {
   history: History,
   junctions: Map<PlaceId, List<Size>> = Map(),  // Where on the walk a detour may begin or end.
 }
+  claim every place, points in @junctions {
+    every at in points { @places.get(at) == place }
+  }
 
 // `relied_on` has to be remembered at the end.
 fn Routes.without_detours(self, route: Route, relied_on: Recall?, only_from_home: Bool) -> Route {
@@ -37,6 +40,9 @@ fn Routes.skip_detours(self, route: Route, relied_on: Recall?, only_from_home: B
   var kept = Route(), at = route.size, needed = Set<GroupId>()
   if relied_on is some(recall) { needed.add(recall.group) }
   loop {
+    invariant at <= route.size
+      and leads_back(@map, kept, @map.place_of[route[route.size - 1]], walk.places[at])
+
     at = walk.earliest_like(at, needed)
     if at == 0 { return kept.reversed() }
 
@@ -49,6 +55,10 @@ fn Routes.skip_detours(self, route: Route, relied_on: Recall?, only_from_home: B
 }
 
 fn Routes.walk(self, route: Route, only_from_home: Bool) -> Walk {
+  proved require route.size > 0 and every press in route { @map.is_press(press) }
+  claim result.places.size == route.size + 1 and result.places[0] == @map.place_of[route[0] - 1]
+  claim every step, press in route { result.places[step + 1] == @map.place_of[press] }
+
   var walk = Walk { history: History(@design) }
   for at, sighting in [route[0] - 1] + route {
     place = @map.place_of[sighting]
@@ -65,6 +75,8 @@ fn Routes.walk(self, route: Route, only_from_home: Bool) -> Walk {
 
 // Returns the first point of the walk from which it could go on as it does from this one.
 fn Walk.earliest_like(self, at: Size, needed: Set<GroupId>) -> Size {
+  claim result < @places.size and @places[result] == @places[at]
+
   junctions = @junctions.get(@places[at]) else return at
   count = junctions.partition_point(each => each < at)
   if junctions.get(count) != at { return at }

@@ -42,6 +42,9 @@ pub type FocusMap {
       and @place_of[move.press - 1] == move.from
       and @place_of[move.press] == move.to
   }
+  claim every at, place in @places {
+    every id in place.moves_out { Int(id) < @moves.size and Int(@moves[id].from) == at }
+  }
 
 pub spec fn FocusMap.is_press(self, at: Int) -> Bool {
   1 <= at < @recordings.sightings.size
@@ -73,6 +76,8 @@ fn FocusMap.new(
   take places: List<Place>,
   take place_of: List<PlaceId>,
 ) -> FocusMap {
+  require places.all(place => place.moves_out.is_empty())
+
   if not distinctness.check(recordings.sightings, recalls, place_of) {
     panic("places that act differently are never joined")
   }

@@ -80,6 +80,8 @@ pub fn find(
   pairing: Pairing,
   is_steady: fn(Size) -> Bool,
 ) -> Routes {
+  claim identical(result.map, map)
+
   var routes = Routes { design, map, pairing, steps: [], best_steps: Map() }
   var queue = Heap<Pending>()
   in_use = design.groups_in_use()
@@ -88,7 +90,10 @@ pub fn find(
   }
 
   while queue.pop(is_before) is some(from) {
-    for id in map.places[from.place].moves_out {
+    place = routes.steps[from.step].place
+    for id in map.places[place].moves_out {
+      invariant routes.steps.get(from.step)?.place == place
+
       move = map.moves[id]
       if not from.memory.allows(design, move.recall) { continue }
       var memory = copy from.memory
@@ -114,18 +119,17 @@ fn Routes.offer(
   claim identical(@map, old @map)
   claim @steps == old @steps or @steps == old @steps + [step]
 
-  var goals: List<Goal> = [(step.place, none)]
-  for group in @groups_to_watch(step.place, in_use) {
-    goals.push((step.place, memory.recall(@design, group)))
-  }
+  var recalls: List<Recall?> = [none]
+  for group in @groups_to_watch(step.place, in_use) { recalls.push(memory.recall(@design, group)) }
+  recalls.retain(recall => {
+    best = @best_steps.get((step.place, recall)) else return true
+    step.effort < @steps[best].effort
+  })
 
-  goals.retain(
-    goal => not (@best_steps.get(goal) is some(best) and @steps[best].effort <= step.effort)
-  )
-  if goals.is_empty() { return }
+  if recalls.is_empty() { return }
   at = @steps.size
   @steps.push(step)
-  for goal in goals { @best_steps[goal] = at }
+  for recall in recalls { @best_steps[(step.place, recall)] = at }
   queue.push(Pending { effort: step.effort, place: step.place, step: at, memory }, is_before)
 }
 
@@ -154,6 +158,10 @@ pub fn Routes.avoid_shortcuts(edit self) {
 
   var counts = List<Size>(), homes = List<Size>(), last_seen = Map<ElementId, Size>()
   for at, place in @map.place_of {
+    invariant every start in homes { start < at and follows_home(@map, at - 1, at - 1 - start) }
+    invariant counts.size == at
+      and every done, presses in counts { follows_home(@map, done, presses) }
+
     if @map.recordings.sightings[at].key is none { homes.clear() }
     if @is_surely_home(at) { homes.push(at) }
     if @pairing.elements[place] is some(element) { last_seen[element] = at }
