@@ -13,7 +13,6 @@ type Walk {
 
 // `relied_on` has to be remembered at the end.
 fn Routes.without_detours(self, route: Route, relied_on: Recall?, only_from_home: Bool) -> Route {
-  spec goal = @map.place_of[route[route.size - 1]]
   proved require route.size > 0 and leads_to(@map, route, @map.place_of[route[route.size - 1]])
   claim leads_to(@map, result, @map.place_of[route[route.size - 1]])
 
@@ -21,8 +20,6 @@ fn Routes.without_detours(self, route: Route, relied_on: Recall?, only_from_home
   // undo.
   var shortest = copy route
   while not shortest.is_empty() {
-    invariant leads_to(@map, shortest, goal)
-
     shorter = @skip_detours(shortest, relied_on, only_from_home)
     if shorter.size == shortest.size { break }
     shortest = shorter

@@ -256,6 +256,7 @@ fn Sources.untested(self) -> List<Untested> {
   nearest = @nearest_sightings()
   var entries = List<Untested>()
   for from: ElementId, element in @design.elements {
+    // The prover can find this one, but it's kept to show why no key is left out.
     invariant every trial: Trial {
       if Int(trial.from) < Int(from) and trials.has(trial) {
         any entry in entries { lists(@design, entry, trial) }

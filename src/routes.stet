@@ -92,8 +92,6 @@ pub fn find(
   while queue.pop(is_before) is some(from) {
     place = routes.steps[from.step].place
     for id in map.places[place].moves_out {
-      invariant routes.steps.get(from.step)?.place == place
-
       move = map.moves[id]
       if not from.memory.allows(design, move.recall) { continue }
       var memory = copy from.memory
