@@ -89,7 +89,7 @@ pub fn Trace.cause_of(self, sighting: Size) -> Cause? {
 
 // Returns the same, but just for the member that's expected. That's none unless it's a move to a
 // group.
-pub fn Trace.cause_for_member(self, sighting: Size) -> Cause? {
+pub inline fn Trace.cause_for_member(self, sighting: Size) -> Cause? {
   if @design.groups.is_empty() { return none }
   cause = try @cause_of(sighting)
   :group(group) = @design.elements[try cause.from.element()].targets[cause.key] else return none
@@ -108,7 +108,7 @@ pub fn Trace.follow(edit self, deviations: Deviations) {
 }
 
 // Returns where the next key leads, or none if it's on an extra stop and `deviations` doesn't say.
-pub fn Trace.next_spot(self, deviations: Deviations) -> Spot? {
+pub inline fn Trace.next_spot(self, deviations: Deviations) -> Spot? {
   cause = @cause_of(@reach()) else return :designed(home)
   if deviations.get(Cause { ..cause, only_at: @reach() }) is some(lead) { return @landing(lead) }
   if @cause_for_member(@reach()) is some(narrow) and deviations.get(narrow) is some(lead) {
@@ -119,7 +119,7 @@ pub fn Trace.next_spot(self, deviations: Deviations) -> Spot? {
 }
 
 // Returns where the next key would land, if it led there.
-pub fn Trace.landing(self, lead: Lead) -> Spot {
+pub inline fn Trace.landing(self, lead: Lead) -> Spot {
   match lead {
     :spot(spot) => spot
     :group(group) => :designed(@trail.history.member(group, @reach() - 1))
@@ -149,7 +149,7 @@ pub fn Trace.stretch_start(self) -> Size {
   if @recordings.sightings[at].key is none { at } else { @steps[at - 1].stretch_start }
 }
 
-pub fn Trace.designed_outcome(self, press: Size) -> Spot? {
+pub inline fn Trace.designed_outcome(self, press: Size) -> Spot? {
   from = try @steps[press - 1].spot.element()
   match @design.elements[from].targets[@recordings.key_of(press)] {
     :stays => :designed(from)
