@@ -1,6 +1,6 @@
 import ./design as designs
 import ./report
-import ./samples { cinema, films, names, record, shelf }
+import ./samples { cinema, films, names, record, rows, shelf }
 
 fn matched(design_text: Str, text: Str) -> Text {
   design = designs.parse("d", design_text)
@@ -39,14 +39,20 @@ table Shown | suffix: Str {
   advert    | " 'Advert'"
 }
 
+table Sample   | design: Str {
+  plain        | shelf
+  with_dialogs | cinema
+  with_groups  | rows
+}
+
 type Number = Int where 1 <= it <= 6
 
 test "whatever was recorded, labels and numbers are never contradicted" (
   steps: List<(Action, Number, Shown)>,
-  has_dialogs: Bool,
+  sample: Sample,
 ) {
   set_time_limit(120s)
-  design = designs.parse("d", if has_dialogs { cinema } else { shelf })
+  design = designs.parse("d", sample.design)
   var text = "start 1"
   for (action, number, shown) in steps {
     // A session is refused if its `start` line has a label that isn't home's.
