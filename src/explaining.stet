@@ -5,6 +5,7 @@
 // recordings from there to see how far it gets.
 part forgetting, surveying
 
+import ./coincidences
 import ./design { Design, ElementId, GroupId, KeyId, Retention, home }
 import ./recordings { Recordings }
 import ./tracing { Cause, Deviations, Habits, Lead, Spot, Trace }

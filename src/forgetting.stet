@@ -5,6 +5,7 @@
 part of explaining
 
 const forgetting_effort = 20_000_000
+const groups_suspected = 8
 
 // The design as the app seems to have it, and the groups that differ.
 pub data Forgetting { app: Design, groups: List<GroupId> = [], cost: Int }
@@ -13,6 +14,7 @@ type Trials { design: read Design, recordings: read Recordings, effort: Int = 0 
 
 // Returns none if the groups are best left as they're designed.
 pub fn find_forgetting(design: Design, recordings: Recordings) -> Forgetting? {
+  if find_lone_forgetting(design, recordings) is some(found) { return found }
   sample = recordings.first(sample_size)
   var trials = Trials { design, recordings: sample }
   starts =
@@ -27,6 +29,29 @@ pub fn find_forgetting(design: Design, recordings: Recordings) -> Forgetting? {
   }
 
   if (try best).groups.is_empty() { none } else { best }
+}
+
+// Returns one group that accounts for everything, out of those that were entered shortly before the
+// first snag. That takes no sweeps, so it's quick however large the design and the recordings are.
+fn find_lone_forgetting(design: Design, recordings: Recordings) -> Forgetting? {
+  habits = Habits { reuses_numbers: coincidences.is_reuse_evident(recordings) }
+  var trace = Trace(design, recordings, habits), suspects = Set<GroupId>()
+  trace.follow(Map())
+  if trace.is_complete() { return none }
+  for press in reverse trace.stretch_start() + 1..=trace.reach() {
+    if trace.group_entered(press) is some(group) { suspects.add(group) }
+  }
+
+  for group in suspects.keys().first_items(groups_suspected) {
+    for retention in Retention.all {
+      app = design.with_retention([group], retention)
+      var other = Trace(app, recordings, habits)
+      other.follow(Map())
+      if other.is_complete() { return Forgetting { app, groups: [group], cost: wrong_move } }
+    }
+  }
+
+  none
 }
 
 // Changes one group or all of them, whichever does away with most snags, for as long as that helps.

@@ -91,9 +91,15 @@ pub fn Trace.cause_of(self, sighting: Size) -> Cause? {
 // group.
 pub inline fn Trace.cause_for_member(self, sighting: Size) -> Cause? {
   if @design.groups.is_empty() { return none }
-  cause = try @cause_of(sighting)
+  member = @trail.history.member(try @group_entered(sighting), sighting - 1)
+  Cause { ..try @cause_of(sighting), member }
+}
+
+// Returns the group that the design has this press lead to.
+pub fn Trace.group_entered(self, press: Size) -> GroupId? {
+  cause = try @cause_of(press)
   :group(group) = @design.elements[try cause.from.element()].targets[cause.key] else return none
-  Cause { ..cause, member: @trail.history.member(group, sighting - 1) }
+  group
 }
 
 // Goes on to the end of the recordings, or to the first sighting that doesn't fit, or to a key on

@@ -265,3 +265,4 @@ check(8, 6, 10, 29, forgetful=1, wrong_moves=2)
 check(8, 7, 9, 22, wrong_moves=2)
 check(4, 4, 9, 19, adverts=1)
 check(1, 1, 44, 160, design=Design(100, 50), sessions=1000, presses=500)
+check(4, 4, 23, 139, design=Design(20, 25), sessions=30, presses=1000, forgetful=1)
