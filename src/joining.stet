@@ -12,6 +12,9 @@ import ./presence { Presence }
 // take quadratic time. One that isn't joined is still reported in full.
 const versions_to_try = 8
 
+// Where many names are wrong, most joins of remembered members fail, but only after a long search.
+const effort_per_place = 100
+
 // The places that have been joined so far. Only a leader's entry is kept up to date.
 type Group {
   leader: PlaceId,
@@ -24,7 +27,10 @@ type Group {
   outcomes: Map<(KeyId, Recall?), List<PlaceId>> = Map(),
 }
 
-type Groups { of: SideTable<PlaceId, Group> }
+type Groups {
+  of: SideTable<PlaceId, Group>,
+  effort: Int = 0,  // How many pairs have been compared.
+}
 
 // Returns a place for each one, which is the same for those that are one element. `known` has the
 // element of each sighting, and is empty if they aren't known.
@@ -101,7 +107,9 @@ fn Groups.join_by_label(edit self, design: Design, map: FocusMap) {
 fn Groups.join_remembered(edit self, design: Design, map: FocusMap) {
   homes = map.recordings.sessions.map(session => @leader(map.place_of[session.start]))
   var versions = Map<(PlaceId, Recall, ElementId), List<PlaceId>>()
+  max_effort = @effort + effort_per_place * map.places.size
   for move in map.moves {
+    if @effort > max_effort { return }
     recall = move.recall else continue
     element = @of[move.to].element else continue
     if recall.member == design.groups[recall.group].members[0] or design.is_in_dialog(element) {
@@ -135,7 +143,7 @@ fn Groups.try_join(edit self, a: PlaceId, b: PlaceId) -> Bool {
 }
 
 // Returns the joins that follow from joining `a` and `b`, or none if one would hide a difference.
-fn Groups.plan_joins(self, a: PlaceId, b: PlaceId) -> List<(PlaceId, PlaceId)>? {
+fn Groups.plan_joins(edit self, a: PlaceId, b: PlaceId) -> List<(PlaceId, PlaceId)>? {
   var joins = List<(PlaceId, PlaceId)>(), plan = Plan {}
   var pending = Deque.of([(a, b)])
   while pending.pop_front() is some((x, y)) {
@@ -144,6 +152,7 @@ fn Groups.plan_joins(self, a: PlaceId, b: PlaceId) -> List<(PlaceId, PlaceId)>? 
 
     for one in plan.teams[first] {
       for other in plan.teams[second] {
+        @effort += 1
         if @of[one].is_apart_from(@of[other]) { return none }
         for pair in @of[one].outcomes_in_common(@of[other]) { pending.push_back(pair) }
       }
