@@ -1,7 +1,13 @@
 # Notes
 
 ## Open questions about the spec
-None.
+- **Should a fault's keys keep a visit to a dialog or another screen, in case that's what made a row
+  forget?** They don't, since by the design it sets up nothing. So if a row only forgets once its
+  screen is left, the keys may not show the fault. They come with a way to replay the session only if
+  the same press also went right, or at least four faults point to that cause.
+- **Does rule 1's exception cover a recording that fits two faulty apps?** It's taken to, for rule 11.
+  Which member is expected follows from the names, so if a wrong move goes unnoticed or is put on a
+  neighbor, a sequence may set up the wrong member. Only a session's own keys would rule that out.
 
 ## Rules that must always hold
 1. Every key sequence starts at home and uses only moves that were actually recorded. A fault's
@@ -37,7 +43,14 @@ None.
 - A doubt between a wrong move and a correct app names the first press that would be a wrong move.
 - A move to a group should go to the member that last had the highlight in that session, however it
   got there, or else to the first. A dialog's groups forget when it closes.
-- Presses that expected different members aren't a difference in behavior.
+- Presses that expected different members aren't a difference in behavior. If one key went wrongly
+  to one element, that's one fault, which names the member that was expected at its first `seen`.
+- An extra stop changes no memory, but a way back that lands on one has still closed its dialog. If
+  one got in the way of a move to a group, the keys on it rely on the same member as that move.
+- A group that forgets is as easy to believe as one wrong move, though each key that enters it is a
+  fault of its own.
+- A detour stays in a sequence if it's the only known way to an element that was renumbered. Where a
+  sequence has to be a session's own keys, only detours from home back to home are left out.
 - Titles count for a move to a group as for a way back, with the expected member as the opener.
 - If a recording fits both one extra stop and one wrong move, it's the wrong move, so long as a key
   was pressed after it. A real extra stop can then be misreported.

@@ -33,9 +33,9 @@ The report ends with a **Doubt**, which is `doubt` in the JSON, in two cases:
 - No explanation was found that fits every line. Names may then be wrong, and one bug may show as
   many faults.
 - The recordings fit both a wrong move and a correct app that reuses a number or a label, or reorders
-  a row. It's listed as a fault if that key always went wrong. Otherwise there's the doubt alone. So
-  a reordered row, or a correct app that reuses numbers, may get a doubt. A few more presses after it
-  usually settle which it is.
+  a row. The doubt names the first press that would be a wrong move. It's listed as a fault if that
+  key always went wrong. Otherwise there's the doubt alone. So a reordered row, or a correct app that
+  reuses numbers, may get a doubt. A few more presses after it usually settle which it is.
 
 ## The design
 
@@ -56,6 +56,65 @@ The report ends with a **Doubt**, which is `doubt` in the JSON, in two cases:
 - A `dialog` is anything that opens on top of a screen or of another dialog. Design it once, however
   many tiles open it. In a dialog, `opener` is the element that it was opened from. Going to a
   `screen` closes every dialog, so a player that returns to an open dialog has to be a `dialog` too.
+
+## Rows and menus that remember
+
+    screen home
+      featured "Featured"  down=new
+      new1  up=featured down=top right=new2
+      new2  up=featured down=top left=new1
+    group new new1 new2
+
+      top1  up=new right=top2
+      top2  up=new left=top1
+    group top top1 top2
+
+A move that names a group should go to the member that last had the highlight, or to the first if
+none has. [examples/rows.map](examples/rows.map) also has groups that overlap, and one in a dialog.
+
+- `group NAME MEMBER...` isn't indented, may stand anywhere after any `keys` line, and doesn't end
+  the screen above it. Its members are elements of one screen or dialog, and may be in other groups
+  too. Its name can't be `opener`, an element's or another group's.
+- Each session starts with nothing remembered. A member is remembered however the highlight got
+  there, and an extra stop changes nothing.
+- A screen's groups remember for the whole session. A dialog's forget when it closes, but not while
+  another is on top of it.
+
+A fault names the member that was expected. Every key sequence starts with nothing remembered, and
+sets up what it relies on:
+
+    down on featured should go to new2, but went to new1
+      keys: down right up down
+
+A group that was only ever entered at its first member could be forgetting, so it's listed under
+**Untested memory**, if it has several members and a move names it. That's `untested_memory` in the
+JSON, which is there whenever the design has a group. The totals and the exit code ignore it.
+
+Sequences aren't always the shortest possible. These are their lengths, for faults and after `after:`,
+on 20 apps with 6 rows of 10 tiles, each recorded for ten sessions of 300 presses (test/rows.py):
+
+| The app | Its numbers | Median keys | Most keys |
+|-|-|-|-|
+| is correct | are kept | 9 | 14 |
+| is correct | are new at each visit | 9 | 29 |
+| has one row that forgets | are kept | 9 | 18 |
+| has one row that forgets | are new at each visit | 9 | 57 |
+
+Those runs take about a tenth of a second, and 90,000 presses take a second or two. The limits are:
+- With a doubt, or other faults in an app that reuses numbers, a sequence may be a session's own
+  keys, and so run to hundreds.
+- Sequences set memory up as it's designed. If a row only forgets once its screen is left, a dialog
+  remembers after it closes, or a key leads to the wrong group, they may not repeat the fault. `seen`
+  then says where to find the original keys.
+- Which member is expected follows from the names. If a wrong move goes unnoticed, or is put on a
+  neighbor, a sequence may set up the wrong member. With two rows that forget and two sessions of 80
+  presses, that happened to 3 faults in 880.
+- A group that forgets is found as one cause, and so is one that's entered straight below the tile
+  that was left. Other bugs are found one by one, and less surely than without groups: three wrong
+  moves on 60 tiles take up to ten seconds, and about 1 in 20 is missed or put on a neighbor.
+- There's no limit on groups or members. Half a million presses on 100 rows of 50 tiles take up to
+  ten seconds if at most one row forgets, and sequences have up to 160 keys, or 900 if all the presses
+  are one session. With many bugs at that size, it takes about a minute, and names may be wrong.
 
 ## The recordings
 
@@ -79,17 +138,20 @@ between sessions. If a move that's designed as `opener` lands on a title that is
 latest, and just one other element of that screen has it as its latest, that's a wrong move to that
 element. It comes with a doubt unless later presses settle it, and there's the doubt alone if the key
 also went right from that opener. If later presses show that the highlight was on the opener, the row
-was reordered, and nothing is reported.
+was reordered, and nothing is reported. All of this goes for a move to a group too, with the expected
+member in the opener's place.
 
 ## How it works
 
 1. **Map.** Sessions are joined at home, and onward wherever the same key was pressed on the same
-   element, unless something that was recorded tells them apart (src/joining.stet).
+   element with the same member expected (src/history.stet), unless something that was recorded tells
+   them apart (src/joining.stet).
 2. **Pair.** Names spread outward from home (src/spreading.stet). Then they're rearranged for as long
    as that explains the recordings with fewer faults (src/refining.stet).
 3. **Explain.** If faults remain, it supposes a wrong move or an extra stop, and follows the presses
    after it to see if they fit (src/explaining.stet). An explanation of every line replaces the
-   pairing if it has fewer faults, or as many that are easier to believe (src/blame.stet).
+   pairing if it has fewer faults, or as many that are easier to believe (src/blame.stet). Before
+   anything else, it tries whether some groups forget (src/forgetting.stet).
 4. **Survey.** If several remain, it weighs all of the recordings at once, and keeps the wrong moves
    and extra stops that account for the most (src/surveying.stet). It may also suppose that the app
    reuses numbers, or that a film is called what a button is. If that alone accounts for
@@ -100,7 +162,9 @@ was reordered, and nothing is reported.
 6. **Report.** Each press is compared with the design (src/findings.stet), and each fault gets the
    shortest recorded route, avoiding keys that didn't always do the same (src/routes.stet). If a
    faulty app seems to reuse numbers, a shortcut can't be trusted, so the route is a session's own
-   keys, from its start or the last line with home's label, unless those are more than 1,000.
+   keys, from its start or the last line with home's label, unless those are more than 1,000. With
+   groups, the search carries what they remember (src/memory.stet), falls back on a session's own
+   keys, and leaves out detours that set up nothing (src/detours.stet).
 
 With few labels, several explanations may fit, and the blame can fall on a neighbor of the faulty
 element, or on nothing. Where a wrong move could equally well have landed on several elements, the
@@ -120,24 +184,33 @@ that renumbers its screens.
 - A wrong move is always a recorded press that goes against the design, and every such press has its
   line in some fault's `seen`. The text prints only the first of those lines. Keys on an extra stop
   aren't judged, and the way back from a dialog that one opened only has to move.
+- The groups under Untested memory are just those that have several members and are named by a move,
+  but had no such move pressed while they remembered another member than their first.
 
 **Proved** of what's printed (src/main.stet, src/report_text.stet):
 - The command prints that report, as text or JSON, and exits with 1 if it has a fault, 3 if it has
   only a doubt, and 0 if it has neither.
 - The JSON reads back as the same report.
-- The text has each fault's keys, each row of the table of untested moves, and any doubt.
+- The text has each fault's keys, each row of the table of untested moves, each group whose memory is
+  untested, and any doubt.
 
 **Proved** of the check on a session's start (src/recordings.stet): it refuses only a `start` line
 that has a label.
 
-The proofs stop at the map. That a place on it is really one element, and has the right name, is
-only tested. So are the rest of each entry (such as where the key should have gone, and the warning
-that its keys don't always do the same), the table's layout, that the text has no other keys, that
-`--json` chooses the JSON, and that a design's names are unique.
+The proofs stop at the map, which also says what member each press expected. That this is the right
+member, and that a place is really one element and has the right name, is only tested. So are the rest
+of each entry (such as where the key should have gone, and the warning that its keys don't always do
+the same), the table's layout, that the text has no other keys, that `--json` chooses the JSON, and
+that a design's names are unique.
 
 **Checked on every run,** by a check that's proved: two numbers, or one number in two sessions, are
-one place on the map only if each key that was pressed on both led to the same place. That two places
-aren't given one name, and that two elements with one number are told apart, is only tested.
+one place on the map only if each key that was pressed on both, with the same member expected, led to
+the same place. That two places aren't given one name, and that two elements with one number are told
+apart, is only tested.
+
+Each key sequence is also replayed on every run, with nothing remembered, to check that each of its
+moves to a group expects the member that its recorded press did. It's proved that no sequence is
+reported without passing that check. The replay itself is only tested.
 
 **Only tested:** reading the files, finding the map and the pairing, that sequences are short, and
 when there's a doubt. On simulated apps, the tests require that:
@@ -145,6 +218,9 @@ when there's a doubt. On simulated apps, the tests require that:
   designs that are wired at random, numbers that are reused, and films that have a button's label.
   With those last two, one or two short recordings in 100 are just what a faulty app would leave,
   and each gets that fault with a doubt;
+- the same goes for one whose rows remember, and its key sequences and untested memory are right;
+- on 60 tiles with one row that forgets, exactly the presses that went wrong are reported, with keys
+  that repeat them. If the app keeps its numbers, no sequence has a detour that sets up nothing;
 - when every label is unique and recorded, exactly the bugs that were met are reported, however the
   elements are numbered;
 - an app that keeps its numbers gets a fault or a doubt for one wrong move, if following the design
@@ -158,6 +234,7 @@ when there's a doubt. On simulated apps, the tests require that:
   `start` line has home's;
 - keys that showed different labels in two sessions come with a way to replay the session;
 - a fault's keys repeat it on the faulty app, and each of them makes a move that was really recorded.
+  With groups, that's for apps whose every label is unique and recorded, and those in test/rows.py.
   This isn't assured if a key only sometimes goes wrong, or if a faulty app reuses a number or a
   label and that goes unnoticed. That happened in 1 of 800 apps whose films had a button's label,
   and in 1 or 2 in 100 small faulty apps that reuse numbers and are wired at random.

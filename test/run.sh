@@ -23,6 +23,10 @@ diff report.txt out
 head -4 monday.rec > good.rec
 expect_exit 0 films.map good.rec
 
+printf 'start 1\ndown 2\nright 3\nup 1\ndown 2\n' > forgets.rec
+expect_exit 1 rows.map forgets.rec
+grep -qF 'keys: down right up down' out
+
 expect_exit 2 films.map missing.rec
 grep -qF 'missing.rec: no such file or folder' err
 
