@@ -1187,3 +1187,141 @@ test "one that does both for the same member gets the warning" with scenarios {
         """)
   })
 }
+
+fn run_on_outings(recording: Str, options: Str = "") -> CommandResult {
+  write_file("d.map", samples.outings)
+  write_file("r.rec", recording.replace(", ", "\n").replace("'", "\""))
+  run_command("d.map r.rec {options}")
+}
+
+// `ending` is the report from its wrong moves onward.
+fn expect_on_outings(recording: Str, ending: Str) {
+  with_tool(() => {
+    result = run_on_outings(recording)
+    expect result.exit_code == 1 and result.stdout.cut_text("Wrong moves\n").1 == ending
+  })
+}
+
+test "a row that forgot after a dialog gets keys that open the dialog" with scenarios {
+  recording = "start 1 'Featured', down 2 'Dune', right 3 'Heat', down 4 'Up', ok 10 'Play', back 4 'Up', up 2 'Dune', right 3 'Heat'"
+  with_tool(() => {
+    expect run_on_outings(recording) == CommandResult {
+      exit_code: 1,
+      stdout: """
+        Elements
+          featured        "Featured"  #1 at r.rec:1
+          new1            "Dune"      #2 at r.rec:2
+          new2            "Heat"      #3 at r.rec:3
+          top1            "Up"        #4 at r.rec:4
+          play from top1  "Play"      #10 at r.rec:5
+
+        Untested moves
+          featured  up left right ok back       at the start
+          new1      up down left ok back        after: down
+          new2      up left right ok back       after: down right
+          top1      down left right back        after: down right down
+          top2      up down left right ok back  never reached
+          volume    up down left right ok back  never reached
+          play      up down left right ok       after: down right down ok
+          like      up down left right ok back  never reached
+          pause     up down left right ok back  never reached
+
+        Untested memory
+          top
+          buttons
+
+        Wrong moves
+          up on top1 should go to new2, but went to new1
+            keys: down right down ok back up
+            seen: r.rec:7
+
+        1 wrong move, 0 extra stops, 48 of 54 moves untested
+
+        """,
+    }
+  })
+}
+
+test "keys that make a visit still warn if the same press also went right" with scenarios {
+  recording = "start 1 'Featured', down 2 'Dune', right 3 'Heat', up 1 'Featured', down 3 'Heat', up 1 'Featured', ok 40 'Volume', back 1 'Featured', down 2 'Dune', right 3 'Heat'"
+  expect_on_outings(recording, """
+      down on featured should go to new2, but went to new1
+        keys: down right up ok back down
+        seen: r.rec:9
+        these keys don't always do the same; if need be, repeat 8 keys from r.rec:1
+
+    1 wrong move, 0 extra stops, 49 of 54 moves untested
+
+    """)
+}
+
+test "a dialog that remembered after it closed gets keys that open it twice" with scenarios {
+  recording = "start 1 'Featured', down 2 'Dune', ok 10 'Play', right 11 'Like', back 2 'Dune', right 3 'Heat', ok 21 'Like', left 20 'Play'"
+  expect_on_outings(recording, """
+      ok on new2 should go to play, but went to like
+        keys: down ok right back right ok
+        seen: r.rec:7
+
+    1 wrong move, 0 extra stops, 47 of 54 moves untested
+
+    """)
+}
+
+test "the keys go to each screen or dialog once, and make no other detour" with scenarios {
+  recording = "start 1 'Featured', down 2 'Dune', right 3 'Heat', down 4 'Up', right 5 'Jaws', left 4 'Up', ok 10 'Play', right 11 'Like', left 10 'Play', ok 30 'Pause', back 10 'Play', back 4 'Up', ok 10 'Play', back 4 'Up', up 2 'Dune', right 3 'Heat'"
+  expect_on_outings(recording, """
+      up on top1 should go to new2, but went to new1
+        keys: down right down ok ok back back up
+        seen: r.rec:15
+
+    1 wrong move, 0 extra stops, 42 of 54 moves untested
+
+    """)
+}
+
+test "the JSON's keys make the visits since the member, and no earlier one" with scenarios {
+  recording = "start 1 'Featured', down 2 'Dune', ok 10 'Play', back 2 'Dune', right 3 'Heat', up 1 'Featured', ok 40 'Volume', back 1 'Featured', down 2 'Dune', right 3 'Heat'"
+  with_tool(() => {
+    expect run_on_outings(recording, "--json") == CommandResult {
+      exit_code: 1,
+      stdout: `{"elements":[{"name":"featured","label":"Featured","opened_from":null,"numbers":[{"number":"1","first_seen":"r.rec:1"}]},{"name":"new1","label":"Dune","opened_from":null,"numbers":[{"number":"2","first_seen":"r.rec:2"}]},{"name":"new2","label":"Heat","opened_from":null,"numbers":[{"number":"3","first_seen":"r.rec:5"}]},{"name":"volume","label":"Volume","opened_from":null,"numbers":[{"number":"40","first_seen":"r.rec:7"}]},{"name":"play","label":"Play","opened_from":"new1","numbers":[{"number":"10","first_seen":"r.rec:3"}]}],"wrong_moves":[{"from":{"name":"featured","label":"Featured","opened_from":null,"numbers":[{"number":"1","first_seen":"r.rec:1"}]},"key":"down","expected":"new2","to":{"name":"new1","label":"Dune","opened_from":null,"numbers":[{"number":"2","first_seen":"r.rec:2"}]},"keys":["down","right","up","ok","back","down"],"seen":["r.rec:9"],"replay":null}],"extra_stops":[],"untested":[{"element":"featured","keys":["up","left","right","back"],"reached_by":[]},{"element":"new1","keys":["up","down","left","back"],"reached_by":["down"]},{"element":"new2","keys":["down","left","right","ok","back"],"reached_by":["down","right"]},{"element":"top1","keys":["up","down","left","right","ok","back"],"reached_by":null},{"element":"top2","keys":["up","down","left","right","ok","back"],"reached_by":null},{"element":"volume","keys":["up","down","left","right","ok"],"reached_by":["ok"]},{"element":"play","keys":["up","down","left","right","ok"],"reached_by":["down","ok"]},{"element":"like","keys":["up","down","left","right","ok","back"],"reached_by":null},{"element":"pause","keys":["up","down","left","right","ok","back"],"reached_by":null}],"untested_memory":["top","buttons"],"designed_moves":54}`
+        + "\n",
+    }
+  })
+}
+
+test "a fault that also happened with no visit gets none" with scenarios {
+  recording = "start 1 'Featured', down 2 'Dune', right 3 'Heat', down 4 'Up', up 2 'Dune', right 3 'Heat', down 4 'Up', ok 10 'Play', back 4 'Up', up 2 'Dune', right 3 'Heat'"
+  expect_on_outings(recording, """
+      up on top1 should go to new2, but went to new1
+        keys: down right down up
+        seen: r.rec:5 and 1 more time
+
+    1 wrong move, 0 extra stops, 48 of 54 moves untested
+
+    """)
+}
+
+test "a visit before the member last had the highlight doesn't count" with scenarios {
+  recording = "start 1 'Featured', down 2 'Dune', ok 10 'Play', back 2 'Dune', right 3 'Heat', down 4 'Up', up 2 'Dune', right 3 'Heat'"
+  expect_on_outings(recording, """
+      up on top1 should go to new2, but went to new1
+        keys: down right down up
+        seen: r.rec:7
+
+    1 wrong move, 0 extra stops, 48 of 54 moves untested
+
+    """)
+}
+
+test "nor does a member that had it in another session" with scenarios {
+  recording = "start 1 'Featured', down 2 'Dune', ok 10 'Play', right 11 'Like', back 2 'Dune', start 1 'Featured', down 2 'Dune', right 3 'Heat', ok 21 'Like', left 20 'Play'"
+  expect_on_outings(recording, """
+      ok on new2 should go to play, but went to like
+        keys: down right ok
+        seen: r.rec:9
+
+    1 wrong move, 0 extra stops, 47 of 54 moves untested
+
+    """)
+}

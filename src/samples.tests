@@ -83,3 +83,26 @@ pub const rows = """
   screen player
     pause "Pause"  back=films
   """
+
+// Two rows that remember, from which there are a screen and two dialogs to visit.
+pub const outings = """
+  screen home
+    featured "Featured"  down=new ok=volume
+    new1  up=featured down=top right=new2 ok=buttons
+    new2  up=featured down=top left=new1 ok=buttons
+  group new new1 new2
+    top1  up=new right=top2 ok=buttons
+    top2  up=new left=top1 ok=buttons
+  group top top1 top2
+
+  screen settings
+    volume "Volume"  back=featured
+
+  dialog details
+    play "Play"  right=like ok=pause back=opener
+    like "Like"  left=play back=opener
+  group buttons play like
+
+  dialog player
+    pause "Pause"  back=opener
+  """
