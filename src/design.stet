@@ -63,6 +63,10 @@ pub fn Design.is_in_dialog(self, element: ElementId) -> Bool {
   @screens[@elements[element].screen].is_dialog
 }
 
+pub spec fn Design.is_member(self, element: ElementId, group: GroupId) -> Bool {
+  @elements.get(Int(element)) is some(designed) and designed.groups.has(group)
+}
+
 // Returns where a key should take the highlight, or none if that's an opener that isn't known.
 // `recall` only counts if it's of the group that the key leads to.
 pub fn Design.destination(

@@ -1,4 +1,5 @@
 // Compares each recorded press with the design, once the places have been paired.
+import ./absences
 import ./design { Design, ElementId, GroupId, KeyId }
 import ./focus_map { FocusMap, PlaceId }
 import ./pairing { Pairing }
@@ -82,16 +83,29 @@ pub spec fn shows(
   }
 }
 
+// If the fault is that a move to a group landed on another of its members, and each of its presses
+// had a visit, whether its route makes the visits of the press that it repeats.
+spec fn keeps_visits(design: Design, map: FocusMap, pairing: Pairing, fault: Fault) -> Bool {
+  :wrong_move(trial, to) = fault.problem else return true
+  from = design.elements.get(Int(trial.from)) else return true
+  some(:group(group)) = from.targets.get(trial.key) else return true
+  not design.is_member(to, group)
+    or (any press in fault.presses { not absences.has_visit(design, map, pairing, group, press) })
+    or absences.repeats_visits(design, map, pairing, group, fault.route)
+}
+
 pub spec fn is_sound(design: Design, map: FocusMap, pairing: Pairing, fault: Fault) -> Bool {
   shows(design, map, pairing, fault.example, fault.problem)
     and (every press in fault.presses { shows(design, map, pairing, press, fault.problem) })
     and fault.route.last() == fault.example
     and routes.leads_to(map, fault.route, map.place_of[fault.example])
+    and keeps_visits(design, map, pairing, fault)
 }
 
 // Returns the faults, in the order that they were first seen.
 pub fn faults(design: Design, pairing: Pairing, ways: Routes) -> List<Fault> {
   // Each fault was really recorded, and comes with recorded moves that lead from home through it.
+  // If it was only seen after a visit, they make the visits too.
   claim every fault in result { is_sound(design, ways.map, pairing, fault) }
 
   // No press that goes against the design is left out.

@@ -19,6 +19,7 @@ data Setup {
   borrowed_texts: Int = 0,
   repeats_films: Bool = false,
   has_groups: Bool = false,
+  has_lapse: Bool = false,
 }
 
 fn test_drive(seed: Int, setup: Setup) -> Trip {
@@ -36,6 +37,7 @@ fn test_drive(seed: Int, setup: Setup) -> Trip {
 
   var built = designed, tape = Tape {}
   for _ in 0..setup.bugs { built.add_bug(edit rng, designed, setup.has_extra_stops) }
+  if setup.has_lapse { built.add_lapse(edit rng) }
   for _ in 0..rng.between(1, 5) {
     tape.record(edit rng, built, rng.between(0, 150), setup.labels.chance)
   }
@@ -262,6 +264,46 @@ test "and if its elements aren't recognized, or one number is given to several" 
       rebuilds_screens: seed % 2 == 0,
     }))
   }
+}
+
+// Returns the member that last had the highlight, and the other pages that have had it since.
+fn Trip.absence(self, group: Size, widgets: [Size]) -> (Size, Set<Size>) {
+  left = widgets.find_last_where(widget => @built.groups[group].has(widget))
+    else panic("a lapse only shows once a member was highlighted")
+  pages = widgets[left..].map(widget => @built.widgets[widget].screen)
+  (widgets[left], Set.of(pages.filter(page => page != pages[0])))
+}
+
+test "if a group only goes wrong after a visit, a fault's keys make its visits, and so repeat it" {
+  set_time_limit(120s)
+  numbering = each(Numbering.all)
+  var faults = 0
+  for seed in 0..400 {
+    trip = test_drive(seed, Setup {
+      bugs: 0,
+      labels: :always,
+      has_unique_texts: true,
+      numbering,
+      has_groups: true,
+      has_lapse: true,
+    })
+
+    expect_faults_to_repeat(trip)
+    group = trip.built.lapse?.group else panic("it has one")
+    for fault in trip.report.wrong_moves {
+      faults += 1
+      var highlight = Highlight {}, widgets = List<Size>()
+      for key in fault.keys {
+        widgets.push(highlight.widget)
+        highlight.press(trip.built, Button.from_name(key) else panic("it's a key"))
+      }
+
+      recorded = trip.tape.steps[..step_of(fault.seen[0])].map(step => step.highlight.widget)
+      expect trip.absence(group, widgets) == trip.absence(group, recorded)
+    }
+  }
+
+  expect faults >= 100
 }
 
 table Arrow {

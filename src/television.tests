@@ -31,11 +31,15 @@ pub table Numbering {
   pooled       // Each build of a page takes its numbers at random from a pool that all share.
 }
 
+// A group that remembers until one page is shown, and not for as long as it's designed to.
+pub data Lapse { group: Size, forgets_on: Size }
+
 pub data App {
   pages: List<Page> = [],
   widgets: List<Widget> = [],
   groups: List<List<Size>> = [],
   numbering: Numbering = :unique,
+  lapse: Lapse? = none,
 }
 
 // Makes an app with a menu, a grid of tiles under each of its entries, and two dialogs.
@@ -160,6 +164,13 @@ pub fn App.add_bug(edit self, edit rng: Rng, designed: App, may_add_widget: Bool
   }
 }
 
+// Makes one group forget when some other page is shown. If it's in a dialog, it remembers till then.
+pub fn App.add_lapse(edit self, edit rng: Rng) {
+  group = rng.below(@groups.size)
+  own = @widgets[@groups[group][0]].screen
+  @lapse = Lapse { group, forgets_on: (own + rng.between(1, @pages.size - 1)) % @pages.size }
+}
+
 // Makes one key on home open a popup that has a page to itself, which the same key leaves.
 pub fn App.add_popup(edit self, edit rng: Rng) {
   button = Button.all[rng.below(Button.all.size)]
@@ -235,11 +246,12 @@ pub fn App.design_text(self) -> Text {
 }
 
 // Where the highlight is, which widget opened each dialog that's open, and which member each group
-// remembers.
+// should remember.
 pub data Highlight {
   widget: Size = 0,
   dialogs: List<(Size, Size)> = [],
   remembered: Map<Size, Size> = Map(),
+  held: Size? = none,  // What the group that has a lapse really remembers.
 }
 
 pub fn Highlight.member(self, app: App, group: Size) -> Size {
@@ -252,10 +264,16 @@ pub fn Highlight.press(edit self, app: App, button: Button) {
     :stays => from
     :to(to) => to
     :opener => @dialogs[@dialogs.size - 1].1
+    :group(group) if app.lapse?.group == group => @held else app.groups[group][0]
     :group(group) => @member(app, group)
   }
 
   screen = app.widgets[@widget].screen
+  if app.lapse is some(lapse) {
+    if app.groups[lapse.group].has(@widget) { @held = @widget }
+    if screen == lapse.forgets_on { @held = none }
+  }
+
   if not app.pages[screen].is_dialog {
     @dialogs.clear()
   } else if @dialogs.find_where(((open, _)) => open == screen) is some(at) {
