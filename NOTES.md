@@ -1,10 +1,6 @@
 # Notes
 
 ## Open questions about the spec
-- **Should a fault's keys keep a visit to a dialog or another screen, in case that's what made a row
-  forget?** They don't, since by the design it sets up nothing. So if a row only forgets once its
-  screen is left, the keys may not show the fault. They come with a way to replay the session only if
-  the same press also went right, or at least four faults point to that cause.
 - **Does rule 1's exception cover a recording that fits two faulty apps?** It's taken to, for rule 11.
   Which member is expected follows from the names, so if a wrong move goes unnoticed or is put on a
   neighbor, a sequence may set up the wrong member. Only a session's own keys would rule that out.
@@ -33,6 +29,8 @@
     1's exception. It starts with nothing remembered, and uses a move to a group only where the design
     then expects the same member as at a recorded press of that move.
 12. A group whose memory was never tried is called untested, and one whose memory was tried never is.
+13. If a group was only ever seen to go wrong after a visit, the fault's keys make the visits of the
+    press that they repeat.
 
 ## Other rules
 - If a recording fits both a correct app and a faulty one, the faulty one is believed if it has only
@@ -49,6 +47,10 @@
   one got in the way of a move to a group, the keys on it rely on the same member as that move.
 - A group that forgets is as easy to believe as one wrong move, though each key that enters it is a
   fault of its own.
+- Keys that have to make visits make no other one after the member, since that might make the app
+  forget. They may make them in any order, and from any element. If they pass through another fault
+  that was only seen after a visit, they make its visits too.
+- Whether a fault has visits doesn't change which press is its first `seen`.
 - A detour stays in a sequence if it's the only known way to an element that was renumbered. Where a
   sequence has to be a session's own keys, only detours from home back to home are left out.
 - Titles count for a move to a group as for a way back, with the expected member as the opener.

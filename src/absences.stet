@@ -77,3 +77,101 @@ pub spec fn repeats_visits(
       }
   }
 }
+
+pub data Absence {
+  group: GroupId,
+  member: ElementId,       // The one that last had the highlight.
+  visits: List<ScreenId>,  // The screens and dialogs that had it since, other than the group's own.
+  unmade: List<ScreenId>,  // Those that the end of a route leaves to the keys before it.
+}
+
+// The absence that came before each press whose fault was only ever seen after a visit.
+pub type Absences = Map<Size, Absence>
+
+// Returns the group's absence once the highlight has been on these places, or none if no member
+// has had it.
+fn after(design: Design, pairing: Pairing, group: GroupId, places: [PlaceId]) -> Absence? {
+  claim result?.member == last_member(design, pairing, group, places)
+  claim if result is some(absence) {
+    absence.group == group and absence.unmade == absence.visits and every screen: ScreenId {
+      absence.visits.has(screen) == is_visit(design, pairing, group, places, screen)
+    }
+  }
+
+  var visits = Set<ScreenId>()
+  for at, place in reverse places {
+    invariant last_member(design, pairing, group, places)
+      == last_member(design, pairing, group, places[..at])
+    invariant every screen: ScreenId {
+      is_visit(design, pairing, group, places, screen)
+        == (visits.has(screen) or is_visit(design, pairing, group, places[..at], screen))
+    }
+
+    id = pairing.elements[place] else continue
+    element = design.elements[id]
+    if element.groups.has(group) {
+      return Absence { group, member: id, visits: visits.keys(), unmade: visits.keys() }
+    }
+
+    if element.screen != design.groups[group].screen { visits.add(element.screen) }
+  }
+
+  none
+}
+
+// Returns the group's absence at this press of the recordings, or none if that has no visit.
+pub fn before(
+  design: Design,
+  map: FocusMap,
+  pairing: Pairing,
+  group: GroupId,
+  press: Size,
+) -> Absence? {
+  claim (result is not none) == has_visit(design, map, pairing, group, press)
+
+  start = map.recordings.sessions[map.recordings.stop_at(press).session].start
+  absence = try after(design, pairing, group, map.place_of[start..press])
+  if absence.visits.is_empty() { none } else { absence }
+}
+
+// Says whether going to these places makes all that's left of this absence, and no other visit.
+pub fn Absence.is_made_by(self, design: Design, pairing: Pairing, places: [PlaceId]) -> Bool {
+  made = after(design, pairing, @group, places) else return false
+  made.member == @member
+    and @unmade.all(screen => made.visits.has(screen))
+    and made.visits.all(screen => @visits.has(screen))
+}
+
+// Says whether the route's last press had a visit, and comes after the same absence again.
+pub fn is_repeated(
+  design: Design,
+  map: FocusMap,
+  pairing: Pairing,
+  group: GroupId,
+  route: [Size],
+) -> Bool {
+  claim if result { repeats_visits(design, map, pairing, group, route) }
+
+  absence = before(design, map, pairing, group, route[route.size - 1]) else return false
+  absence.is_made_by(design, pairing, route.map(press => map.place_of[press - 1]))
+}
+
+// Returns what's left to make of these absences before the highlight is on this element, or none if
+// that would spoil one.
+pub fn left_before(
+  design: Design,
+  take absences: List<Absence>,
+  highlighted: ElementId?,
+) -> List<Absence>? {
+  id = highlighted else return absences
+  element = design.elements[id]
+  absences.retain(absence => absence.member != id or not absence.unmade.is_empty())
+  for edit absence in absences {
+    is_allowed =
+      element.screen == design.groups[absence.group].screen or absence.visits.has(element.screen)
+    if element.groups.has(absence.group) or not is_allowed { return none }
+    absence.unmade.retain(screen => screen != element.screen)
+  }
+
+  absences
+}

@@ -1,5 +1,5 @@
 // Compares each recorded press with the design, once the places have been paired.
-import ./absences
+import ./absences { Absences }
 import ./design { Design, ElementId, GroupId, KeyId }
 import ./focus_map { FocusMap, PlaceId }
 import ./pairing { Pairing }
@@ -117,6 +117,13 @@ pub fn faults(design: Design, pairing: Pairing, ways: Routes) -> List<Fault> {
 
   map = ways.map
   groups = presses_by_problem(design, map, pairing).entry_list()
+  var after_visits = Absences()
+  for group in groups {
+    for press, absence in absences_before(design, map, pairing, group.key, group.value) {
+      after_visits[press] = absence
+    }
+  }
+
   var faults = List<Fault>()
   for at, group in groups {
     invariant faults.size == at
@@ -125,10 +132,50 @@ pub fn faults(design: Design, pairing: Pairing, ways: Routes) -> List<Fault> {
     (problem, presses) = (group.key, group.value)
     example = presses.min_by(press => ways.effort_to(press - 1, map.recalls[press]))
       else panic("a problem comes from a press")
-    faults.push(Fault { problem, presses, example, route: ways.through(example) })
+    route = if after_visits.has(example) {
+      ways.through_visits(example, after_visits)
+    } else {
+      ways.through(example)
+    }
+
+    fault = Fault { problem, presses, example, route }
+    if not makes_its_visits(design, map, pairing, fault) { panic("a fault's keys make its visits") }
+    faults.push(fault)
   }
 
   faults
+}
+
+// Returns the group, if the problem is that a move to it landed on another of its members.
+fn group_misremembered(design: Design, problem: Problem) -> GroupId? {
+  :wrong_move(trial, to) = problem else return none
+  :group(group) = design.elements[trial.from].targets[trial.key] else return none
+  if design.elements[to].groups.has(group) { group } else { none }
+}
+
+// Returns the absence before each of a fault's presses, or nothing unless each of them had a visit.
+fn absences_before(
+  design: Design,
+  map: FocusMap,
+  pairing: Pairing,
+  problem: Problem,
+  presses: [Size],
+) -> Absences {
+  var found = Absences()
+  group = group_misremembered(design, problem) else return found
+  for press in presses {
+    found[press] = absences.before(design, map, pairing, group, press) else return Absences()
+  }
+
+  found
+}
+
+fn makes_its_visits(design: Design, map: FocusMap, pairing: Pairing, fault: Fault) -> Bool {
+  claim if result { keeps_visits(design, map, pairing, fault) }
+
+  group = group_misremembered(design, fault.problem) else return true
+  fault.presses.any(press => absences.before(design, map, pairing, group, press) is none)
+    or absences.is_repeated(design, map, pairing, group, fault.route)
 }
 
 // Returns what each fault would be, without working out its keys.

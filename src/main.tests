@@ -1325,3 +1325,34 @@ test "nor does a member that had it in another session" with scenarios {
 
     """)
 }
+
+test "an extra stop isn't a visit" with scenarios {
+  recording = "start 1 'Featured', down 2 'Dune', right 3 'Heat', down 4 'Up', ok 50 'Advert', back 4 'Up', up 2 'Dune', right 3 'Heat'"
+  with_tool(() => {
+    expect run_on_outings(recording).stdout
+      .contains("should go to new2, but went to new1\n    keys: down right down up\n")
+  })
+}
+
+test "a move that lands outside its group needs no visit" with scenarios {
+  recording = "start 1 'Featured', down 2, right 3, down 4, ok 10 'Play', back 4, up 1 'Featured', ok 40 'Volume'"
+  with_tool(() => {
+    expect run_on_outings(recording).stdout
+      .contains("should go to new2, but went to featured\n    keys: down right down up\n")
+  })
+}
+
+test "keys that pass through another such fault make its visit too" with scenarios {
+  recording = "start 1 'Featured', down 2 'Dune', right 3 'Heat', down 4 'Up', ok 10 'Play', right 11 'Like', back 4, right 5 'Jaws', ok 21 'Like', left 20 'Play', ok 30 'Pause', back 20, back 5, up 2 'Dune', right 3"
+  expect_on_outings(recording, """
+      ok on top2 should go to play, but went to like
+        keys: down right down ok right back right ok
+        seen: r.rec:9
+      up on top2 should go to new2, but went to new1
+        keys: down right down ok right back right ok left ok back back up
+        seen: r.rec:14
+
+    2 wrong moves, 0 extra stops, 41 of 54 moves untested
+
+    """)
+}

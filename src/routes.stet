@@ -1,7 +1,8 @@
 // Short ways to reach each place from home, by recorded moves alone. A move to a group is only made
 // while that remembers the member that it did when the move was recorded.
-part detours
+part detours, revisiting
 
+import ./absences { Absence, Absences }
 import ./design { Design, ElementId, GroupId, Recall, home }
 import ./focus_map { FocusMap, MoveId, PlaceId }
 import ./history { History }
@@ -210,7 +211,7 @@ pub fn Routes.to(self, sighting: Size, relied_on: Recall? = none) -> Route {
   }
 
   if @design.groups.is_empty() or route.is_empty() { return route }
-  @without_detours(route, relied_on, only_from_home: repeated is not none)
+  @without_detours(route, Needs { relied_on }, only_from_home: repeated is not none)
 }
 
 fn Routes.steps_to(self, last: Size) -> Route {

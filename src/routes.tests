@@ -1,7 +1,7 @@
 import ./design as designs
 import ./focus_map
 import ./matching
-import ./samples { record, rows, shelf }
+import ./samples { outings, record, rows, shelf }
 import ./spreading
 
 // Returns the keys that lead to where the recording ends.
@@ -120,4 +120,39 @@ test "a group of one needs no setting up, so its move gets the shortest route" {
     :search,
     design,
   ) == "down ok"
+}
+
+// Returns the keys that repeat the recording's last press, which is a move to the first group.
+fn keys_with_visits(text: Str, way: Way) -> Text {
+  design = designs.parse("d", outings)
+  matched = matching.find(design, record(design, text))
+  (map, pairing, press) = (matched.map, matched.pairing, matched.map.place_of.size - 1)
+  var ways = find(design, map, pairing, _ => true)
+  if way is :session { ways.best_steps.clear() }
+  if way is :no_shortcut { ways.avoid_shortcuts() }
+  absence = absences.before(design, map, pairing, GroupId(0), press) else panic("it has a visit")
+  route = ways.through_visits(press, Map.of_pairs([(press, absence)]))
+  expect memory.is_set_up(design, map, pairing, route)
+    and absences.is_repeated(design, map, pairing, GroupId(0), route)
+  route.map(each => design.keys[map.recordings.key_of(each)]).join(" ")
+}
+
+const to_settings = "ok 40 'Volume', back 1 'Featured'"
+
+test "a route makes a visit once, even if that's a detour from home" {
+  recording = "start 1, {to_settings}, down 2, right 3, up 1, {to_settings}, {to_settings}, down 3"
+  expect keys_with_visits(recording, each(Way.all)) == "down right up ok back down"
+}
+
+test "it highlights the member first, even if that's the one that a group starts with" {
+  recording = "start 1, down 2, up 1 'Featured', {to_settings}, down 2"
+  expect keys_with_visits(recording, each(Way.all)) == "down up ok back down"
+}
+
+test "without shortcuts it keeps its other detours, unless nobody could press so many keys" {
+  (set_up, rest) = ("start 1, down 2, right 3", "up 1, {to_settings}, down 3")
+  expect keys_with_visits("{set_up}, up 1, down 3, {rest}", :no_shortcut)
+    == "down right up down up ok back down"
+  expect keys_with_visits("{set_up}{", up 1, down 3".repeat(500)}, {rest}", :no_shortcut)
+    == "down right up ok back down"
 }

@@ -164,7 +164,8 @@ pub fn App.add_bug(edit self, edit rng: Rng, designed: App, may_add_widget: Bool
   }
 }
 
-// Makes one group forget when some other page is shown. If it's in a dialog, it remembers till then.
+// Makes one group forget when some other page is shown. If it's in a dialog, it remembers till
+// then.
 pub fn App.add_lapse(edit self, edit rng: Rng) {
   group = rng.below(@groups.size)
   own = @widgets[@groups[group][0]].screen

@@ -13,6 +13,7 @@ import sys
 import time
 from collections import namedtuple
 from concurrent.futures import ThreadPoolExecutor
+from itertools import takewhile
 
 KEYS = ["up", "down", "left", "right", "ok", "back"]
 TIME_LIMIT = 120  # In seconds, for each run. That's many times what any takes.
@@ -153,12 +154,34 @@ def replay(app, keys, made):
     return moves if made.issuperset(moves) else None
 
 
-def has_detour(app, keys, made, is_fault):
-    """Says whether the keys come back to an element, and would make the same moves without that."""
-    moves = replay(app, keys, made)
-    stops = ["featured"] + [move.to for move in moves]
+def absence(design, moves):
+    """Returns the member that last had the highlight in the last move's session, and the other screens
+    that had it since. It's None unless there are some, and that move is to a group and lands in it."""
+    last, screens = moves[-1], set()
+    members = design.groups.get(design.moves.get(last.element, {}).get(last.key), [])
+    for move in takewhile(bool, reversed(moves)):
+        if move.element in members:
+            visits = screens - {screen_of(move.element)}
+            return (move.element, visits) if visits and last.to in members else None
+        if move.element in design.moves:
+            screens.add(screen_of(move.element))
+    return None
+
+
+def has_detour(app, keys, made, is_fault, after_visits):
+    """Says whether the keys come back to an element, and would make the same moves without that. Those
+    in `after_visits` have to come after the same absence too."""
+
+    def effects(keys):
+        moves = replay(app, keys, made) or []
+        return [(move, move in after_visits and absence(app.design, moves[: at + 1])) for at, move in enumerate(moves)]
+
+    whole = effects(keys)
+    stops = ["featured"] + [move.to for move, _ in whole]
     return any(
-        stops[start] == stops[end] and replay(app, keys[:start] + keys[end:], made) == moves[:start] + moves[end:]
+        stops[start] == stops[end]
+        and replay(app, keys[:start] + keys[end:], made) is not None
+        and effects(keys[:start] + keys[end:]) == whole[:start] + whole[end:]
         for end in range(len(stops) - is_fault)
         for start in range(end)
     )
@@ -212,15 +235,20 @@ def judge(design, seed, sessions=10, presses=300, numbering="fresh", label_chanc
         return None
 
     assert report["untested_memory"] == untried_groups(design, made), f"seed {seed}"
-    sequences = []
+    sequences, after_visits = [], set()
     for entry in report["untested"]:
         keys = entry["reached_by"]
         if keys and app.forgets_on == "main":
             moves = replay(app, keys, made)
             assert moves and moves[-1].to == entry["element"], f"seed {seed}: {entry}"
-            sequences.append((keys, False))
+            sequences.append((keys, False, set()))
     for fault in faults:
-        shown = truth[int(fault["seen"][0].split(":")[1]) - 1]
+        lines = [int(source.split(":")[1]) for source in fault["seen"]]
+        shown = truth[lines[0] - 1]
+        absences = [absence(design, truth[:line]) for line in lines]
+        needed = absences[0] if all(absences) else None
+        if needed:
+            after_visits.update(truth[line - 1] for line in lines)
         assert fault["expected"] == shown.member or not shown.member, f"seed {seed}: {fault}"
 
         # If a row only forgets on another screen, the keys can't be relied on, and have to say so.
@@ -228,13 +256,14 @@ def judge(design, seed, sessions=10, presses=300, numbering="fresh", label_chanc
         if not fault["replay"]:
             moves = replay(app, fault["keys"], made)
             assert moves and moves[-1] == shown, f"seed {seed}: {fault}"
-            sequences.append((fault["keys"], True))
+            assert not needed or absence(design, moves) == needed, f"seed {seed}: {fault}"
+            sequences.append((fault["keys"], True, after_visits if needed else set()))
 
     # Where elements are renumbered, going through a dialog may be the only known way to one.
     if numbering == "kept":
-        for keys, is_fault in sequences:
-            assert not has_detour(app, keys, made, is_fault), f"seed {seed}: {keys}"
-    return [len(keys) for keys, _ in sequences]
+        for keys, is_fault, kept in sequences:
+            assert not has_detour(app, keys, made, is_fault, kept), f"seed {seed}: {keys}"
+    return [len(keys) for keys, _, _ in sequences]
 
 
 def check(apps, min_exact, max_median, max_keys, design=Design(6, 10), **setup):
@@ -254,15 +283,15 @@ check(20, 20, 9, 14, numbering="kept")
 check(20, 20, 9, 29, numbering="fresh")
 check(20, 20, 9, 29, numbering="as seen")
 check(100, 100, 4, 14, numbering="kept", sessions=2, presses=20)
-check(20, 20, 9, 18, forgetful=1, numbering="kept")
-check(20, 20, 9, 57, forgetful=1, numbering="fresh")
-check(20, 20, 9, 57, forgetful=1, numbering="fresh", label_chance=0)
-check(4, 4, 8, 18, forgetful=1, numbering="as seen")
-check(4, 4, 8, 37, forgetful=6)
+check(20, 20, 9, 71, forgetful=1, numbering="kept")
+check(20, 20, 10, 81, forgetful=1, numbering="fresh")
+check(20, 20, 10, 81, forgetful=1, numbering="fresh", label_chance=0)
+check(4, 4, 9, 47, forgetful=1, numbering="as seen")
+check(4, 4, 8, 60, forgetful=6)
 check(4, 4, 0, 0, forgetful=6, forgets_on="details")
 check(4, 3, 9, 55, aligned=1)
-check(8, 6, 10, 29, forgetful=1, wrong_moves=2)
+check(8, 6, 10, 47, forgetful=1, wrong_moves=2)
 check(8, 7, 9, 22, wrong_moves=2)
 check(4, 4, 9, 19, adverts=1)
 check(1, 1, 44, 160, design=Design(100, 50), sessions=1000, presses=500)
-check(4, 4, 23, 139, design=Design(20, 25), sessions=30, presses=1000, forgetful=1)
+check(4, 4, 23, 168, design=Design(20, 25), sessions=30, presses=1000, forgetful=1)
