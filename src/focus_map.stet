@@ -45,6 +45,9 @@ pub type FocusMap {
   claim every at, place in @places {
     every id in place.moves_out { Int(id) < @moves.size and Int(@moves[id].from) == at }
   }
+  claim every at, place in @places {
+    every id in place.moves_in { Int(id) < @moves.size and Int(@moves[id].to) == at }
+  }
 
 pub spec fn FocusMap.is_press(self, at: Int) -> Bool {
   1 <= at < @recordings.sightings.size
@@ -76,7 +79,7 @@ fn FocusMap.new(
   take places: List<Place>,
   take place_of: List<PlaceId>,
 ) -> FocusMap {
-  require places.all(place => place.moves_out.is_empty())
+  require places.all(place => place.moves_out.is_empty() and place.moves_in.is_empty())
 
   if not distinctness.check(recordings.sightings, recalls, place_of) {
     panic("places that act differently are never joined")

@@ -39,6 +39,7 @@ pub type Routes {
   design: read Design,
   pub readonly map: read FocusMap,
   pairing: read Pairing,
+  is_steady: List<Bool>,  // For each move.
   steps: List<Step>,
   best_steps: Map<Goal, Size>,
 
@@ -83,7 +84,8 @@ pub fn find(
 ) -> Routes {
   claim identical(result.map, map)
 
-  var routes = Routes { design, map, pairing, steps: [], best_steps: Map() }
+  steady = map.moves.map(move => is_steady(move.press))
+  var routes = Routes { design, map, pairing, is_steady: steady, steps: [], best_steps: Map() }
   var queue = Heap<Pending>()
   in_use = design.groups_in_use()
   for start in map.starts {
@@ -97,7 +99,7 @@ pub fn find(
       if not from.memory.allows(design, move.recall) { continue }
       var memory = copy from.memory
       memory.press(design, move.key, pairing.elements[move.to])
-      effort = from.effort.after_move(is_steady(move.press))
+      effort = from.effort.after_move(routes.is_steady[Int(id)])
       step = Step { place: move.to, effort, last_move: (id, from.step) }
       routes.offer(step, memory, in_use, edit queue)
     }

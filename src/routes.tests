@@ -123,11 +123,16 @@ test "a group of one needs no setting up, so its move gets the shortest route" {
 }
 
 // Returns the keys that repeat the recording's last press, which is a move to the first group.
-fn keys_with_visits(text: Str, way: Way) -> Text {
-  design = designs.parse("d", outings)
+fn keys_with_visits(
+  text: Str,
+  way: Way,
+  unsteady_press: Size = 0,
+  design_text: Str = outings,
+) -> Text {
+  design = designs.parse("d", design_text)
   matched = matching.find(design, record(design, text))
   (map, pairing, press) = (matched.map, matched.pairing, matched.map.place_of.size - 1)
-  var ways = find(design, map, pairing, _ => true)
+  var ways = find(design, map, pairing, each => each != unsteady_press)
   if way is :session { ways.best_steps.clear() }
   if way is :no_shortcut { ways.avoid_shortcuts() }
   absence = absences.before(design, map, pairing, GroupId(0), press) else panic("it has a visit")
@@ -155,4 +160,46 @@ test "without shortcuts it keeps its other detours, unless nobody could press so
     == "down right up down up ok back down"
   expect keys_with_visits("{set_up}{", up 1, down 3".repeat(500)}, {rest}", :no_shortcut)
     == "down right up ok back down"
+}
+
+// The dialog is opened from top1 by the fourth press, and from top2 in the second session.
+const two_ways_to_visit = "start 1, down 2, right 3, down 4, ok 10, back 4, start 1, down 2, right 3, down 4, right 5, ok 10, back 5, left 4, up 3"
+
+test "a visit is made the shortest way, even if another session recorded that" {
+  expect keys_with_visits(two_ways_to_visit, :search) == "down right down ok back up"
+  expect keys_with_visits(two_ways_to_visit, :session) == "down right down right ok back left up"
+}
+
+test "but not by an unsteady move, if there's another way" {
+  expect keys_with_visits(two_ways_to_visit, :search, unsteady_press: 4)
+    == "down right down right ok back left up"
+}
+
+test "nor by way of a screen that the press didn't visit" {
+  design = "screen s\n a right=b\n b down=c ok=x\n c down=d\n d down=e\n e ok=y up=row\ngroup row a b\nscreen t\n x ok=e\ndialog u\n y back=opener"
+  recording =
+    "start 1, right 2, ok 8, ok 5, start 1, right 2, down 3, down 4, down 5, ok 9, back 5, up 2"
+  expect keys_with_visits(recording, :search, design_text: design)
+    == "right down down down ok back up"
+}
+
+test "thirty visits that were recorded in a roundabout order take three keys each" {
+  var design = "screen menu\n", recording = "start 0, ok 100, right 101, back 0"
+  for entry in 0..31 {
+    design.add(" m{entry} ok=g{entry} right=m{(entry + 1) % 31}\n")
+  }
+
+  for entry in 0..31 {
+    design.add("screen s\n a{entry} right=b{entry} back=m{entry}\n b{entry} back=m{entry}\n")
+    design.add("group g{entry} a{entry} b{entry}\n")
+  }
+
+  for step in 1..=31 * 7 {
+    at = step % 31
+    recording.add(", right {at}")
+    if step % 7 == 0 and at != 0 { recording.add(", ok {100 + 2 * at}, back {at}") }
+  }
+
+  expect keys_with_visits("{recording}, ok 101", :search, design_text: design)
+    == "ok right back{" right ok back".repeat(30)} right ok"
 }

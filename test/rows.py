@@ -283,15 +283,15 @@ check(20, 20, 9, 14, numbering="kept")
 check(20, 20, 9, 29, numbering="fresh")
 check(20, 20, 9, 29, numbering="as seen")
 check(100, 100, 4, 14, numbering="kept", sessions=2, presses=20)
-check(20, 20, 9, 71, forgetful=1, numbering="kept")
-check(20, 20, 10, 81, forgetful=1, numbering="fresh")
-check(20, 20, 10, 81, forgetful=1, numbering="fresh", label_chance=0)
-check(4, 4, 9, 47, forgetful=1, numbering="as seen")
-check(4, 4, 8, 60, forgetful=6)
+check(20, 20, 9, 19, forgetful=1, numbering="kept")
+check(20, 20, 9, 39, forgetful=1, numbering="fresh")
+check(20, 20, 9, 39, forgetful=1, numbering="fresh", label_chance=0)
+check(4, 4, 9, 19, forgetful=1, numbering="as seen")
+check(4, 4, 8, 37, forgetful=6)
 check(4, 4, 0, 0, forgetful=6, forgets_on="details")
 check(4, 3, 9, 55, aligned=1)
-check(8, 6, 10, 47, forgetful=1, wrong_moves=2)
+check(8, 6, 10, 25, forgetful=1, wrong_moves=2)
 check(8, 7, 9, 22, wrong_moves=2)
 check(4, 4, 9, 19, adverts=1)
 check(1, 1, 44, 160, design=Design(100, 50), sessions=1000, presses=500)
-check(4, 4, 23, 168, design=Design(20, 25), sessions=30, presses=1000, forgetful=1)
+check(4, 4, 23, 139, design=Design(20, 25), sessions=30, presses=1000, forgetful=1)
