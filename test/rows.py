@@ -69,10 +69,12 @@ class Design:
 
 class App:
     """`forgetful` rows forget whenever the highlight is on the screen `forgets_on`. `aligned` rows
-    are entered in the column that was left. An advert is in the way of one tile's `down`."""
+    are entered in the column that was left. An advert is in the way of one tile's `down`. The dialog's
+    `lasting` groups remember after it closes."""
 
-    def __init__(self, design, rng, wrong_moves=0, adverts=0, aligned=0, forgetful=0, forgets_on="main"):
-        self.design, self.forgets_on = design, forgets_on
+    def __init__(self, design, rng, wrong_moves=0, adverts=0, aligned=0, forgetful=0, forgets_on="main", lasting=()):
+        self.design, self.forgets_on, self.lasting = design, forgets_on, lasting
+        self.needs_visits = forgets_on != "main" or bool(lasting)
         self.moves = {name: dict(targets) for name, targets in design.moves.items()}
         rows = [group for group in design.groups if group.startswith("row")]
         self.forgetful = rng.sample(rows, forgetful)
@@ -114,7 +116,8 @@ class Highlight:
         if self.element not in DIALOG:
             for group in ["buttons", "people"]:
                 self.due.pop(group, None)
-                self.remembered.pop(group, None)
+                if group not in self.app.lasting:
+                    self.remembered.pop(group, None)
         if screen_of(self.element) == self.app.forgets_on:
             for group in self.app.forgetful:
                 self.remembered.pop(group, None)
@@ -211,8 +214,9 @@ def untried_groups(design, made):
 
 
 def judge(design, seed, sessions=10, presses=300, numbering="fresh", label_chance=0.4, **bugs):
-    """Returns the length of each key sequence, or None if the report has a doubt, a wrong name or
-    other presses than went wrong. Otherwise every other part of it has to be right too."""
+    """Returns the length of each key sequence that works, and how many faults' keys don't repeat them.
+    It's None if the report has a doubt, a wrong name or other presses than went wrong. Otherwise every
+    other part of it has to be right too."""
     rng = random.Random(seed)
     app = App(design, rng, **bugs)
     recording, truth = record(app, rng, sessions, presses, numbering, label_chance)
@@ -235,48 +239,55 @@ def judge(design, seed, sessions=10, presses=300, numbering="fresh", label_chanc
         return None
 
     assert report["untested_memory"] == untried_groups(design, made), f"seed {seed}"
-    sequences, after_visits = [], set()
+    sequences, after_visits, missed = [], set(), 0
     for entry in report["untested"]:
         keys = entry["reached_by"]
-        if keys and app.forgets_on == "main":
+        if keys and not app.needs_visits:
             moves = replay(app, keys, made)
             assert moves and moves[-1].to == entry["element"], f"seed {seed}: {entry}"
             sequences.append((keys, False, set()))
     for fault in faults:
         lines = [int(source.split(":")[1]) for source in fault["seen"]]
         shown = truth[lines[0] - 1]
-        absences = [absence(design, truth[:line]) for line in lines]
+        absences = [absence(design, truth[max(line - presses, 0) : line]) for line in lines]
         needed = absences[0] if all(absences) else None
         if needed:
             after_visits.update(truth[line - 1] for line in lines)
         assert fault["expected"] == shown.member or not shown.member, f"seed {seed}: {fault}"
 
-        # If a row only forgets on another screen, the keys can't be relied on, and have to say so.
-        assert bool(fault["replay"]) == (app.forgets_on != "main"), f"seed {seed}: {fault}"
-        if not fault["replay"]:
-            moves = replay(app, fault["keys"], made)
-            assert moves and moves[-1] == shown, f"seed {seed}: {fault}"
+        # If a group only goes wrong after a visit, and that shows as four faults, the keys have to warn.
+        if not app.needs_visits or len(faults) >= 4:
+            assert bool(fault["replay"]) == app.needs_visits, f"seed {seed}: {fault}"
+
+        moves = replay(app, fault["keys"], made)
+        if moves and moves[-1] == shown:
             assert not needed or absence(design, moves) == needed, f"seed {seed}: {fault}"
             sequences.append((fault["keys"], True, after_visits if needed else set()))
+        else:
+            assert app.needs_visits, f"seed {seed}: {fault}"
+            missed += 1
 
-    # Where elements are renumbered, going through a dialog may be the only known way to one.
-    if numbering == "kept":
+    # Where elements are renumbered, going through a dialog may be the only known way to one. It's
+    # the same where a key both went right and wrong, since sessions that differ so aren't wholly joined.
+    if numbering == "kept" and not app.needs_visits:
         for keys, is_fault, kept in sequences:
             assert not has_detour(app, keys, made, is_fault, kept), f"seed {seed}: {keys}"
-    return [len(keys) for keys, _, _ in sequences]
+    return [len(keys) for keys, _, _ in sequences], missed
 
 
-def check(apps, min_exact, max_median, max_keys, design=Design(6, 10), **setup):
+def check(apps, min_exact, max_median, max_keys, max_missed=0, design=Design(6, 10), **setup):
     """The seeds are fixed, and the limits are just what it scores today."""
     began = time.time()
     with ThreadPoolExecutor(os.cpu_count()) as pool:
         verdicts = list(pool.map(lambda seed: judge(design, seed, **setup), range(apps)))
     exact = [verdict for verdict in verdicts if verdict is not None]
-    lengths = sorted(sum(exact, [])) or [0]
+    lengths = sorted(length for lengths, _ in exact for length in lengths)
+    missed = sum(missed for _, missed in exact)
     median, longest = lengths[len(lengths) // 2], lengths[-1]
-    print(f"{setup}: {len(exact)} of {apps} exact, {median} to {longest} keys, {time.time() - began:.1f} s", flush=True)
-    if len(exact) < min_exact or median > max_median or longest > max_keys:
-        sys.exit(f"{setup}: expected {min_exact} exact, and {max_median} to {max_keys} keys")
+    score = f"{median} to {longest} keys, {missed} of {len(lengths) + missed} missed"
+    print(f"{setup}: {len(exact)} of {apps} exact, {score}, {time.time() - began:.1f} s", flush=True)
+    if len(exact) < min_exact or median > max_median or longest > max_keys or missed > max_missed:
+        sys.exit(f"{setup}: expected {min_exact} exact, {max_median} to {max_keys} keys, and {max_missed} missed")
 
 
 check(20, 20, 9, 14, numbering="kept")
@@ -288,10 +299,18 @@ check(20, 20, 9, 39, forgetful=1, numbering="fresh")
 check(20, 20, 9, 39, forgetful=1, numbering="fresh", label_chance=0)
 check(4, 4, 9, 19, forgetful=1, numbering="as seen")
 check(4, 4, 8, 37, forgetful=6)
-check(4, 4, 0, 0, forgetful=6, forgets_on="details")
+check(20, 20, 15, 54, forgetful=1, forgets_on="details", numbering="kept")
+check(20, 20, 17, 83, forgetful=1, forgets_on="details", numbering="fresh")
+check(20, 20, 18, 37, forgetful=1, forgets_on="player", numbering="kept")
+check(20, 18, 21, 47, forgetful=1, forgets_on="player", numbering="fresh")
+check(20, 20, 14, 38, lasting=["buttons"], numbering="kept")
+check(20, 20, 18, 47, lasting=["buttons"], numbering="fresh")
+# A visit for one row may make another forget, on the way to the fault.
+check(4, 4, 17, 76, max_missed=6, forgetful=6, forgets_on="details")
 check(4, 3, 9, 55, aligned=1)
 check(8, 6, 10, 25, forgetful=1, wrong_moves=2)
 check(8, 7, 9, 22, wrong_moves=2)
 check(4, 4, 9, 19, adverts=1)
 check(1, 1, 44, 160, design=Design(100, 50), sessions=1000, presses=500)
 check(4, 4, 23, 139, design=Design(20, 25), sessions=30, presses=1000, forgetful=1)
+check(1, 1, 36, 172, design=Design(100, 50), sessions=1000, presses=500, lasting=["buttons"])
