@@ -1,15 +1,14 @@
 # Notes
 
 ## Open questions about the spec
-- **Does rule 1's exception cover a recording that fits two faulty apps?** It's taken to, for rule 11.
-  Which member is expected follows from the names, so if a wrong move goes unnoticed or is put on a
-  neighbor, a sequence may set up the wrong member. Only a session's own keys would rule that out.
+None.
 
 ## Rules that must always hold
 1. Every key sequence starts at home and uses only moves that were actually recorded. A fault's
    sequence ends with the move that shows the fault. The exception is a recording that fits both a
-   correct app and a faulty one: short keys stay, so if a faulty app reuses a number or a label and
-   that goes unnoticed, a shortcut may make a move that was never recorded.
+   correct app and a faulty one, or that fits two faulty apps: short keys stay, so if a reused number,
+   a reused label or a wrong move goes unnoticed, or a wrong move is put on a neighbor, a shortcut
+   may make a move that was never recorded.
 2. A key that was never tried is called untested, and never broken. A key that was tried is never
    called untested.
 3. Two elements stay distinct when their recorded behavior differs, even if they have the same label.
@@ -26,8 +25,9 @@
    in two rows.
 10. An app that remembers as designed gets no faults, with only rule 5's exception.
 11. Every key sequence sets up the memory that it relies on, by recorded moves alone, with only rule
-    1's exception. It starts with nothing remembered, and uses a move to a group only where the design
-    then expects the same member as at a recorded press of that move.
+    1's exception, which here too covers a recording that fits two faulty apps. It starts with nothing
+    remembered, and uses a move to a group only where the design then expects the same member as at a
+    recorded press of that move.
 12. A group whose memory was never tried is called untested, and one whose memory was tried never is.
 13. If a group was only ever seen to go wrong after a visit, the fault's keys make the visits of the
     press that they repeat.
