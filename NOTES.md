@@ -51,8 +51,9 @@ None.
   forget. They may make them in any order, and from any element. If they pass through another fault
   that was only seen after a visit, they make its visits too.
 - Whether a fault has visits doesn't change which press is its first `seen`.
-- A detour stays in a sequence if it's the only known way to an element that was renumbered. Where a
-  sequence has to be a session's own keys, only detours from home back to home are left out.
+- A detour stays in a sequence if it's the only known way to an element that was renumbered, or that
+  acted differently in two sessions. Where a sequence has to be a session's own keys, only detours
+  from home back to home are left out.
 - Titles count for a move to a group as for a way back, with the expected member as the opener.
 - If a recording fits both one extra stop and one wrong move, it's the wrong move, so long as a key
   was pressed after it. A real extra stop can then be misreported.

@@ -97,15 +97,14 @@ on 20 apps with 6 rows of 10 tiles, each recorded for ten sessions of 300 presse
 |-|-|-|-|
 | is correct | are kept | 9 | 14 |
 | is correct | are new at each visit | 9 | 29 |
-| has one row that forgets | are kept | 9 | 18 |
-| has one row that forgets | are new at each visit | 9 | 57 |
+| has one row that forgets | are kept | 9 | 19 |
+| has one row that forgets | are new at each visit | 9 | 39 |
 
 Those runs take about a tenth of a second, and 90,000 presses take a second or two. The limits are:
 - With a doubt, or other faults in an app that reuses numbers, a sequence may be a session's own
   keys, and so run to hundreds.
-- Sequences set memory up as it's designed. If a row only forgets once its screen is left, a dialog
-  remembers after it closes, or a key leads to the wrong group, they may not repeat the fault. `seen`
-  then says where to find the original keys.
+- Sequences set memory up as it's designed. If a key leads to the wrong group, they may not repeat
+  the fault. `seen` then says where to find the original keys.
 - Which member is expected follows from the names. If a wrong move goes unnoticed, or is put on a
   neighbor, a sequence may set up the wrong member. With two rows that forget and two sessions of 80
   presses, that happened to 3 faults in 880.
@@ -114,7 +113,45 @@ Those runs take about a tenth of a second, and 90,000 presses take a second or t
   moves on 60 tiles take up to ten seconds, and about 1 in 20 is missed or put on a neighbor.
 - There's no limit on groups or members. Half a million presses on 100 rows of 50 tiles take up to
   ten seconds if at most one row forgets, and sequences have up to 160 keys, or 900 if all the presses
-  are one session. With many bugs at that size, it takes about a minute, and names may be wrong.
+  are one session. With many bugs at that size, it takes about a minute, and names may be wrong. If
+  one such session is also renumbered at each visit, and a group goes wrong after visits, it takes
+  two minutes, and sequences run to thousands of keys.
+
+### Faults that need a visit
+
+A row may only forget once a dialog was opened, and a dialog may remember after it closes. Either
+shows as a move to a group that lands on another of its members. The *visits* of such a press are the
+screens and dialogs, other than the group's own, that had the highlight since any member last had it
+in that session. If no member has had it there are none, and an extra stop isn't a visit.
+
+If every press that showed a fault has a visit, its keys follow the press at the first `seen`. They
+highlight the member that last had the highlight, and then make each of that press's visits, with no
+other member or visit before the faulty press:
+
+    up on top1 should go to new2, but went to new1
+      keys: down right down ok back up
+
+A recording can't say which visit mattered, or whether any did, so a row that always forgets may get
+such keys too. If any press showed the fault with no visit, the keys only set memory up as designed.
+
+These are the faults' keys on the same simulated apps. The first figure is for numbers that are kept,
+and the second for ones that are new at each visit.
+
+| The bug | Median keys | Most keys | Faults that their keys repeat |
+|-|-|-|-|
+| a row forgets when the dialog opens | 15, 17 | 54, 83 | all 224, all 224 |
+| a row forgets when the player is shown | 18, 21 | 37, 47 | all 102, all 96 |
+| the dialog's buttons remember after it closes | 14, 18 | 38, 47 | all 685, all 685 |
+| all six rows forget when the dialog opens (4 apps, new numbers) | 17 | 76 | 179 of 185 |
+
+The keys can still fail if:
+- a visit that they make, or one on the way, makes a group forget that they then rely on. That's what
+  happened with six rows, and it's rare with one;
+- a name is wrong. With one bug and only two sessions of 80 presses, that spoiled 6 faults in 1,079;
+- the bug depends on the order of the visits, how often they're made or what's done during them.
+
+Other faults' keys, and those after `after:`, make no such visits. So they may go astray if they pass
+through one of these faults.
 
 ## The recordings
 
@@ -164,7 +201,8 @@ member in the opener's place.
    faulty app seems to reuse numbers, a shortcut can't be trusted, so the route is a session's own
    keys, from its start or the last line with home's label, unless those are more than 1,000. With
    groups, the search carries what they remember (src/memory.stet), falls back on a session's own
-   keys, and leaves out detours that set up nothing (src/detours.stet).
+   keys, and leaves out detours that set up nothing (src/detours.stet). For a fault that needs visits
+   (src/absences.stet), it goes backward from the faulty press (src/revisiting.stet).
 
 With few labels, several explanations may fit, and the blame can fall on a neighbor of the faulty
 element, or on nothing. Where a wrong move could equally well have landed on several elements, the
@@ -212,6 +250,11 @@ Each key sequence is also replayed on every run, with nothing remembered, to che
 moves to a group expects the member that its recorded press did. It's proved that no sequence is
 reported without passing that check. The replay itself is only tested.
 
+If each press of a fault had a visit, a check that's proved also runs every time: by the report's
+names, the keys end with a press that comes after the same member, and just the same visits, as it did
+when it was recorded. That they also make the visits of another fault that they pass through, and that
+a fault which happened with no visit gets none, is only tested.
+
 **Only tested:** reading the files, finding the map and the pairing, that sequences are short, and
 when there's a doubt. On simulated apps, the tests require that:
 - an app that follows its design gets no faults, and every element its right name. That includes
@@ -220,7 +263,11 @@ when there's a doubt. On simulated apps, the tests require that:
   and each gets that fault with a doubt;
 - the same goes for one whose rows remember, and its key sequences and untested memory are right;
 - on 60 tiles with one row that forgets, exactly the presses that went wrong are reported, with keys
-  that repeat them. If the app keeps its numbers, no sequence has a detour that sets up nothing;
+  that repeat them. If the app keeps its numbers, no sequence has a detour that sets up nothing and
+  makes no visit that's needed;
+- if one group, on a screen or in a dialog, remembers until some other screen or dialog is shown, and every
+  label is unique and recorded, each fault's keys make its visits and repeat it. On 60 tiles, they do at
+  least as well as the table of such faults says;
 - when every label is unique and recorded, exactly the bugs that were met are reported, however the
   elements are numbered;
 - an app that keeps its numbers gets a fault or a doubt for one wrong move, if following the design
