@@ -115,7 +115,7 @@ Those runs take about a tenth of a second, and 90,000 presses take a second or t
   ten seconds if at most one row forgets, and sequences have up to 160 keys, or 900 if all the presses
   are one session. With many bugs at that size, it takes about a minute, and names may be wrong. If
   one such session is also renumbered at each visit, and a group goes wrong after visits, it takes
-  two minutes, and sequences run to thousands of keys.
+  two or three minutes, and sequences run to thousands of keys.
 
 ### Faults that need a visit
 
