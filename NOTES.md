@@ -31,6 +31,8 @@ None.
 12. A group whose memory was never tried is called untested, and one whose memory was tried never is.
 13. If a group was only ever seen to go wrong after a visit, the fault's keys make the visits of the
     press that they repeat.
+14. An ignored key is never listed as untested, and never counted among the moves.
+15. A design with no `ignore` line gets the report that it got before keys could be ignored, as fast.
 
 ## Other rules
 - If a recording fits both a correct app and a faulty one, the faulty one is believed if it has only
@@ -97,4 +99,7 @@ None.
   the faults that they would with home's label on each `start` line. Where that changes what's found,
   home is listed with that label. No other recording is matched twice like this, so leaving the label
   out can still change which of several explanations is reported.
-- A recording with a key that isn't among the design's keys is refused.
+- A recording with a key that's neither the design's nor ignored is refused.
+- The number and label on an ignored key's line say nothing about any element. If that key did move
+  the highlight, the next press is still judged from where it was before.
+- Where a fault says to repeat so many keys of its session, ignored presses aren't counted.
