@@ -44,6 +44,7 @@ pub data Recall { group: GroupId, member: ElementId }
 
 pub type Design {
   pub readonly keys: List<Text>,
+  pub readonly ignored_keys: Set<Text> = Set(),  // Recordings may have these too, to be skipped.
   pub readonly screens: List<Screen> = [],
   pub readonly elements: List<Element> = [],
   pub readonly groups: List<Group> = [],
@@ -143,19 +144,24 @@ pub fn Design.can_show(self, element: ElementId, label: Str?, may_borrow: Bool =
 pub fn parse(file: Str, text: Str) -> Design {
   var design = Design { keys: usual_keys }
   var ids = Map<Text, ElementId>(), element_lines = List<Line>(), group_lines = List<Line>()
-  var is_first_line = true
+  var ignore_lines = List<Line>(), is_first_line = true
   lines.for_each(file, text, line => {
     if line.is_indented {
       design.add_element(line, edit ids)
       element_lines.push(line)
     } else if line.tokens[0] is :word("group") {
       group_lines.push(line)
+    } else if line.tokens[0] is :word("ignore") {
+      ignore_lines.push(line)
     } else {
       design.read_heading(line, is_first_line)
     }
 
     is_first_line = false
   })
+
+  // These wait until the design's keys are certain, so that a late `keys` line gets the blame.
+  for line in ignore_lines { design.add_ignored_keys(line) }
 
   if design.elements.is_empty() {
     fail Mistake { file, line: none, message: "the design has no elements" }
@@ -185,7 +191,7 @@ fn Design.read_heading(edit self, line: Line, is_first_line: Bool) {
     [:word("screen"), :word(name)] => @screens.push(Screen { name, is_dialog: false })
     [:word("dialog"), :word(name)] => @screens.push(Screen { name, is_dialog: true })
     else => fail line.mistake(
-      "expected `keys KEY...`, `screen NAME`, `dialog NAME`, `group NAME MEMBER...` or an indented element"
+      "expected `keys KEY...`, `ignore KEY...`, `screen NAME`, `dialog NAME`, `group NAME MEMBER...` or an indented element"
     )
   }
 }
@@ -193,16 +199,33 @@ fn Design.read_heading(edit self, line: Line, is_first_line: Bool) {
 fn read_keys(line: Line) -> List<Text> {
   var keys = List<Text>()
   for token in line.tokens[1..] {
-    key = read_name(line, token)
-    if key == "start" {
-      fail line.mistake("`start` begins a session, so it can't name a key")
-    }
-
+    key = read_key(line, token)
     if keys.has(key) { fail line.mistake("the key `{key}` is listed twice") }
     keys.push(key)
   }
 
   keys
+}
+
+fn Design.add_ignored_keys(edit self, line: Line) {
+  if line.tokens.size < 2 { fail line.mistake("`ignore` needs at least one key") }
+  for token in line.tokens[1..] {
+    key = read_key(line, token)
+    if @keys.has(key) {
+      fail line.mistake("`{key}` is one of the design's keys, so it can't be ignored")
+    }
+
+    if not @ignored_keys.add(key) { fail line.mistake("the key `{key}` is already ignored") }
+  }
+}
+
+fn read_key(line: Line, token: Token) -> Text {
+  key = read_name(line, token)
+  if key == "start" {
+    fail line.mistake("`start` begins a session, so it can't name a key")
+  }
+
+  key
 }
 
 fn read_name(line: Line, token: Token) -> Text {

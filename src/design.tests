@@ -29,6 +29,18 @@ test "a group may stand anywhere, doesn't end its screen, and may share members"
   expect design.screens.size == 1
 }
 
+test "`ignore` lines may stand anywhere, and don't end a screen or add to the keys" {
+  design = parse("d", "ignore mute\nscreen s\n a\nignore red green\n ignore\nignore blue")
+  expect design.ignored_keys == Set<Text>.of(["mute", "red", "green", "blue"])
+  expect design.keys == ["up", "down", "left", "right", "ok", "back"]
+  expect design.elements.map(element => element.name) == ["a", "ignore"]
+  expect design.screens.size == 1
+}
+
+test "a usual key may be ignored if the `keys` line leaves it out" {
+  expect parse("d", "keys left right\nignore back\nscreen s\n a").ignored_keys.has("back")
+}
+
 fn mistake_in(text: Str) -> Text {
   _ = parse("d", text) catch mistake { return mistake.describe() }
   "accepted"
@@ -37,7 +49,7 @@ fn mistake_in(text: Str) -> Text {
 expect mistake_in("") == "d: the design has no elements"
 
 expect mistake_in("a right=b")
-  == "d:1: expected `keys KEY...`, `screen NAME`, `dialog NAME`, `group NAME MEMBER...` or an indented element"
+  == "d:1: expected `keys KEY...`, `ignore KEY...`, `screen NAME`, `dialog NAME`, `group NAME MEMBER...` or an indented element"
 
 expect mistake_in(" a") == "d:1: an element needs a `screen` line above it"
 expect mistake_in("screen s\nkeys up") == "d:2: `keys` has to be the design's first line"
@@ -75,3 +87,25 @@ test "a group is refused with its own line" {
 }
 
 expect mistake_in("group g a\nkeys up") == "d:2: `keys` has to be the design's first line"
+
+test "an `ignore` is refused with its own line" {
+  (line, message) = each(
+    ("ignore", "`ignore` needs at least one key"),
+    ("ignore # red", "`ignore` needs at least one key"),
+    ("ignore red start", "`start` begins a session, so it can't name a key"),
+    ("ignore red back", "`back` is one of the design's keys, so it can't be ignored"),
+    ("ignore mute", "the key `mute` is already ignored"),
+    ("ignore red red", "the key `red` is already ignored"),
+    ("ignore red=a", "expected a name, without quotes or `=`"),
+    ("ignore \"red\"", "expected a name, without quotes or `=`"),
+  )
+  expect mistake_in("ignore mute\nscreen s\n a\n{line}\n b") == "d:4: {message}"
+}
+
+expect mistake_in("keys red\nignore red")
+  == "d:2: `red` is one of the design's keys, so it can't be ignored"
+
+expect mistake_in("ignore back\nkeys up") == "d:2: `keys` has to be the design's first line"
+
+expect mistake_in("screen s\n a mute=a\nignore mute")
+  == "d:2: `mute` isn't one of the design's keys"
