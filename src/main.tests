@@ -1356,3 +1356,164 @@ test "keys that pass through another such fault make its visit too" with scenari
 
     """)
 }
+
+const muted = """
+  ignore mute volume_up volume_down
+  screen home
+    featured "Featured"  down=new
+    new1  up=featured right=new2 ok=play
+    new2  up=featured left=new1 right=new3 ok=play
+    new3  up=featured left=new2 ok=play
+  group new new1 new2 new3
+
+  dialog details
+    play "Play"  right=like back=opener
+    like "Like"  left=play back=opener
+  """
+
+fn expect_on_design(design: Str, recording: Str, result: CommandResult, options: Str = "") {
+  with_tool(() => {
+    write_file("d.map", design)
+    write_file("r.rec", recording.replace(", ", "\n").replace("'", "\""))
+    expect run_command("d.map r.rec {options}") == result
+  })
+}
+
+test "ignored keys aren't untested or counted, and lines keep their numbers" with scenarios {
+  recording = "start 1 'Featured', volume_down 1, volume_down 1 'Featured', down 2, mute 2, right 3, ok 7 'Play', volume_up 7, back 3, mute 3"
+  expect_on_design(muted, recording, CommandResult {
+    stdout: """
+      Elements
+        featured        "Featured"  #1 at r.rec:1
+        new1            -           #2 at r.rec:4
+        new2            -           #3 at r.rec:6
+        play from new2  "Play"      #7 at r.rec:7
+
+      Untested moves
+        featured  up left right ok back       at the start
+        new1      up down left ok back        after: down
+        new2      up down left right back     after: down right
+        new3      up down left right ok back  never reached
+        play      up down left right ok       after: down right ok
+        like      up down left right ok back  never reached
+
+      Untested memory
+        new
+
+      0 wrong moves, 0 extra stops, 32 of 36 moves untested
+
+      """,
+  })
+}
+
+test "ignored keys aren't among those that lead to an extra stop" with scenarios {
+  recording = "start 1 'Featured', mute 1, down 2, right 3, ok 7 'Play', volume_up 7, volume_up 7, right 9 'Try Premium', mute 9, right 8 'Like'"
+  expect_on_design(muted, recording, CommandResult {
+    exit_code: 1,
+    stdout: """
+      Elements
+        featured           "Featured"     #1 at r.rec:1
+        new1               -              #2 at r.rec:3
+        new2               -              #3 at r.rec:4
+        play from new2     "Play"         #7 at r.rec:5
+        like from new2     "Like"         #8 at r.rec:10
+        (extra) from new2  "Try Premium"  #9 at r.rec:8
+
+      Untested moves
+        featured  up left right ok back       at the start
+        new1      up down left ok back        after: down
+        new2      up down left right back     after: down right
+        new3      up down left right ok back  never reached
+        play      up down left ok back        after: down right ok
+        like      up down left right ok back  after: down right ok right right
+
+      Untested memory
+        new
+
+      Extra stops
+        right on play should go to like, but stopped on #9 "Try Premium"
+          keys: down right ok right
+          seen: r.rec:8
+
+      0 wrong moves, 1 extra stop, 32 of 36 moves untested
+
+      """,
+  })
+}
+
+test "nor are they among those that set up a group's memory" with scenarios {
+  recording = "start 1 'Featured', down 2, right 3, mute 3, ok 7 'Play', volume_up 7, back 3, up 1, volume_down 1, down 2, mute 2, right 3, right 4"
+  expect_on_design(muted, recording, CommandResult {
+    exit_code: 1,
+    stdout: """
+      Elements
+        featured        "Featured"  #1 at r.rec:1
+        new1            -           #2 at r.rec:2
+        new2            -           #3 at r.rec:3
+        new3            -           #4 at r.rec:13
+        play from new2  "Play"      #7 at r.rec:5
+
+      Untested moves
+        featured  up left right ok back       at the start
+        new1      up down left ok back        after: down
+        new2      down left back              after: down right
+        new3      up down left right ok back  after: down right right
+        play      up down left right ok       after: down right ok
+        like      up down left right ok back  never reached
+
+      Wrong moves
+        down on featured should go to new2, but went to new1
+          keys: down right up down
+          seen: r.rec:10
+
+      1 wrong move, 0 extra stops, 30 of 36 moves untested
+
+      """,
+  })
+}
+
+test "the JSON leaves out the keys of each `ignore` line" with scenarios {
+  design = """
+    keys left right
+    ignore mute
+    screen home
+      films "Films"  right=sport
+    ignore volume_up
+      sport "Sport"  left=films
+    """
+  recording = "start 1 'Films', mute 1, right 2 'Sport', volume_up 2, left 2, start 5, mute 5"
+  stdout = `{"elements":[{"name":"films","label":"Films","opened_from":null,"numbers":[{"number":"1","first_seen":"r.rec:1"},{"number":"5","first_seen":"r.rec:6"}]},{"name":"sport","label":"Sport","opened_from":null,"numbers":[{"number":"2","first_seen":"r.rec:3"}]}],"wrong_moves":[{"from":{"name":"sport","label":"Sport","opened_from":null,"numbers":[{"number":"2","first_seen":"r.rec:3"}]},"key":"left","expected":"films","to":{"name":"sport","label":"Sport","opened_from":null,"numbers":[{"number":"2","first_seen":"r.rec:3"}]},"keys":["right","left"],"seen":["r.rec:5"],"replay":null}],"extra_stops":[],"untested":[{"element":"films","keys":["left"],"reached_by":[]},{"element":"sport","keys":["right"],"reached_by":["right"]}],"designed_moves":4}`
+  expect_on_design(
+    design,
+    recording,
+    CommandResult { exit_code: 1, stdout: stdout + "\n" },
+    "--json",
+  )
+}
+
+test "a wrong `ignore`, a move for an ignored key or a stray press exits with 2" with scenarios {
+  (design, recording, message) = each(
+    (
+      muted.trim_prefix("ignore mute volume_up volume_down\n") + "\nignore mute back",
+      "start 1",
+      "d.map:11: `back` is one of the design's keys, so it can't be ignored",
+    ),
+    (
+      muted.replace("down=new", "down=new mute=new2"),
+      "start 1",
+      "d.map:3: `mute` isn't one of the design's keys",
+    ),
+    (muted, "start 1, mute 1, down 2, guide 2", "r.rec:4: `guide` isn't one of the design's keys"),
+    (muted, "mute 1, start 1, down 2", "r.rec:1: expected `start NUMBER` first"),
+  )
+  refusal = CommandResult { exit_code: 2, stderr: "navmatch: {message}\n" }
+  expect_on_design(design, recording, refusal, each("", "--json"))
+}
+
+test "a replay doesn't count ignored presses" with scenarios {
+  with_tool(() => {
+    write_file("row.map", "{row}\nignore mute")
+    recording = "start 1\nmute 1\nright 2\nright 3 \"Third\"\nmute 3\nleft 2\nleft 1\nright 3"
+    expect run_on(recording).stdout.contains("repeat 5 keys from a.rec:1\n")
+  })
+}

@@ -78,6 +78,7 @@ pub fn Recordings.add_file(edit self, design: Design, file: Str, text: Str) {
       last_seen.clear()
     } else {
       if @sessions.size == earlier_sessions { fail line.mistake("expected `start NUMBER` first") }
+      if design.ignored_keys.has(action) { return }
       key = design.find_key(action)
         else fail line.mistake("`{action}` isn't one of the design's keys")
     }

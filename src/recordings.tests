@@ -2,7 +2,7 @@ import ./design as designs
 
 fn read(text: Str) -> Recordings {
   var recordings = Recordings {}
-  recordings.add_file(designs.parse("d", "screen s\n home \"Home\""), "r", text)
+  recordings.add_file(designs.parse("d", "ignore mute\nscreen s\n home \"Home\""), "r", text)
   recordings
 }
 
@@ -41,9 +41,41 @@ expect mistake_in("start") == "r:1: expected a key, a number and perhaps a label
 expect mistake_in("start 1 \"Shop\"") == "r:1: a session has to start on `home`, not on \"Shop\""
 expect mistake_in("start 1\nup 1 \"Shop\"") == "accepted"
 
+test "an ignored key's line is skipped as a comment is, whatever its number and label" (
+  steps: List<(Bool, Bool, u8, Bool?)>,
+) {
+  var with_keys = "start 0", with_comments = "start 0"
+  for (is_ignored, is_start, number, label) in steps {
+    shown = match label {
+      none => ""
+      some(true) => "\"Home\""
+      some(false) => "\"Shop\""
+    }
+
+    if is_ignored {
+      with_keys.add("\nmute {number % 3} {shown}")
+      with_comments.add("\n# mute")
+    } else {
+      line = if is_start { "\nstart {number % 3}" } else { "\nup {number % 3} {shown}" }
+      with_keys.add(line)
+      with_comments.add(line)
+    }
+  }
+
+  expect read(with_keys) == read(with_comments)
+}
+
+test "but it has to be written as a press is, after a `start`" {
+  expect mistake_in("mute 1\nstart 1") == "r:1: expected `start NUMBER` first"
+  expect mistake_in("start 1\nmute on") == "r:2: expected a number, but found `on`"
+  expect mistake_in("start 1\n{each("mute", "mute 1 2", "mute \"Home\"")}")
+    == "r:2: expected a key, a number and perhaps a label in quotes"
+}
+
 test "a session doesn't carry on into the next file" {
   var recordings = read("start 1")
-  expect recordings.add_file(designs.parse("d", "screen s\n home"), "next", "up 2") fails Mistake {
+  design = designs.parse("d", "ignore mute\nscreen s\n home")
+  expect recordings.add_file(design, "next", each("up 2", "mute 2")) fails Mistake {
     file: "next",
     line: 1,
     ..,
