@@ -50,6 +50,7 @@ pub type Design {
   pub readonly groups: List<Group> = [],
   by_label: Map<Text, List<ElementId>> = Map(),
 }
+  claim every key in @keys { not @ignored_keys.has(key) }
 
 // The first element of the design is where every session starts.
 pub const home = ElementId(0)
@@ -180,6 +181,8 @@ pub fn parse(file: Str, text: Str) -> Design {
 }
 
 fn Design.read_heading(edit self, line: Line, is_first_line: Bool) {
+  proved require @ignored_keys.is_empty()
+
   match line.tokens {
     [:word("keys"), _, ..] => {
       if not is_first_line {

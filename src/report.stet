@@ -108,6 +108,14 @@ pub fn make(design: Design, matched: Match) -> Report {
   // Likewise, the groups that are listed are just those whose memory was never tried.
   claim lists_untried_groups(design, matched.map, matched.pairing, result.untested_memory)
 
+  // An ignored key is never listed as untested, or counted among the moves.
+  claim every entry in result.untested {
+    every key in entry.keys { not design.ignored_keys.has(key) }
+  }
+
+  claim result.designed_moves
+    == design.elements.size * design.keys.count(key => not design.ignored_keys.has(key))
+
   (map, pairing) = (matched.map, matched.pairing)
   steady = steadiness.find(design, map, pairing, matched.fickle_groups)
   var ways = routes.find(design, map, pairing, press => steady.is_steady(map, press))
