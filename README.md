@@ -57,6 +57,23 @@ The report ends with a **Doubt**, which is `doubt` in the JSON, in two cases:
   many tiles open it. In a dialog, `opener` is the element that it was opened from. Going to a
   `screen` closes every dialog, so a player that returns to an open dialog has to be a `dialog` too.
 
+## Keys to ignore
+
+    ignore mute volume_up volume_down
+
+If the recorder logs keys that nobody means to test, name them like this. A recording's line with one
+of them is then skipped, as a comment is. The press isn't judged and isn't in any key sequence, and
+the report's line numbers are still those of the file.
+
+- `ignore KEY...` isn't indented, may stand anywhere after any `keys` line, and doesn't end the screen
+  above it. A design may have several.
+- An ignored key isn't one of the design's keys. It's never listed as untested or counted in the
+  totals, and an element can't have a move for it.
+- The design is refused if an `ignore` line has no key, or has `start`, one of the design's keys or
+  a key that's already ignored. So to ignore one of the usual six, write a `keys` line without it.
+- In a recording, an ignored key's line still has to be written as any other press is, and come after
+  a `start`. A key that's neither the design's nor ignored gets the recording refused.
+
 ## Rows and menus that remember
 
     screen home
@@ -217,8 +234,10 @@ that renumbers its screens.
 - Each fault's keys are those of recorded presses. They start where a session started, each is made
   from the place on the map where the one before it ended, and the last shows the fault. The entry
   names that press's key and both of its ends. The keys to an untested element lead there likewise.
-- Each key that's listed as untested was never pressed on that element, and each that was never
-  pressed is listed. A fault always blames a key that was pressed.
+- Each key that's listed as untested was never pressed on that element, and each of the design's that
+  was never pressed is listed. A fault always blames a key that was pressed.
+- An ignored key is never listed as untested, or counted among the designed moves. Reading the
+  `ignore` lines, and skipping those keys' presses, is only tested.
 - A wrong move is always a recorded press that goes against the design, and every such press has its
   line in some fault's `seen`. The text prints only the first of those lines. Keys on an extra stop
   aren't judged, and the way back from a dialog that one opened only has to move.
