@@ -103,22 +103,22 @@ for fault in report["wrong_moves"] + report["extra_stops"]:
     line = int(fault["seen"][0].split(":")[1])
     assert fault["keys"] == pressed[line - len(fault["keys"]) : line], fault
 
+# Ignored presses are as good as comments, however many keys are ignored and whatever their lines show.
+with open("large.map", "w") as file:
+    file.write(design + "\nignore " + " ".join(f"sound{at}" for at in range(50_000)))
+lines = record(moves, 1000, 500).splitlines()
+muted = "".join(f'{line}\nsound{at % 50_000} {at} "Play"\n' for at, line in enumerate(lines))
+report = run("an ignored press after each line", muted, 0)
+with open("large.map", "w") as file:
+    file.write(design)
+assert report == run("a comment after each line", "\n#\n".join(lines), 0)
+
 moves["t2_2"]["right"] = "t2_4"
 expect_wrong_move("one skipped tile", record(moves, 200, 1000), "t2_4")
 
 moves["t2_2"]["right"] = "t90_47"
 recording = record(moves, 100, 500, renumbers=True, label_chance=0)
 expect_wrong_move("one jump, with no labels and new numbers at each visit", recording, "t90_47")
-
-# Ignored presses are as good as comments, however many keys are ignored and whatever their lines show.
-with open("large.map", "w") as file:
-    file.write(design + "\nignore " + " ".join(f"sound{at}" for at in range(50_000)))
-lines = record(moves, 1000, 500).splitlines()
-muted = "".join(f'{line}\nsound{at % 50_000} {at} "Play"\n' for at, line in enumerate(lines))
-report = run("an ignored press after each line", muted, 1)
-with open("large.map", "w") as file:
-    file.write(design)
-assert report == run("a comment after each line", "\n#\n".join(lines), 1)
 
 # Each tile now shows a film's title, and the dialog goes back to the tile on its opener's left.
 with open("large.map", "w") as file:
