@@ -230,49 +230,53 @@ that renumbers its screens.
 
 ## What's proved and what's tested
 
-**Proved** of the report, for whatever map and pairing were found (src/report.stet):
-- Each fault's keys are those of recorded presses. They start where a session started, each is made
-  from the place on the map where the one before it ended, and the last shows the fault. The entry
-  names that press's key and both of its ends. The keys to an untested element lead there likewise.
-- Each key that's listed as untested was never pressed on that element, and each of the design's that
-  was never pressed is listed. A fault always blames a key that was pressed.
+The program first builds a map from the recordings. The map says which element each line is, which
+element opened each dialog, and which member each move to a group expected. **That the map is right is
+only tested,** and the proofs take it as given. Where it's wrong, a correct press may be blamed, a
+wrong one may be missed, and a fault's keys may not repeat it.
+
+**Proved** of the report (src/report.stet):
+- A fault's keys are recorded presses. The first is made where a session started, each of the others
+  where the one before it ended, and the last shows the fault. The fault names that last key, the
+  element that it was pressed on and the one that it led to.
+- The keys after `after:` are recorded presses too, and lead to their element. That "never reached" is
+  true is only tested.
+- A key is listed as untested on an element if it was never pressed there, and only then. A fault
+  always blames a key that was pressed.
 - An ignored key is never listed as untested, or counted among the designed moves. Reading the
   `ignore` lines, and skipping those keys' presses, is only tested.
-- A wrong move is always a recorded press that goes against the design, and every such press has its
-  line in some fault's `seen`. The text prints only the first of those lines. Keys on an extra stop
-  aren't judged, and the way back from a dialog that one opened only has to move.
-- The groups under Untested memory are just those that have several members and are named by a move,
-  but had no such move pressed while they remembered another member than their first.
+- Every wrong move is a recorded press that goes against the design, and every such press is in some
+  fault's `seen`. Keys on an extra stop aren't judged, and if an extra stop opened a dialog, the way
+  back only has to move the highlight.
+- A group is listed under Untested memory if it has several members and a move names it, but no such
+  move was pressed while it remembered another member than its first. No other group is listed.
+
+The rest of a fault is only tested, such as where the key should have gone, and the warning that its
+keys don't always do the same.
 
 **Proved** of what's printed (src/main.stet, src/report_text.stet):
-- The command prints that report, as text or JSON, and exits with 1 if it has a fault, 3 if it has
-  only a doubt, and 0 if it has neither.
-- The JSON reads back as the same report.
-- The text has each fault's keys, each row of the table of untested moves, each group whose memory is
-  untested, and any doubt.
+- The exit code for a report is 1 if it has a fault, 3 if it has only a doubt, and 0 if it has neither.
+- The report's JSON reads back as the same report.
+- The report's text has each fault's keys, each group whose memory is untested, and any doubt.
 
-**Proved** of the check on a session's start (src/recordings.stet): it refuses only a `start` line
-that has a label.
+The rest of the text is only tested: the sentence that describes a fault, its `seen` line (which gives
+only the first press), what the tables show, and the totals. So is printing the JSON for `--json` and
+the text without it, that the text has no other keys, and that a design's names are unique.
 
-The proofs stop at the map, which also says what member each press expected. That this is the right
-member, and that a place is really one element and has the right name, is only tested. So are the rest
-of each entry (such as where the key should have gone, and the warning that its keys don't always do
-the same), the table's layout, that the text has no other keys, that `--json` chooses the JSON, and
-that a design's names are unique.
+**Proved** of a session's start (src/recordings.stet): it's refused for beginning on the wrong element
+only if its `start` line has a label. That a wrong label is refused is only tested.
 
-**Checked on every run,** by a check that's proved: two numbers, or one number in two sessions, are
-one place on the map only if each key that was pressed on both, with the same member expected, led to
-the same place. That two places aren't given one name, and that two elements with one number are told
-apart, is only tested.
-
-Each key sequence is also replayed on every run, with nothing remembered, to check that each of its
-moves to a group expects the member that its recorded press did. It's proved that no sequence is
-reported without passing that check. The replay itself is only tested.
-
-If each press of a fault had a visit, a check that's proved also runs every time: by the report's
-names, the keys end with a press that comes after the same member, and just the same visits, as it did
-when it was recorded. That they also make the visits of another fault that they pass through, and that
-a fault which happened with no visit gets none, is only tested.
+**Checked on every run.** If one of these checks failed, the program would stop without a report.
+- Two numbers, or one number in two sessions, are joined on the map only if each key that was pressed
+  on both, with the same member expected, led to the same place. This check is proved. That two places
+  aren't given one name, and that two elements with one number are told apart, is only tested.
+- Each key sequence is replayed with nothing remembered, and each of its moves to a group has to expect
+  the member that its recorded press did. It's proved that no sequence skips this check. The replay
+  itself is only tested.
+- If each press of a fault had a visit, the fault's last key has to come after the same member, and
+  just the same visits, as it did when it was recorded. This check is proved. That the keys also make
+  the visits of another fault that they pass through, and that a fault which happened with no visit
+  gets none, is only tested.
 
 **Only tested:** reading the files, finding the map and the pairing, that sequences are short, and
 when there's a doubt. On simulated apps, the tests require that:
