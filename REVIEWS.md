@@ -114,3 +114,107 @@ README.md or NOTES.md allows each of these. All but the last use films.map.
 A correct app with 6 rows of 10 tiles that remember, numbers by position and labels on 40% of lines
 takes 14 seconds for one session of 50,000 presses, and 29 for 500,000. With every line labeled,
 200,000 take a fifth of a second. README.md's times for groups don't mention this case.
+
+## 2027-01-09, second review, of 7415238
+The code is the same as above, so those bugs are still open. `;` again stands for a new line.
+
+**Tried,** where the first review didn't: one bug that many tiles share, prompts on the way back from
+a dialog, labels that change (toggles, clocks, "Loading", search results), several screens with nested
+dialogs, and 10,000 short sessions. About 200,000 simulated runs gave no panic. On most of them, the
+reported keys were pressed on the simulated app. None of 20,000 correct apps got a fault without a doubt.
+
+### Bugs, worst first
+**1. If many tiles share one bug, correct presses are blamed instead, with no doubt.** With films.map,
+OK is dead on every tile. Numbers are kept, and every line has a label:
+
+    start 1 "Featured"; down 2 "Dune"; ok 2 "Dune"; right 3 "Alien"; ok 3 "Alien"; right 4 "Heat";
+    ok 4 "Heat"
+
+- Right: OK stayed put on new1, new2 and new3. The recording passes if the design has those dead keys,
+  and without its last line it gets the first two (rule 6).
+- It gave the first, and "right on new1 should go to new2, but stopped on #3 "Alien"". It calls both
+  #2 and #4 new1, though the screen was never left. new2 and new3 are "never reached", and their OK is
+  untested (rule 2).
+
+Without labels, the dead key can be left out altogether (rule 4). This gets no wrong move and no
+doubt, just two extra stops, on Down from featured and from search:
+
+    start 1; down 2; ok 2; right 3; ok 3; right 4; ok 4; down 5; ok 5; left 6; ok 6; left 7; ok 7
+
+The same tour of 6 rows of 10 tiles, with titles, gave 1 wrong move and 30 extra stops for 60 dead
+keys. It also happens if the dialog opens on Cancel from every tile. A labeled tour then gave two of
+the 60, and three false faults on Right, Down and Left, with no doubt.
+
+These are 40 runs each on those 60 tiles, with numbers kept and three random sessions of 100 presses:
+
+| The bug | Labels | Faulty keys found | Reports with a false fault and no doubt |
+|-|-|-|-|
+| OK is dead | none | 29 of 897 | 40 |
+| OK is dead | all | 834 of 892 | 7 |
+| OK opens on Cancel | none | 55 of 679 | 39 |
+| OK opens on Cancel | all | 592 of 710 | 19 |
+
+With ten sessions of 300 presses, nearly every report was right or had a doubt.
+
+**2. A fault's keys can cut through a prompt to the wrong film, and not repeat the fault.** With
+films.map, a prompt follows Back on Play, and either Back or OK closes it and returns to the film.
+Left is dead on top3. Numbers are kept, and every label is unique and recorded:
+
+    start 1 "Featured"; down 2 "Dune"; ok 8 "Play"; back 9 "Rate it"; back 2 "Dune"; right 3 "Alien";
+    right 4 "Heat"; down 5 "Jaws"; ok 8 "Play"; back 9 "Rate it"; ok 5 "Jaws"; left 5 "Jaws"
+
+- Right: the keys `down right right down left` for "left on top3". That's the report if line 11 has
+  `back`. README.md says that a fault's keys repeat it, and no number or label is reused here.
+- It gave `down ok back ok left`, and `after: down ok back ok` for top3, with no warning. Those open
+  and close new1's dialog, so they end on new1, where Left rightly stays put.
+
+A prompt whose OK always went to top3 would fit too, so rule 1's exception could be stretched to cover
+this. But a tester who types these keys never gets to top3, and a recorded way there is as short.
+
+**3. A prompt on the way back gets the film reported as an extra stop,** if the screen is renumbered.
+This is like the first review's bug 4, but the prompt comes as the dialog closes. With films.map:
+
+    start 1 "Featured"; down 2 "Dune"; ok 3 "Play"; back 4 "Rate it"; right 4 "Rate it";
+    up 4 "Rate it"; ok 5 "Dune"
+
+- Right: one extra stop, "Rate it". That's the report if the last line has the number 2, and a film
+  may have a new number once its dialog closes.
+- It also gave "ok on #4 "Rate it" stopped on #5 "Dune"", with no doubt. Without lines 5 and 6, it
+  calls the prompt new1, and reports only "ok on new1 should go to play, but stopped on #5 "Dune"".
+
+With just this bug, every line labeled and three sessions of 30 presses, 520 of 1,000 reports had a
+false fault and no doubt. If numbers are kept, 2 did, but 189 said that no explanation was found.
+
+**4. A label that keeps changing takes quadratic time.** A soak test holds Right on a seek bar, whose
+label is its position. The app is correct.
+
+    screen home
+      film "Film" ok=seek
+    dialog player
+      seek back=opener
+
+    start 1 "Film"; ok 2 "0"; right 2 "1"; right 2 "2"; ... right 2 "40000"
+
+- Right: a second or two. README.md gives up to a minute for half a million presses with titles, and
+  these 40,000 take a hundredth of a second if the label stays the same.
+- It took 8 seconds for 10,000 presses, and 136 for 40,000. The report was right.
+
+### Gaps that could hurt, for the owner to decide
+- **A dialog can't be open twice,** and neither README.md nor NOTES.md says so. If a film's details
+  lead to an actor, and on to another film's details, a correct Back is a wrong move, with no doubt. A
+  Back that skips them all and goes home exits with 0. Lines 6 and 7 are blamed here:
+
+      screen home
+        film "Film" ok=play
+      dialog details
+        play "Play" down=actor back=opener
+        actor "Actor" up=play ok=role back=opener
+      dialog person
+        role "Role" ok=play back=opener
+
+      start 1 "Film"; ok 2 "Play"; down 3 "Actor"; ok 4 "Role"; ok 5 "Play"; back 4 "Role";
+      back 3 "Actor"; back 1 "Film"
+
+- **One advert whose text changes is an extra stop for each text,** though NOTES.md also says that one
+  is reported once for each move that led to it. With films.map, this gives three:
+  `start 1 "Featured"; right 9 "Skip in 3"; up 9 "Skip in 2"; up 9 "Skip in 1"; right 2 "Search"`.
